@@ -1,0 +1,16 @@
+# Notes
+
+## Open questions about the spec
+- **Can a value vary along a boundary?** Taken as no: a boundary is any group of segments with one value, which is what lets hit counts stand in for the walks. A value that varies is given as many short boundaries.
+- **Do curves have to enclose the region?** Taken as no: the outline has to close, and open curves may lie inside it. A curve has the same value on both sides.
+- **What does an abandoned walk count for?** Taken as nothing: estimates and shares are of the walks that finished, and the error allows for the rest.
+- **Is a point on the outline outside?** Taken as no: it's accepted, and gets that boundary's value.
+
+## Rules that must always hold
+1. No walk goes missing or counts twice: hits on all boundaries plus abandoned walks are exactly the walks that I asked for.
+2. An estimate is never above my highest boundary value or below my lowest.
+3. A point outside my region is refused, and a point inside it never is.
+4. A walk that reaches the step limit is reported, and is never passed off as a hit.
+5. Trying new values gives just what walking again with them would.
+6. Estimates close in on the true field, and their errors say honestly how far off they may be.
+7. The same input and seed give the same answer, on any number of cores.
