@@ -1,0 +1,52 @@
+// Counts where the walks from one point ended.
+
+// A boundary is known by its position in the list that the region was made from.
+pub type Influence {
+  pub readonly boundary_count: Size,
+  pub readonly walks: Int = 0,
+  // Boundaries that no walk reached are left out, since there may be far more of them than walks.
+  pub readonly hits: Map<Int, Int> = Map(),
+  // The walks that reached the step limit before any boundary.
+  pub readonly abandoned: Int = 0,
+}
+  claim @hits.values().sum() + @abandoned == @walks
+  claim 0 <= @abandoned <= @walks
+  claim every boundary, count in @hits { 0 <= boundary < @boundary_count and count > 0 }
+
+internal type Ending = hit(Int) | abandoned
+
+internal fn Influence.empty(boundary_count: Size) -> Influence { Influence { boundary_count } }
+
+// Counts one more walk.
+internal fn Influence.record(edit self, ending: Ending) {
+  require if ending is :hit(boundary) { 0 <= boundary < @boundary_count }
+
+  claim @walks == old @walks + 1 and @boundary_count == old @boundary_count
+  claim @abandoned == old @abandoned + Int(ending is :abandoned)
+  claim every boundary: Int {
+    @hits_on(boundary) == (old self).hits_on(boundary) + Int(ending == :hit(boundary))
+  }
+
+  @walks += 1
+  match ending {
+    :hit(boundary) => @hits.increment(boundary)
+    :abandoned => @abandoned += 1
+  }
+}
+
+// Returns how many walks reached a boundary.
+pub fn Influence.finished(self) -> Int {
+  claim result == @hits.values().sum()
+
+  @walks - @abandoned
+}
+
+pub fn Influence.hits_on(self, boundary: Int) -> Int { @hits.get(boundary) else 0 }
+
+// Returns each boundary's fraction of the finished walks, which is how far the estimate moves when
+// that boundary's value moves by 1. If every walk was abandoned, the shares are all 0.
+pub fn Influence.shares(self) -> List<F64> {
+  var shares = List.filled(@boundary_count, 0.0)
+  for boundary, count in @hits { shares[boundary] = F64(count) / F64(@finished()) }
+  shares
+}
