@@ -43,10 +43,16 @@ pub fn Influence.finished(self) -> Int {
 
 pub fn Influence.hits_on(self, boundary: Int) -> Int { @hits.get(boundary) else 0 }
 
-// Returns each boundary's fraction of the finished walks, which is how far the estimate moves when
-// that boundary's value moves by 1. If every walk was abandoned, the shares are all 0.
+// Returns a boundary's fraction of the finished walks, which is how far the estimate moves when
+// that boundary's value moves by 1. It's 0 for a boundary that no walk reached.
+pub fn Influence.share(self, boundary: Int) -> F64 {
+  claim 0.0 <= result <= 1.0
+
+  count = @hits.get(boundary) else return 0.0
+  F64(count) / F64(@finished())
+}
+
+// Returns every boundary's share, in the boundaries' order.
 pub fn Influence.shares(self) -> List<F64> {
-  var shares = List.filled(@boundary_count, 0.0)
-  for boundary, count in @hits { shares[boundary] = F64(count) / F64(@finished()) }
-  shares
+  List.filled_by(@boundary_count, boundary => @share(boundary))
 }

@@ -4,5 +4,12 @@
 pub module
 
 import ./influence
+import ./values
 
 pub type Influence = influence.Influence
+
+pub type Values = values.Values
+pub type Estimate = values.Estimate
+pub type ValuesProblem = values.ValuesProblem
+pub type EstimateProblem = values.EstimateProblem
+pub type WrongCount = values.WrongCount
