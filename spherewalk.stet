@@ -3,8 +3,19 @@
 
 pub module
 
+import vectors
+import ./boundaries
 import ./influence
+import ./region
 import ./values
+
+pub type Point = boundaries.Point
+pub type Segment = boundaries.Segment
+pub type Kind = boundaries.Kind
+pub type Boundary = boundaries.Boundary
+
+pub type Region = region.Region
+pub type RegionProblem = region.RegionProblem
 
 pub type Influence = influence.Influence
 
@@ -13,3 +24,5 @@ pub type Estimate = values.Estimate
 pub type ValuesProblem = values.ValuesProblem
 pub type EstimateProblem = values.EstimateProblem
 pub type WrongCount = values.WrongCount
+
+pub fn point(x: F64, y: F64) -> Point { vectors.vec2(x, y) }

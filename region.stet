@@ -1,0 +1,111 @@
+// Checks a set of boundaries, and says which points they enclose.
+
+import vectors { vec2 }
+import ./boundaries { Boundary, Point, is_finite }
+import ./walls { Wall, Walls }
+
+pub type Region { pub readonly boundary_count: Size, internal frame: Frame, internal walls: Walls }
+
+pub type RegionProblem = no_outline | not_finite(Int) | no_length(Int) | open_outline(Point)
+
+RegionProblem is Shown {
+  fn text(self) -> Text {
+    match self {
+      :no_outline => "no boundary is part of an outline, so nothing is enclosed"
+      :not_finite(boundary) => "boundary {boundary} has a coordinate that isn't finite"
+      :no_length(boundary) => "boundary {boundary} has no length"
+      :open_outline(end) => "the outline has a loose end at ({end.x}, {end.y})"
+    }
+  }
+}
+
+pub fn Region.new(boundaries: [Boundary]) -> Region fails RegionProblem {
+  claim if succeeds { result.boundary_count == boundaries.size }
+
+  for at, boundary in boundaries {
+    if boundary.segments.any(segment => not (is_finite(segment.from) and is_finite(segment.to))) {
+      fail :not_finite(at)
+    }
+
+    // A true walk never hits a lone point, so its share would depend only on the tolerance.
+    if boundary.segments.all(segment => segment.from == segment.to) { fail :no_length(at) }
+  }
+
+  if boundaries.all(boundary => boundary.kind is :curve) { fail :no_outline }
+
+  // Walks would leak out through a gap, and there would be no inside.
+  if loose_ends(boundaries).first() is some(end) { fail :open_outline(end) }
+
+  frame = Frame.around(boundaries)
+  var walls = List<Wall>()
+  for at, boundary in boundaries {
+    for segment in boundary.segments {
+      if segment.from == segment.to { continue }
+      (from, to) = (frame.local(segment.from), frame.local(segment.to))
+      walls.push(Wall { from, to, boundary: at, kind: boundary.kind })
+    }
+  }
+
+  Region { boundary_count: boundaries.size, frame, walls: Walls(walls) }
+}
+
+// Whether a point is inside the outline and not in a hole. One on the outline counts as inside.
+pub fn Region.contains(self, point: Point) -> Bool {
+  local = @frame.local(point)
+
+  // Nothing this far out is near a wall. The test also turns away infinities and NaNs.
+  if not (local.x.abs() <= 1.0 and local.y.abs() <= 1.0) { return false }
+  @walls.encloses(local, @frame.slack)
+}
+
+// Returns the points at which an odd number of the outline's segments end.
+fn loose_ends(boundaries: [Boundary]) -> List<Point> {
+  var loose = Map<(u64, u64), Point>()
+  for boundary in boundaries {
+    if boundary.kind is :curve { continue }
+    for segment in boundary.segments {
+      for end in [segment.from, segment.to] {
+        key = ((end.x + 0.0).bits(), (end.y + 0.0).bits())  // Adding 0 turns -0 into 0.
+        if loose.swap_remove(key) is none { loose[key] = end }
+      }
+    }
+  }
+
+  loose.values()
+}
+
+// A region's own coordinates, in which the box around its boundaries is centered on the origin and
+// has a longer side of 1. So squared distances can't overflow, and a small region that's far from
+// the user's origin is walked as precisely as any other.
+internal data Frame {
+  center: Point,
+  // The longer side is `size` times `parts`, since it may be too large for one F64.
+  size: F64,
+  parts: F64,
+  // Distances below this, in the frame's units, may be just rounding in the user's coordinates.
+  slack: F64,
+}
+
+// The slack allows for some 45 roundings of the largest coordinate. It's limited so that a region
+// that's barely larger than that rounding doesn't take in the points around it.
+const slack_per_magnitude = 1e-14
+const max_slack = 1e-6
+
+fn Frame.around(boundaries: [Boundary]) -> Frame {
+  var low = vec2(F64.max_value(), F64.max_value()), high = -low
+  for boundary in boundaries {
+    for segment in boundary.segments {
+      low = low.min(segment.from).min(segment.to)
+      high = high.max(segment.from).max(segment.to)
+    }
+  }
+
+  parts = if is_finite(high - low) { 1.0 } else { 2.0 }
+  sides = high / parts - low / parts
+  size = max(sides.x, sides.y)
+  reach = low.abs().max(high.abs())
+  slack = min(max(reach.x, reach.y) / parts / size * slack_per_magnitude, max_slack)
+  Frame { center: low + sides * (parts / 2.0), size, parts, slack }
+}
+
+internal fn Frame.local(self, point: Point) -> Point { (point - @center) / @size / @parts }

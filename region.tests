@@ -1,0 +1,92 @@
+import ./shapes { at, circle, ring, square }
+
+test "a square contains its inside, sides and corners, and nothing else" {
+  (x, y) = (each(-0.5, -1e-9, 0.0, 0.3, 1.0, 1.000000001), each(-1e-9, 0.0, 0.5, 1.0, 1.2))
+  expect Region(square()).contains(at(x, y)) == (0.0 <= x <= 1.0 and 0.0 <= y <= 1.0)
+}
+
+test "a hole is outside, and an island in it is inside" {
+  region = Region([ring(circle(3.0, 40)), ring(circle(2.0, 40)), ring(circle(1.0, 40))])
+  expect [0.5, 1.5, 2.5, 3.5].map(x => region.contains(at(x, 0.0))) == [true, false, true, false]
+}
+
+test "a curve encloses nothing, even if it's closed or outside" {
+  closed = Boundary.curve([at(0.2, 0.2), at(0.8, 0.2), at(0.5, 0.8), at(0.2, 0.2)])
+  region = Region(square() + [closed, Boundary.curve([at(0.5, 0.9), at(2.0, 0.9)])])
+  expect region.contains(at(0.5, 0.4)) and region.contains(at(0.1, 0.4))
+  expect not region.contains(at(1.5, 0.9))
+}
+
+test "a point that isn't finite is outside" {
+  odd = each(F64.nan(), F64.infinity(), -F64.infinity())
+  expect not Region(square()).contains(each(at(odd, 0.5), at(0.5, odd)))
+}
+
+test "size and position make no difference" {
+  (low, high) = each(
+    (0.0, 1e-300),
+    (0.0, 4e-323),
+    (-1e300, 1e300),
+    (-1.2e308, 1.2e308),
+    (5e6, 5e6 + 0.001),
+    (1e15, 1e15 + 8.0),
+  )
+
+  region = Region(square(low, high))
+  quarter = high / 4.0 - low / 4.0
+  expect region.contains(at(low + quarter, high - quarter)) and region.contains(at(low, high))
+  expect not region.contains(at(low - quarter / 2.0, low + quarter))
+}
+
+test "a point that's rounded off a slanted side is still on it" (step: u8) {
+  (a, b) = (at(1000.1, 2000.7), at(1000.9, 2001.3))
+  region = Region([ring([a, b, at(1000.0, 2002.0)])])
+  expect region.contains(a + (b - a) * (F64(step) / 255.0))
+}
+
+test "boundaries that don't make a region are refused" {
+  expect Region([]) fails :no_outline
+  expect Region([Boundary.curve([at(0.0, 0.0), at(1.0, 0.0)])]) fails :no_outline
+  expect Region(square()[..3]) fails :open_outline(_)
+  expect Region(square() + [Boundary.curve([])]) fails :no_length(4)
+  expect Region(square() + [Boundary.curve([at(0.5, 0.5), at(0.5, 0.5)])]) fails :no_length(4)
+  expect Region(square() + [Boundary.curve([at(0.5, 0.5), at(F64.nan(), 0.5)])]) fails :not_finite(
+    4
+  )
+}
+
+test "an outline may repeat a corner, and close at minus zero" {
+  corners = [at(0.0, 0.0), at(1.0, 0.0), at(1.0, 0.0), at(0.0, 1.0), at(-0.0, -0.0)]
+  expect Region([Boundary.outline(corners)]).contains(at(0.2, 0.2))
+}
+
+// On so small a grid, sides often overlap and cross, and the ray often passes through corners.
+type Cell = Int where 0 <= it <= 6
+type Spot = (Cell, Cell)
+
+// This uses exact integers, and another ray, which is too steep to pass through a point of the
+// grid.
+fn is_enclosed(corners: [Spot], spot: Spot) -> Bool {
+  var crossings = 0
+  for i, corner in corners {
+    next = corners[(i + 1) % corners.size]
+    (ax, ay) = (corner.0 - spot.0, corner.1 - spot.1)
+    (bx, by) = (next.0 - spot.0, next.1 - spot.1)
+    turn = ax * by - ay * bx
+    if turn == 0 and ax * bx + ay * by <= 0 { return true }
+    (is_a_left, is_b_left) = (ay > 100 * ax, by > 100 * bx)
+    if is_a_left != is_b_left and (turn > 0) == is_b_left { crossings += 1 }
+  }
+
+  crossings % 2 == 1
+}
+
+test "any polygon contains just the points that exact arithmetic says" (more: List<Spot>) {
+  corners: List<Spot> = [(1, 1), (4, 2)] + more
+  region = Region([ring(corners.map(corner => at(F64(corner.0), F64(corner.1))))])
+  for x in 0..=6 {
+    for y in 0..=6 {
+      expect region.contains(at(F64(x), F64(y))) == is_enclosed(corners, (x, y))
+    }
+  }
+}
