@@ -1,10 +1,15 @@
 // Checks a set of boundaries, and says which points they enclose.
 
+part walks
+
+import math { tau }
+import random { Rng }
 import vectors { vec2 }
 import ./boundaries { Boundary, Point, is_finite }
+import ./influence { Ending, Influence }
 import ./walls { Wall, Walls }
 
-pub type Region { pub readonly boundary_count: Size, internal frame: Frame, internal walls: Walls }
+pub type Region { pub readonly boundary_count: Size, frame: Frame, walls: Walls }
 
 pub type RegionProblem = no_outline | not_finite(Int) | no_length(Int) | open_outline(Point)
 
@@ -77,7 +82,7 @@ fn loose_ends(boundaries: [Boundary]) -> List<Point> {
 // A region's own coordinates, in which the box around its boundaries is centered on the origin and
 // has a longer side of 1. So squared distances can't overflow, and a small region that's far from
 // the user's origin is walked as precisely as any other.
-internal data Frame {
+data Frame {
   center: Point,
   // The longer side is `size` times `parts`, since it may be too large for one F64.
   size: F64,
@@ -108,4 +113,4 @@ fn Frame.around(boundaries: [Boundary]) -> Frame {
   Frame { center: low + sides * (parts / 2.0), size, parts, slack }
 }
 
-internal fn Frame.local(self, point: Point) -> Point { (point - @center) / @size / @parts }
+fn Frame.local(self, point: Point) -> Point { (point - @center) / @size / @parts }

@@ -17,6 +17,10 @@ pub type Boundary = boundaries.Boundary
 pub type Region = region.Region
 pub type RegionProblem = region.RegionProblem
 
+pub type Options = region.Options
+pub type Count = region.Count
+pub type Tolerance = region.Tolerance
+pub type Outside = region.Outside
 pub type Influence = influence.Influence
 
 pub type Values = values.Values

@@ -1,0 +1,72 @@
+// The walk-on-spheres method. A walk jumps to a random spot on the largest circle that fits, again
+// and again, until it's next to a boundary.
+
+part of region
+
+pub type Count = Int where it >= 1
+pub type Tolerance = F64 where 0.0 < it < 1.0
+
+pub data Options {
+  // The walks from each point. Four times as many halve the error.
+  walks: Count = 10_000,
+  // A walk is abandoned if this many jumps haven't brought it to a boundary.
+  max_steps: Count = 1000,
+  // How near a boundary a walk has to come, as a fraction of the longer side of the box around all
+  // the boundaries. Keep it well below the smallest gap that matters.
+  tolerance: Tolerance = 1e-6,
+  seed: Int = 0,
+}
+
+pub data Outside { point: Point }
+
+Outside is Shown {
+  fn text(self) -> Text { "({@point.x}, {@point.y}) is outside the region" }
+}
+
+// Walks from a point, and counts where the walks end.
+pub fn Region.walk(self, point: Point, options: Options = Options {}) -> Influence fails Outside {
+  claim fails == not @contains(point)
+  claim if succeeds {
+    result.hits.values().sum() + result.abandoned == options.walks
+  }
+
+  claim if succeeds { result.boundary_count == @boundary_count }
+
+  if not @contains(point) { fail Outside { point } }
+
+  start = @frame.local(point)
+  var rng = random.new(seed_at(point, options.seed))
+  var influence = Influence.empty(@boundary_count)
+  for _ in 0..options.walks { influence.record(@walk_once(start, options, edit rng)) }
+  influence
+}
+
+fn Region.walk_once(self, start: Point, options: Options, edit rng: Rng) -> Ending {
+  // A start may be outside by as much as the slack. A walk that jumped from there could get away.
+  reach = max(options.tolerance, 2.0 * @frame.slack)
+
+  var position = start, nearest = @walls.nearest(start)
+  for _ in 0..options.max_steps {
+    if nearest.distance <= reach { break }
+    position += random_direction(edit rng) * nearest.distance
+    nearest = @walls.nearest(position)
+  }
+
+  if nearest.distance <= reach { :hit(nearest.boundary) } else { :abandoned }
+}
+
+fn random_direction(edit rng: Rng) -> Point {
+  angle = tau * rng.float()
+  vec2(angle.cos(), angle.sin())
+}
+
+// Gives each point its own random numbers, so that the errors at different points are independent.
+fn seed_at(point: Point, seed: Int) -> i128 {
+  var mixed = u64.wrap(seed)
+  for coordinate in [point.x, point.y] {
+    var rng = random.new(mixed)
+    mixed = rng.next() ^ (coordinate + 0.0).bits()  // Adding 0 turns -0 into 0.
+  }
+
+  mixed
+}

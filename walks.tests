@@ -1,0 +1,69 @@
+import math { pi }
+import ./boundaries { Boundary }
+import ./shapes { at, circle, ring, sides_of, square }
+
+// Whether a share is within four standard deviations of the true chance.
+fn is_near(influence: Influence, boundary: Int, chance: F64) -> Bool {
+  deviation = (chance * (1.0 - chance) / F64(influence.walks)).sqrt()
+  (influence.share(boundary) - chance).abs() <= 4.0 * deviation
+}
+
+test "a square's top side has the share that its Fourier series gives" {
+  point = each(at(0.5, 0.5), at(0.25, 0.75), at(0.9, 0.2))
+  var chance = 0.0
+  for n in 1..100 by 2 {
+    k = pi * F64(n)
+    chance += 4.0 / k * (k * point.x).sin() * (k * point.y).sinh() / k.sinh()
+  }
+
+  influence = Region(square()).walk(point)
+  expect influence.abandoned == 0 and is_near(influence, 2, chance)
+}
+
+test "between two circles, the field follows the logarithm of the radius" {
+  region = Region([ring(circle(1.0, 64)), ring(circle(4.0, 64))])
+  influence = region.walk(at(0.0, 1.5), Options { walks: 4000 })
+  expect is_near(influence, 1, (1.5).ln() / (4.0).ln())
+}
+
+test "a curve takes the walks from both of its sides, and lets none through" {
+  region = Region(square() + [Boundary.curve([at(0.5, 0.0), at(0.5, 1.0)])])
+  (left, right) = (region.walk(at(0.4, 0.5)), region.walk(at(0.6, 0.5)))
+  expect left.hits_on(1) == 0 and right.hits_on(3) == 0
+  expect left.share(4) > 0.7 and right.share(4) > 0.7
+}
+
+test "a point outside is refused" {
+  point = each(at(1.001, 0.5), at(-3.0, 7.0), at(F64.nan(), 0.5))
+  expect Region(square()).walk(point) fails Outside { .. }
+}
+
+test "every walk from a point on a boundary hits that boundary" {
+  options = Options { walks: 50, tolerance: each(1e-6, 1e-300) }
+  point = each(at(1.0, 0.3), at((1.0).nextafter(2.0), 0.3))
+  expect Region(square()).walk(point, options).hits_on(1) == 50
+}
+
+test "walks that reach the step limit are abandoned, and one that arrives on its last step isn't" {
+  // One jump from the center ends within 0.05 of a side if it's within acos(0.9) of an axis.
+  options = Options { max_steps: 1, tolerance: 0.05 }
+  influence = Region(square()).walk(at(0.5, 0.5), options)
+  expect (F64(influence.finished()) / 10_000.0 - 4.0 * (0.9).acos() / pi).abs() <= 0.02
+  expect influence.finished() + influence.abandoned == 10_000
+}
+
+test "a seed repeats its answer, and another seed or point has other luck" {
+  region = Region(sides_of(circle(1.0, 12)))
+  options = Options { walks: 300 }
+  first = region.walk(at(0.0, 0.0), options)
+  expect first.shares() == region.walk(at(-0.0, 0.0), options).shares()
+  expect first.shares() != region.walk(at(0.0, 0.0), Options { ..options, seed: -1 }).shares()
+  expect first.shares() != region.walk(at(1e-300, 0.0), options).shares()
+}
+
+test "the shares don't depend on the region's size or position" {
+  (low, high) = each((0.0, 1e-300), (-1.2e308, 1.2e308), (5e6, 5e6 + 0.001))
+  middle = low / 2.0 + high / 2.0
+  influence = Region(square(low, high)).walk(at(middle, middle), Options { walks: 4000 })
+  expect influence.abandoned == 0 and is_near(influence, 0, 0.25) and is_near(influence, 1, 0.25)
+}
