@@ -27,6 +27,12 @@ ValuesProblem is Shown {
 pub data Estimate {
   // The mean of the values that the finished walks found.
   value: F64,
+  // The usual measure of the value's noise. It knows only what the finished walks found, so it's 0
+  // if they all found the same. It's infinite if only one walk finished.
+  standard_error: F64,
+  // The true value is within this of `value` at least 95 times in 100, apart from the tolerance's
+  // effect. Unlike the standard error, it allows for abandoned walks and for boundaries never hit.
+  margin: F64,
   finished: Int,
   abandoned: Int,
 }
@@ -79,11 +85,16 @@ pub fn Values.estimate(self, influence: Influence) -> Estimate fails EstimatePro
 
   if influence.finished() == 0 { fail :all_abandoned }
 
-  Estimate {
-    value: @mean(influence),
-    finished: influence.finished(),
-    abandoned: influence.abandoned,
+  (value, finished) = (@mean(influence), influence.finished())
+  half_spread = @half_spread(influence, value)
+  standard_error = if finished == 1 {
+    F64.infinity()
+  } else {
+    half_spread / F64(finished - 1).sqrt() * 2.0
   }
+
+  margin = @half_margin(influence, value, half_spread) * 2.0
+  Estimate { value, standard_error, margin, finished, abandoned: influence.abandoned }
 }
 
 fn Values.mean(self, influence: Influence) -> F64 {
@@ -100,4 +111,34 @@ fn Values.mean(self, influence: Influence) -> F64 {
 
   // The exact mean is in this range, but rounding can take the sum just past either end of it.
   sum.clamp(@lowest, @highest)
+}
+
+// Returns half the standard deviation of the values that the walks found. Errors are worked out in
+// halves, and added by hypot, because a difference of two values or its square could overflow.
+fn Values.half_spread(self, influence: Influence, mean: F64) -> F64 {
+  require @items.size == influence.boundary_count
+
+  var spread = 0.0
+  for boundary, _ in influence.hits {
+    spread = spread.hypot(influence.share(boundary).sqrt() * (@items[boundary] / 2.0 - mean / 2.0))
+  }
+
+  spread
+}
+
+// The chance that the true value is outside the margin is at most this.
+const margin_risk = 0.05
+
+// This is the empirical Bernstein bound (Maurer and Pontil, 2009, theorem 4), taken on both sides.
+// It's applied to all the walks, as if each abandoned one had gone on to the worst possible value.
+fn Values.half_margin(self, influence: Influence, mean: F64, half_spread: F64) -> F64 {
+  // The true value is in the range too, so it can't be further off than this.
+  worst = max(@highest / 2.0 - mean / 2.0, mean / 2.0 - @lowest / 2.0)
+  if influence.walks == 1 { return worst }
+
+  lost = F64(influence.abandoned) / F64(influence.walks)
+  spread = (half_spread * (1.0 - lost).sqrt()).hypot(worst * lost.sqrt())
+  rate = (4.0 / margin_risk).ln() / F64(influence.walks - 1)
+  range = @highest / 2.0 - @lowest / 2.0
+  min(worst * lost + spread * (2.0 * rate).sqrt() + range * (rate * 7.0 / 3.0), worst)
 }

@@ -42,5 +42,38 @@ test "an estimate matches a plain mean of each walk's value" (pairs: [(u8, i16);
 
 test "the largest values don't overflow" {
   values = Values([F64.max_value(), F64.min_value()])
-  expect values.estimate(influence_of([500, 500])).value == 0.0
+  estimate = values.estimate(influence_of([500, 500]))
+  expect estimate.value == 0.0
+  expect (estimate.standard_error / F64.max_value() - 1.0 / (999.0).sqrt()).abs() <= 1e-12
+  expect estimate.standard_error < estimate.margin < F64.max_value()
+}
+
+test "the standard error is the sample's deviation over the root of its size" {
+  // The finished walks found 100, 20, 20 and 20, whose sample deviation is 40.
+  estimate = Values([100.0, 20.0, 1e300]).estimate(influence_of([1, 3, 0], abandoned: 2))
+  expect (estimate.standard_error - 20.0).abs() <= 1e-12
+}
+
+test "one finished walk says nothing about the error" {
+  estimate = Values([0.0, 10.0, 3.0]).estimate(influence_of([0, 0, 1], abandoned: each(0, 5)))
+  expect estimate.standard_error == F64.infinity() and estimate.margin == 7.0
+}
+
+test "the margin has the value that the formula gives by hand" {
+  // The mean is 25, the worst miss is 75, and the squares add up to 800 * 1875 + 200 * 75^2.
+  estimate = Values([0.0, 100.0]).estimate(influence_of([600, 200], abandoned: 200))
+  noise = (2.0 * (2_625_000.0 / 999.0) * (80.0).ln() / 1000.0).sqrt()
+  expect (estimate.margin - (15.0 + noise + 700.0 * (80.0).ln() / 2997.0)).abs() <= 1e-10
+}
+
+test "the margin allows for a boundary that no walk happened to hit" {
+  // With a true share of 0.3%, all 1000 walks miss the hot boundary about once in 20 tries.
+  estimate = Values([0.0, 100.0]).estimate(influence_of([1000, 0]))
+  expect estimate.standard_error == 0.0 and 0.3 < estimate.margin < 1.1
+}
+
+test "errors are never negative or NaN" (items: [F64; 3], hits: [u8; 3], abandoned: u8) {
+  values = Values(items) catch :not_finite(_) { return }
+  estimate = values.estimate(influence_of([Int(hits[0]) + 1, hits[1], hits[2]], abandoned))
+  expect estimate.standard_error >= 0.0 and estimate.margin >= 0.0
 }

@@ -1,0 +1,62 @@
+// Uses the package as another program would, on fields whose true values are known.
+
+import spherewalk { Boundary, Options, Region, Values, point }
+
+// A unit square, whose top side is the second boundary. By symmetry, its share at the center is
+// 1/4.
+fn plate() -> Region {
+  (a, b, c, d) = (point(0.0, 1.0), point(0.0, 0.0), point(1.0, 0.0), point(1.0, 1.0))
+  Region([Boundary.outline([a, b, c, d]), Boundary.outline([d, a])])
+}
+
+test "over many seeds, the misses are as large as the errors say" {
+  (region, values) = (plate(), Values([0.0, 100.0]))
+  var squares = 0.0, outside_margin = 0
+  for seed in 0..200 {
+    estimate = values.estimate(region.walk(point(0.5, 0.5), Options { walks: 200, seed }))
+    miss = estimate.value - 25.0
+    squares += (miss / estimate.standard_error).powi(2)
+    if miss.abs() > estimate.margin { outside_margin += 1 }
+  }
+
+  expect 0.7 < squares / 200.0 < 1.4
+  expect outside_margin <= 10
+}
+
+test "the margin covers the bias from a step limit that's far too low" {
+  (region, values) = (plate(), Values([0.0, 100.0]))
+  spot = point(0.5, 0.9)
+  truth = 80.17  // This is from the square's Fourier series.
+  estimate = values.estimate(region.walk(spot, Options { max_steps: 6 }))
+  expect estimate.abandoned > 5000
+  expect 4.0 * estimate.standard_error < (estimate.value - truth).abs() < estimate.margin
+}
+
+test "one set of walks gives any field, in a shape with a notch" {
+  // An L, cut into short boundaries. Each takes the field's value at its middle.
+  corners =
+    [(0, 0), (2, 0), (2, 1), (1, 1), (1, 2), (0, 2), (0, 0)].map(((x, y)) => point(F64(x), F64(y)))
+  var points = copy corners[..1]
+  for i in 1..corners.size {
+    for k in 1..=32 { points.push(corners[i - 1].mix(corners[i], F64(k) / 32.0)) }
+  }
+
+  region = Region(List.filled_by(points.size - 1, i => Boundary.outline(points[i..i + 2])))
+  middles = List.filled_by(points.size - 1, i => points[i].mix(points[i + 1], 0.5))
+  spot = point(0.8, 1.2)
+  influence = region.walk(spot, Options { walks: 4000 })
+  for field in 0..3 {
+    estimate = Values(middles.map(p => harmonic(field, p.x, p.y))).estimate(influence)
+    expect (estimate.value - harmonic(field, spot.x, spot.y)).abs() < 4.0 * estimate.standard_error
+    expect estimate.standard_error < 0.03
+  }
+}
+
+// Each of these obeys Laplace's equation.
+fn harmonic(field: Int, x: F64, y: F64) -> F64 {
+  match field {
+    0 => x - 2.0 * y
+    1 => x * x - y * y
+    else => x.exp() * y.sin()
+  }
+}
