@@ -34,6 +34,35 @@ internal fn Influence.record(edit self, ending: Ending) {
   }
 }
 
+// Counts some further walks from the same point.
+internal fn Influence.add(edit self, other: Influence) {
+  require other.boundary_count == @boundary_count
+
+  claim @walks == old @walks + other.walks and @boundary_count == old @boundary_count
+  claim @abandoned == old @abandoned + other.abandoned
+  claim every boundary: Int {
+    @hits_on(boundary) == (old self).hits_on(boundary) + other.hits_on(boundary)
+  }
+
+  @walks += other.walks
+  @abandoned += other.abandoned
+  entries = other.hits.entry_list()
+  for at, entry in entries {
+    invariant @hits.values().sum() == (old @hits).values().sum() + other.hits.values()[..at].sum()
+    invariant every boundary: Int {
+      (@hits.get(boundary) else 0)
+        == (old self).hits_on(boundary)
+          + if entries[..at].any(done => done.key == boundary) {
+            other.hits_on(boundary)
+          } else {
+            0
+          }
+    }
+
+    @hits.get_or_insert(entry.key, 0) += entry.value
+  }
+}
+
 // Returns how many walks reached a boundary.
 pub fn Influence.finished(self) -> Int {
   claim result == @hits.values().sum()

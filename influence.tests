@@ -31,3 +31,9 @@ test "shares are fractions of the walks that finished" {
 test "no boundary has a share if no walk finished" {
   expect recorded([:abandon]).shares() == [0.0, 0.0, 0.0, 0.0]
 }
+
+test "walks may be counted in two parts" (first: List<Step>, second: List<Step>) {
+  var joined = recorded(first)
+  joined.add(recorded(second))
+  expect joined == recorded(first + second)
+}

@@ -3,6 +3,7 @@
 part walks
 
 import math { tau }
+import parallel
 import random { Rng }
 import vectors { vec2 }
 import ./boundaries { Boundary, Point, is_finite }

@@ -23,6 +23,11 @@ Outside is Shown {
   fn text(self) -> Text { "({@point.x}, {@point.y}) is outside the region" }
 }
 
+// A point's walks are split into batches for the cores to share. The split depends only on the
+// number of walks, so the answer is the same on any machine.
+const min_batch_size = 256
+const max_batches = 64
+
 // Walks from a point, and counts where the walks end.
 pub fn Region.walk(self, point: Point, options: Options = Options {}) -> Influence fails Outside {
   claim fails == not @contains(point)
@@ -33,11 +38,53 @@ pub fn Region.walk(self, point: Point, options: Options = Options {}) -> Influen
   claim if succeeds { result.boundary_count == @boundary_count }
 
   if not @contains(point) { fail Outside { point } }
+  @walk_inside(point, options)
+}
 
-  start = @frame.local(point)
-  var rng = random.new(seed_at(point, options.seed))
+// Gives what `walk` would for each point. If any are outside, it names the first and walks from
+// none.
+pub fn Region.walk_all(self, points: [Point], options: Options = Options {}) -> List<Influence>
+    fails Outside {
+  claim fails == points.any(point => not @contains(point))
+  claim if succeeds {
+    result.size == points.size and every influence in result {
+      influence.hits.values().sum() + influence.abandoned == options.walks
+        and influence.boundary_count == @boundary_count
+    }
+  }
+
+  if points.first_where(point => not @contains(point)) is some(point) { fail Outside { point } }
+  parallel.map(points, point => @walk_inside(point, options))
+}
+
+fn Region.walk_inside(self, point: Point, options: Options) -> Influence {
+  claim result.walks == options.walks and result.boundary_count == @boundary_count
+
+  (start, seed) = (@frame.local(point), seed_at(point, options.seed))
+  count = (options.walks / min_batch_size).clamp(1, max_batches)
+  (size, spare) = (options.walks / count, options.walks % count)
+  batches = parallel.filled_by(count, at => {
+    var rng = random.stream(seed, at)
+    @walk_batch(start, size + Int(at < spare), options, edit rng)
+  })
+
   var influence = Influence.empty(@boundary_count)
-  for _ in 0..options.walks { influence.record(@walk_once(start, options, edit rng)) }
+  for at, batch in batches {
+    invariant influence.walks == at * size + min(at, spare)
+
+    influence.add(batch)
+  }
+
+  influence
+}
+
+fn Region.walk_batch(self, start: Point, walks: Int, options: Options, edit rng: Rng) -> Influence {
+  require walks >= 0
+
+  claim result.walks == walks and result.boundary_count == @boundary_count
+
+  var influence = Influence.empty(@boundary_count)
+  for _ in 0..walks { influence.record(@walk_once(start, options, edit rng)) }
   influence
 }
 

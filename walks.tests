@@ -67,3 +67,31 @@ test "the shares don't depend on the region's size or position" {
   influence = Region(square(low, high)).walk(at(middle, middle), Options { walks: 4000 })
   expect influence.abandoned == 0 and is_near(influence, 0, 0.25) and is_near(influence, 1, 0.25)
 }
+
+test "every walk is made, however they split into batches" {
+  walks = each(1, 255, 256, 511, 513, 16_383, 16_384, 16_447)
+  influence = Region(square()).walk(at(0.3, 0.5), Options { walks, max_steps: 2, tolerance: 0.05 })
+  expect influence.walks == walks and influence.hits.values().sum() + influence.abandoned == walks
+}
+
+test "batches don't repeat each other's walks" {
+  influence = Region(sides_of(circle(1.0, 30))).walk(at(0.0, 0.0), Options { walks: 512 })
+  expect influence.hits.any((_, count) => count % 2 == 1)
+}
+
+test "a point gets the same answer alone as among others" {
+  region = Region(square())
+  points = [at(0.5, 0.5), at(0.1, 0.7), at(1.0, 1.0), at(0.5, 0.5)]
+  options = Options { walks: 600, seed: 9 }
+  expect region.walk_all(points, options) == points.map(point => region.walk(point, options))
+  expect region.walk_all([]).is_empty()
+}
+
+test "a list of points is refused for the first that's outside" {
+  _ = Region(square()).walk_all([at(0.5, 0.5), at(2.0, 0.5), at(3.0, 0.5)]) catch outside {
+    expect "{outside}" == "(2, 0.5) is outside the region"
+    return
+  }
+
+  expect false
+}
