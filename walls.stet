@@ -1,30 +1,120 @@
 // The geometry that a walk needs: which wall is nearest, and whether a point is enclosed.
 
+import vectors { vec2 }
 import ./boundaries { Kind, Point }
+import ./boxes { Boxes, Rectangle, lanes }
 
 // A boundary's segment, in the region's own coordinates.
 internal data Wall { from: Point, to: Point, boundary: Size, kind: Kind }
 
 internal data Nearest { distance: F64, boundary: Size }
 
-internal type Walls { all: List<Wall> }
+// The walls are kept in a tree of boxes, so that a search looks at few of them. The root is last.
+internal type Walls { all: List<Wall>, nodes: List<Node> }
+
+type Node { boxes: Boxes, children: [Child; lanes] }
+
+// A case holds a position in `all` or in `nodes`.
+type Child = nothing | wall(Size) | node(Size)
 
 internal fn Walls.new(take all: List<Wall>) -> Walls {
   require not all.is_empty()
 
-  Walls { all }
+  var walls = Walls { all, nodes: [] }
+  _ = walls.add_node(0, walls.all.size)
+  walls
 }
 
+// Adds the nodes for a range of the walls, which it reorders, and returns the top one's position.
+fn Walls.add_node(edit self, start: Size, end: Size) -> Size {
+  require start < end <= @all.size
+
+  // Every child but the last is a full tree, so that few lanes go to waste.
+  var child_size = 1
+  while child_size * lanes < end - start { child_size *= lanes }
+
+  sort_along_spread(edit @all[start..end])
+  middle = start + 2 * child_size
+  if middle < end {
+    sort_along_spread(edit @all[start..middle])
+    sort_along_spread(edit @all[middle..end])
+  }
+
+  var node = Node { boxes: Boxes(), children: [:nothing; lanes] }
+  for lane in 0..(end - start).ceil_div(child_size) {
+    first = start + lane * child_size
+    last = min(first + child_size, end)
+    if last - first == 1 {
+      node.boxes.set(lane, Rectangle.of_segment(@all[first].from, @all[first].to))
+      node.children[lane] = :wall(first)
+    } else {
+      node.boxes.set(lane, Rectangle.around(ends_of(@all[first..last])))
+      node.children[lane] = :node(@add_node(first, last))
+    }
+  }
+
+  @nodes.push(node)
+  @nodes.size - 1
+}
+
+// Sorts walls by their middles, in x or in y, whichever varies more.
+fn sort_along_spread(edit walls: [Wall]) {
+  var low = vec2(F64.infinity(), F64.infinity()), high = -low
+  for wall in walls {
+    low = low.min(wall.middle())
+    high = high.max(wall.middle())
+  }
+
+  is_wide = high.x - low.x >= high.y - low.y
+  walls.sort_by(wall => if is_wide { wall.middle().x } else { wall.middle().y })
+}
+
+fn ends_of(walls: [Wall]) -> List<Point> {
+  List.filled_by(2 * walls.size, i => if i % 2 == 0 { walls[i / 2].from } else { walls[i / 2].to })
+}
+
+// The best that a search has found so far.
+data Found { squared_distance: F64, wall: Size }
+
 internal fn Walls.nearest(self, point: Point) -> Nearest {
-  wall = @all.min_by(wall => wall.distance_to(point)) else panic("there's at least one wall")
-  Nearest { distance: wall.distance_to(point), boundary: wall.boundary }
+  var found = Found { squared_distance: F64.infinity(), wall: 0 }
+  @search(@nodes.size - 1, point, edit found)
+  Nearest { distance: found.squared_distance.sqrt(), boundary: @all[found.wall].boundary }
+}
+
+// Visits a node's children, nearest first, until the rest are too far away to matter.
+simd fn Walls.search(self, at: Size, point: Point, edit found: Found) {
+  node = @nodes[at]
+  var squares = node.boxes.squared_distances(point)
+  for _ in 0..lanes {
+    lane = lane_of_least(squares)
+    if squares[lane] >= found.squared_distance { return }
+    match node.children[lane] {
+      :nothing => return
+      :node(child) => @search(child, point, edit found)
+      :wall(wall) => {
+        found = Found { squared_distance: squares[lane], wall }
+        return
+      }
+    }
+
+    squares[lane] = F64.infinity()
+  }
+}
+
+// This has no branches, since they would be mispredicted about half the time.
+inline fn lane_of_least(values: [F64; lanes]) -> Int {
+  low = Int(values[1] < values[0])
+  high = 2 + Int(values[3] < values[2])
+  low + (high - low) * Int(values[high] < values[low])
 }
 
 // Whether the point is within `slack` of the outline, or a ray from it crosses the outline an odd
 // number of times.
 internal fn Walls.encloses(self, point: Point, slack: F64) -> Bool {
   var is_inside = false
-  for wall in @all {
+  for index in @level_with(point.y, 2.0 * slack) {  // The second slack covers the boxes' rounding.
+    wall = @all[index]
     if wall.kind is :curve { continue }
     if wall.distance_to(point) <= slack { return true }
     if wall.crosses_ray_from(point) { is_inside = not is_inside }
@@ -32,6 +122,27 @@ internal fn Walls.encloses(self, point: Point, slack: F64) -> Bool {
 
   is_inside
 }
+
+// Returns the positions of the walls that come within `slack` of the level line at y.
+fn Walls.level_with(self, y: F64, slack: F64) -> List<Size> {
+  var found = List<Size>()
+  @gather_level(@nodes.size - 1, y, slack, edit found)
+  found
+}
+
+fn Walls.gather_level(self, at: Size, y: F64, slack: F64, edit found: List<Size>) {
+  node = @nodes[at]
+  for lane in 0..lanes {
+    if not node.boxes.reaches_level(lane, y, slack) { continue }
+    match node.children[lane] {
+      :nothing => {}
+      :node(child) => @gather_level(child, y, slack, edit found)
+      :wall(wall) => found.push(wall)
+    }
+  }
+}
+
+fn Wall.middle(self) -> Point { (@from + @to) * 0.5 }
 
 fn Wall.distance_to(self, point: Point) -> F64 {
   along = @to - @from

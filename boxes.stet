@@ -1,0 +1,102 @@
+// Boxes at any angle, stored four together so that a point is measured against them all at once.
+//
+// A slanted box hugs a run of a smooth curve far more closely than an upright one, and a single
+// segment is just a box with no width.
+
+import vectors { vec2 }
+import ./boundaries { Point }
+
+internal const lanes = 4
+
+// `axis` is a unit vector. `half` is half the box's size along that axis and across it.
+internal data Rectangle { center: Point, axis: Point, half: Point }
+
+// Returns a small box around the points: the upright one or the one that follows their trend.
+internal fn Rectangle.around(points: [Point]) -> Rectangle {
+  require not points.is_empty()
+
+  upright = Rectangle.along(vec2(1.0, 0.0), points)
+  slanted = Rectangle.along(trend(points), points)
+  if slanted.half.x * slanted.half.y < upright.half.x * upright.half.y { slanted } else { upright }
+}
+
+internal fn Rectangle.of_segment(from: Point, to: Point) -> Rectangle {
+  along = to - from
+
+  // Dividing by the length wouldn't give a unit vector if the length were tiny or 0.
+  axis = direction_at(along.y.atan2(along.x))
+  Rectangle { center: (from + to) * 0.5, axis, half: vec2(along.length() * 0.5, 0.0) }
+}
+
+fn Rectangle.along(axis: Point, points: [Point]) -> Rectangle {
+  var low = vec2(F64.infinity(), F64.infinity()), high = -low
+  for point in points {
+    turned = vec2(axis.dot(point), axis.cross(point))
+    low = low.min(turned)
+    high = high.max(turned)
+  }
+
+  middle = (low + high) * 0.5
+  center = axis * middle.x + vec2(-axis.y, axis.x) * middle.y
+  Rectangle { center, axis, half: (high - low) * 0.5 }
+}
+
+// Returns the direction in which the points are most spread out.
+fn trend(points: [Point]) -> Point {
+  var mean = vec2(0.0, 0.0)
+  for point in points { mean += point }
+  mean = mean / F64(points.size)
+
+  var wider = 0.0, slant = 0.0
+  for point in points {
+    offset = point - mean
+    wider += offset.x * offset.x - offset.y * offset.y
+    slant += 2.0 * offset.x * offset.y
+  }
+
+  direction_at(slant.atan2(wider) * 0.5)
+}
+
+internal fn direction_at(angle: F64) -> Point { vec2(angle.cos(), angle.sin()) }
+
+// A lane that hasn't been set is infinitely far from every point.
+internal type Boxes {
+  center_x: [F64; lanes] = [0.0; lanes],
+  center_y: [F64; lanes] = [0.0; lanes],
+  axis_x: [F64; lanes] = [1.0; lanes],
+  axis_y: [F64; lanes] = [0.0; lanes],
+  half_along: [F64; lanes] = [0.0; lanes],
+  half_across: [F64; lanes] = [-F64.infinity(); lanes],
+}
+
+internal fn Boxes.new() -> Boxes { Boxes {} }
+
+internal fn Boxes.set(edit self, lane: Int, box: Rectangle) {
+  require 0 <= lane < lanes
+
+  (@center_x[lane], @center_y[lane]) = (box.center.x, box.center.y)
+  (@axis_x[lane], @axis_y[lane]) = (box.axis.x, box.axis.y)
+  (@half_along[lane], @half_across[lane]) = (box.half.x, box.half.y)
+}
+
+internal inline fn Boxes.squared_distances(self, point: Point) -> [F64; lanes] {
+  var squares = [0.0; lanes]
+  for k in 0..lanes {
+    (x, y) = (point.x - @center_x[k], point.y - @center_y[k])
+    along = (x * @axis_x[k] + y * @axis_y[k]).abs() - @half_along[k]
+    across = (y * @axis_x[k] - x * @axis_y[k]).abs() - @half_across[k]
+    past_end = if along > 0.0 { along } else { 0.0 }
+    past_side = if across > 0.0 { across } else { 0.0 }
+    squares[k] = past_end * past_end + past_side * past_side
+  }
+
+  squares
+}
+
+// Whether a box comes within `slack` of the level line at y.
+internal fn Boxes.reaches_level(self, lane: Int, y: F64, slack: F64) -> Bool {
+  require 0 <= lane < lanes
+
+  half_height = @axis_y[lane].abs() * @half_along[lane] + @axis_x[lane].abs() * @half_across[lane]
+  (y - @center_y[lane]).abs() <= half_height + slack
+}
