@@ -7,8 +7,9 @@ import parallel
 import random { Rng }
 import vectors { vec2 }
 import ./boundaries { Boundary, Point, is_finite }
+import ./boxes { direction_at }
 import ./influence { Ending, Influence }
-import ./walls { Wall, Walls }
+import ./walls { Nearest, Wall, Walls }
 
 pub type Region { pub readonly boundary_count: Size, frame: Frame, walls: Walls }
 

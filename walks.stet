@@ -83,28 +83,27 @@ fn Region.walk_batch(self, start: Point, walks: Int, options: Options, edit rng:
 
   claim result.walks == walks and result.boundary_count == @boundary_count
 
+  first = @walls.nearest(start)
   var influence = Influence.empty(@boundary_count)
-  for _ in 0..walks { influence.record(@walk_once(start, options, edit rng)) }
+  for _ in 0..walks {
+    influence.record(@walk_once(start, first, options, edit rng))
+  }
+
   influence
 }
 
-fn Region.walk_once(self, start: Point, options: Options, edit rng: Rng) -> Ending {
+fn Region.walk_once(self, start: Point, first: Nearest, options: Options, edit rng: Rng) -> Ending {
   // A start may be outside by as much as the slack. A walk that jumped from there could get away.
   reach = max(options.tolerance, 2.0 * @frame.slack)
 
-  var position = start, nearest = @walls.nearest(start)
+  var position = start, nearest = first
   for _ in 0..options.max_steps {
     if nearest.distance <= reach { break }
-    position += random_direction(edit rng) * nearest.distance
-    nearest = @walls.nearest(position)
+    position += direction_at(tau * rng.float()) * nearest.distance
+    nearest = @walls.nearest_after_jump(position, nearest)
   }
 
-  if nearest.distance <= reach { :hit(nearest.boundary) } else { :abandoned }
-}
-
-fn random_direction(edit rng: Rng) -> Point {
-  angle = tau * rng.float()
-  vec2(angle.cos(), angle.sin())
+  if nearest.distance <= reach { :hit(@walls.boundary_of(nearest)) } else { :abandoned }
 }
 
 // Gives each point its own random numbers, so that the errors at different points are independent.

@@ -7,7 +7,8 @@ import ./boxes { Boxes, Rectangle, lanes }
 // A boundary's segment, in the region's own coordinates.
 internal data Wall { from: Point, to: Point, boundary: Size, kind: Kind }
 
-internal data Nearest { distance: F64, boundary: Size }
+// The nearest wall to a point, by its position among the walls. No other is within `clearance`.
+internal type Nearest { internal readonly distance: F64, wall: Size, clearance: F64 }
 
 // The walls are kept in a tree of boxes, so that a search looks at few of them. The root is last.
 internal type Walls { all: List<Wall>, nodes: List<Node> }
@@ -73,14 +74,32 @@ fn ends_of(walls: [Wall]) -> List<Point> {
   List.filled_by(2 * walls.size, i => if i % 2 == 0 { walls[i / 2].from } else { walls[i / 2].to })
 }
 
-// The best that a search has found so far.
-data Found { squared_distance: F64, wall: Size }
+// The best that a search has found so far, and the nearest that anything it passed over could be.
+data Found { squared_distance: F64, wall: Size, squared_clearance: F64 }
 
 internal fn Walls.nearest(self, point: Point) -> Nearest {
-  var found = Found { squared_distance: F64.infinity(), wall: 0 }
+  var found = Found { squared_distance: F64.infinity(), wall: 0, squared_clearance: F64.infinity() }
   @search(@nodes.size - 1, point, edit found)
-  Nearest { distance: found.squared_distance.sqrt(), boundary: @all[found.wall].boundary }
+  Nearest {
+    distance: found.squared_distance.sqrt(),
+    wall: found.wall,
+    clearance: found.squared_clearance.sqrt(),
+  }
 }
+
+// Returns the nearest wall to a point that's at most `before.distance` from the last one. Most of a
+// walk's jumps are tiny ones beside a single wall, and those need no search.
+internal inline fn Walls.nearest_after_jump(self, point: Point, before: Nearest) -> Nearest {
+  clearance = before.clearance - before.distance - F64.epsilon()  // The jump's end was rounded.
+  if clearance > 0.0 {
+    distance = @all[before.wall].distance_to(point)
+    if distance < clearance { return Nearest { distance, wall: before.wall, clearance } }
+  }
+
+  @nearest(point)
+}
+
+internal fn Walls.boundary_of(self, nearest: Nearest) -> Size { @all[nearest.wall].boundary }
 
 // Visits a node's children, nearest first, until the rest are too far away to matter.
 simd fn Walls.search(self, at: Size, point: Point, edit found: Found) {
@@ -88,18 +107,26 @@ simd fn Walls.search(self, at: Size, point: Point, edit found: Found) {
   var squares = node.boxes.squared_distances(point)
   for _ in 0..lanes {
     lane = lane_of_least(squares)
-    if squares[lane] >= found.squared_distance { return }
+    if squares[lane] >= found.squared_distance {
+      found.pass_over(squares[lane])
+      return
+    }
+
     match node.children[lane] {
       :nothing => return
       :node(child) => @search(child, point, edit found)
       :wall(wall) => {
-        found = Found { squared_distance: squares[lane], wall }
-        return
+        found.pass_over(found.squared_distance)
+        (found.squared_distance, found.wall) = (squares[lane], wall)
       }
     }
 
     squares[lane] = F64.infinity()
   }
+}
+
+inline fn Found.pass_over(edit self, square: F64) {
+  @squared_clearance = if square < @squared_clearance { square } else { @squared_clearance }
 }
 
 // This has no branches, since they would be mispredicted about half the time.

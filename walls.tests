@@ -1,4 +1,5 @@
 import random
+import ./boxes { direction_at }
 import ./shapes { at, circle }
 
 // The plain versions look at every wall, and share no geometry with the tree.
@@ -27,10 +28,18 @@ fn loop_through(corners: [Point]) -> List<Wall> {
 }
 
 fn expect_nearest(walls: [Wall], tree: Walls, point: Point) {
+  expect_found(walls, tree, point, tree.nearest(point))
+}
+
+fn expect_found(walls: [Wall], tree: Walls, point: Point, nearest: Nearest) {
   least = walls.map(wall => plain_distance(wall, point)).min() else panic("there's a wall")
-  nearest = tree.nearest(point)
   expect (nearest.distance - least).abs() <= 1e-15
-  expect plain_distance(walls[nearest.boundary], point) - least <= 1e-15
+
+  found = tree.boundary_of(nearest)
+  expect plain_distance(walls[found], point) - least <= 1e-15
+  expect walls.all(
+    wall => wall.boundary == found or plain_distance(wall, point) >= nearest.clearance - 1e-15
+  )
 }
 
 type Cell = Int where -4 <= it <= 4
@@ -67,4 +76,22 @@ test "trees of many sizes agree with the plain versions" {
 test "a wall that's too short to square is still the right distance away" {
   walls = loop_through([at(0.0, 0.0), at(5e-324, 5e-324)])
   expect_nearest(walls, Walls(walls), at(0.3, 0.4))
+}
+
+test "every jump of a walk is on the largest circle that fits" {
+  count = each(3, 7, 60)
+  var rng = random.new(count), searches_saved = 0
+  walls = loop_through(circle(0.5, count).map(corner => corner * (0.5 + 0.5 * rng.float())))
+  tree = Walls(walls)
+  for _ in 0..100 {
+    var point = at(0.0, 0.0), nearest = tree.nearest(point)
+    while nearest.distance > 1e-9 {
+      point += direction_at(7.0 * rng.float()) * nearest.distance
+      nearest = tree.nearest_after_jump(point, nearest)
+      expect_found(walls, tree, point, nearest)
+      if nearest.clearance != tree.nearest(point).clearance { searches_saved += 1 }
+    }
+  }
+
+  expect searches_saved > 1000
 }
