@@ -40,11 +40,8 @@ pub fn Region.new(boundaries: [Boundary]) -> Region fails RegionProblem {
 
   if boundaries.all(boundary => boundary.kind is :curve) { fail :no_outline }
 
-  // Walks would leak out through a gap, and there would be no inside.
-  if loose_ends(boundaries).first() is some(end) { fail :open_outline(end) }
-
   frame = Frame.around(boundaries)
-  var walls = List<Wall>()
+  var walls = bridge_gaps(loose_ends(boundaries), frame)
   for at, boundary in boundaries {
     for segment in boundary.segments {
       if segment.from == segment.to { continue }
@@ -65,20 +62,49 @@ pub fn Region.contains(self, point: Point) -> Bool {
   @walls.encloses(local, @frame.slack)
 }
 
+data End { point: Point, boundary: Size }
+
 // Returns the points at which an odd number of the outline's segments end.
-fn loose_ends(boundaries: [Boundary]) -> List<Point> {
-  var loose = Map<(u64, u64), Point>()
-  for boundary in boundaries {
+fn loose_ends(boundaries: [Boundary]) -> List<End> {
+  var loose = Map<(u64, u64), End>()
+  for at, boundary in boundaries {
     if boundary.kind is :curve { continue }
     for segment in boundary.segments {
       for end in [segment.from, segment.to] {
         key = ((end.x + 0.0).bits(), (end.y + 0.0).bits())  // Adding 0 turns -0 into 0.
-        if loose.swap_remove(key) is none { loose[key] = end }
+        if loose.swap_remove(key) is none { loose[key] = End { point: end, boundary: at } }
       }
     }
   }
 
   loose.values()
+}
+
+// Returns walls that join the ends that miss each other only by rounding, as a circle's do when
+// it's drawn from 0 to tau. Any other loose end is refused, since walks would leak out through the
+// gap.
+fn bridge_gaps(ends: [End], frame: Frame) -> List<Wall> fails RegionProblem {
+  // An end waits in a grid, whose cells are as wide as the slack, until another lands beside it.
+  var waiting = Map<(Int, Int), End>(), bridges = List<Wall>()
+  for end in ends {
+    from = frame.local(end.point)
+    cell = (frame.cell_of(from.x), frame.cell_of(from.y))
+    around = List.filled_by(9, i => (cell.0 + i % 3 - 1, cell.1 + i / 3 - 1))
+    if around.first_where(near => waiting.has(near)) is some(near)
+        and waiting.swap_remove(near) is some(mate) {
+      bridges.push(Wall {
+        from,
+        to: frame.local(mate.point),
+        boundary: end.boundary,
+        kind: :outline,
+      })
+    } else {
+      waiting[cell] = end
+    }
+  }
+
+  if waiting.values().first() is some(end) { fail :open_outline(end.point) }
+  bridges
 }
 
 // A region's own coordinates, in which the box around its boundaries is centered on the origin and
@@ -116,3 +142,7 @@ fn Frame.around(boundaries: [Boundary]) -> Frame {
 }
 
 fn Frame.local(self, point: Point) -> Point { (point - @center) / @size / @parts }
+
+fn Frame.cell_of(self, coordinate: F64) -> Int {
+  (coordinate / @slack).floor().to_int() else panic("a boundary lies within its frame")
+}

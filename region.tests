@@ -60,6 +60,29 @@ test "an outline may repeat a corner, and close at minus zero" {
   expect Region([Boundary.outline(corners)]).contains(at(0.2, 0.2))
 }
 
+test "ends that miss only by rounding are joined" {
+  (center, radius) = each((at(0.0, 0.0), 1.0), (at(-3e5, 0.0), 0.01), (at(0.0, 0.0), 1e200))
+  points = List.filled_by(33, i => center + direction_at(tau * F64(i) / 32.0) * radius)
+  expect points[0] != points[32]
+
+  // The second point's ray runs through the gap.
+  region = Region([Boundary.outline(points)])
+  expect region.contains(center) and region.contains(center + at(0.0, points[32].y / 2.0))
+}
+
+test "a real gap is refused, however small it looks" {
+  corners = [at(0.0, 0.0), at(1.0, 0.0), at(0.0, 1.0), at(0.0, 1e-9)]
+  expect Region([Boundary.outline(corners)]) fails :open_outline(_)
+}
+
+test "any coordinates make a region or are refused" (corners: List<(F64, F64)>) {
+  points = corners.map(((x, y)) => at(x, y))
+  region = Region([Boundary.outline(points + points.first_items(each(0, 1)))]) catch _ { return }
+  for point in points {
+    expect region.contains(point) and region.walk(point, Options { walks: 2 }).abandoned == 0
+  }
+}
+
 // On so small a grid, sides often overlap and cross, and the ray often passes through corners.
 type Cell = Int where 0 <= it <= 6
 type Spot = (Cell, Cell)
