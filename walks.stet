@@ -81,6 +81,7 @@ fn Region.walk_inside(self, point: Point, options: Options) -> Influence {
 fn Region.walk_batch(self, start: Point, walks: Int, options: Options, edit rng: Rng) -> Influence {
   require walks >= 0
 
+  claim terminates
   claim result.walks == walks and result.boundary_count == @boundary_count
 
   first = @walls.nearest(start)
@@ -93,6 +94,10 @@ fn Region.walk_batch(self, start: Point, walks: Int, options: Options, edit rng:
 }
 
 fn Region.walk_once(self, start: Point, first: Nearest, options: Options, edit rng: Rng) -> Ending {
+  // A walk is only abandoned after all of its jumps, and never makes more.
+  claim direction_at.calls.size <= options.max_steps
+  claim if result is :abandoned { direction_at.calls.size == options.max_steps }
+
   // A start may be outside by as much as the slack. A walk that jumped from there could get away.
   reach = max(options.tolerance, 2.0 * @frame.slack)
 

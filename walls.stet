@@ -12,6 +12,12 @@ internal type Nearest { internal readonly distance: F64, wall: Size, clearance: 
 
 // The walls are kept in a tree of boxes, so that a search looks at few of them. The root is last.
 internal type Walls { all: List<Wall>, nodes: List<Node> }
+  // A node comes after its children, which is why searches end.
+  claim every at, node in @nodes {
+    every child in node.children {
+      if child is :node(below) { below < at }
+    }
+  }
 
 type Node { boxes: Boxes, children: [Child; lanes] }
 
@@ -30,9 +36,17 @@ internal fn Walls.new(take all: List<Wall>) -> Walls {
 fn Walls.add_node(edit self, start: Size, end: Size) -> Size {
   require start < end <= @all.size
 
+  claim terminates
+  claim result == @nodes.size - 1 and @nodes.size > old @nodes.size and @all.size == old @all.size
+  decreases end - start
+
   // Every child but the last is a full tree, so that few lanes go to waste.
   var child_size = 1
-  while child_size * lanes < end - start { child_size *= lanes }
+  while child_size * lanes < end - start {
+    invariant child_size == 1 or 1 < child_size < end - start
+
+    child_size *= lanes
+  }
 
   sort_along_spread(edit @all[start..end])
   middle = start + 2 * child_size
@@ -43,6 +57,10 @@ fn Walls.add_node(edit self, start: Size, end: Size) -> Size {
 
   var node = Node { boxes: Boxes(), children: [:nothing; lanes] }
   for lane in 0..(end - start).ceil_div(child_size) {
+    invariant every child in node.children {
+      if child is :node(below) { below < @nodes.size }
+    }
+
     first = start + lane * child_size
     last = min(first + child_size, end)
     if last - first == 1 {
@@ -50,6 +68,8 @@ fn Walls.add_node(edit self, start: Size, end: Size) -> Size {
       node.children[lane] = :wall(first)
     } else {
       node.boxes.set(lane, Rectangle.around(ends_of(@all[first..last])))
+
+      // allow(deep-input): the tree is balanced, so a million walls make 10 levels.
       node.children[lane] = :node(@add_node(first, last))
     }
   }
@@ -103,6 +123,9 @@ internal fn Walls.boundary_of(self, nearest: Nearest) -> Size { @all[nearest.wal
 
 // Visits a node's children, nearest first, until the rest are too far away to matter.
 simd fn Walls.search(self, at: Size, point: Point, edit found: Found) {
+  claim terminates
+  decreases at
+
   node = @nodes[at]
   var squares = node.boxes.squared_distances(point)
   for _ in 0..lanes {
@@ -114,6 +137,7 @@ simd fn Walls.search(self, at: Size, point: Point, edit found: Found) {
 
     match node.children[lane] {
       :nothing => return
+      // allow(deep-input): the tree is balanced, so a million walls make 10 levels.
       :node(child) => @search(child, point, edit found)
       :wall(wall) => {
         found.pass_over(found.squared_distance)
@@ -158,11 +182,15 @@ fn Walls.level_with(self, y: F64, slack: F64) -> List<Size> {
 }
 
 fn Walls.gather_level(self, at: Size, y: F64, slack: F64, edit found: List<Size>) {
+  claim terminates
+  decreases at
+
   node = @nodes[at]
   for lane in 0..lanes {
     if not node.boxes.reaches_level(lane, y, slack) { continue }
     match node.children[lane] {
       :nothing => {}
+      // allow(deep-input): the tree is balanced, so a million walls make 10 levels.
       :node(child) => @gather_level(child, y, slack, edit found)
       :wall(wall) => found.push(wall)
     }
