@@ -13,7 +13,7 @@ pub data Options {
   max_steps: Count = 1000,
   // How near a boundary a walk has to come, as a fraction of the longer side of the box around all
   // the boundaries. Keep it well below the smallest gap that matters.
-  tolerance: Tolerance = 1e-6,
+  tolerance: Tolerance = 1e-9,
   seed: Int = 0,
 }
 

@@ -95,3 +95,8 @@ test "a list of points is refused for the first that's outside" {
 
   expect false
 }
+
+test "the default tolerance suits a strip that's a million times as long as it's wide" {
+  strip = sides_of([at(0.0, 0.0), at(1e6, 0.0), at(1e6, 1.0), at(0.0, 1.0)])
+  expect is_near(Region(strip).walk(at(5e5, 0.3)), 2, 0.3)
+}
