@@ -14,3 +14,12 @@
 5. Trying new values gives just what walking again with them would.
 6. Estimates close in on the true field, and their errors say honestly how far off they may be.
 7. The same input and seed give the same answer, on any number of cores.
+
+## Other rules
+- Where outlines nest or cross, a point is inside if an odd number of them surround it.
+- Distances under 1e-14 of the largest coordinate, but at most 1e-6 of the region's size, count as rounding. A point that near the outline is on it, and ends within one to three times that of each other are joined. A tolerance finer than twice that distance acts as twice that distance.
+- A boundary with no length is refused. A repeated corner is ignored.
+- A curve may cross the outline. Its part outside has no effect, except on the box that the tolerance is measured by.
+- Where two boundaries are equally near, as at a shared corner or where they overlap, either may take the hit.
+- If only one walk finished, the standard error is infinite.
+- The share of a boundary that no walk reached is 0, and so is that of a number that isn't a boundary's.
