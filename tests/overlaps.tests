@@ -1,0 +1,70 @@
+// Where boundaries lie along each other, the latest in the list has the stretch that they share.
+// The true values are from the rectangle's Fourier series.
+
+import spherewalk { Boundary, Point, Region, Values, point }
+
+fn closed(corners: [(F64, F64)]) -> Boundary {
+  Boundary.outline(((copy corners) + [corners[0]]).map(((x, y)) => point(x, y)))
+}
+
+fn plate() -> Boundary { closed([(0.0, 0.0), (30.0, 0.0), (30.0, 10.0), (0.0, 10.0)]) }
+
+// A curve along the plate's bottom edge, or that far above it.
+fn heater(from: F64, to: F64, y: F64 = 0.0) -> Boundary {
+  Boundary.curve([point(from, y), point(to, y)])
+}
+
+fn value_at(region: Region, values: [F64], spot: Point) -> F64 {
+  Values(values).estimate(region.walk(spot)).value
+}
+
+fn expect_about(region: Region, values: [F64], spot: Point, truth: F64) {
+  estimate = Values(values).estimate(region.walk(spot))
+  expect (estimate.value - truth).abs() <= estimate.margin
+}
+
+test "a heater along the plate's edge heats it, and so does its mirror image" {
+  from = each(20.0, 5.0)
+  region = Region([plate(), heater(from, from + 5.0)])
+  expect_about(region, [20.0, 100.0], point(from + 2.5, 1.25), 74.93)
+}
+
+test "a heater that's listed before the plate gets no hits" {
+  (region, spot) = (Region([heater(5.0, 10.0), plate()]), point(7.5, 1.25))
+  expect value_at(region, [100.0, 20.0], spot) == 20.0
+  expect region.walk(spot).hits_on(0) == 0
+}
+
+test "a point on the heater or at its end has its value, and one beside it has the plate's" {
+  (x, value) = each((22.0, 100.0), (20.0, 100.0), (19.0, 20.0))
+  expect value_at(Region([plate(), heater(20.0, 25.0)]), [20.0, 100.0], point(x, 0.0)) == value
+}
+
+test "a heater along a slanted edge heats the plate" {
+  region = Region([
+    closed([(0.0, 0.0), (24.0, 18.0), (18.0, 26.0), (-6.0, 8.0)]),
+    Boundary.curve([point(16.8, 12.6), point(21.6, 16.2)]),
+  ])
+
+  expect_about(region, [20.0, 100.0], point(18.3, 15.6), 73.91)
+}
+
+test "a second heater takes what it shares with the first, which keeps the rest" {
+  region = Region([plate(), heater(10.0, 20.0), heater(25.0, 15.0)])
+  expect_about(region, [20.0, 100.0, 60.0], point(15.0, 2.0), 63.93)
+}
+
+test "the later of two outlines has the side that they share" {
+  region = Region([
+    closed([(0.0, 0.0), (1.0, 0.0), (1.0, 1.0), (0.0, 1.0)]),
+    closed([(1.0, 0.0), (2.0, 0.0), (2.0, 1.0), (1.0, 1.0)]),
+  ])
+
+  expect_about(region, [0.0, 100.0], point(0.9, 0.5), 80.17)
+  expect value_at(region, [0.0, 100.0], point(1.1, 0.5)) == 100.0
+}
+
+test "a heater that's clear of the edge keeps its hits, though it's listed first" {
+  region = Region([heater(20.0, 25.0, 0.001), plate()])
+  expect_about(region, [100.0, 20.0], point(22.5, 1.25), 75.0)
+}
