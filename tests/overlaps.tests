@@ -1,7 +1,7 @@
 // Where boundaries lie along each other, the latest in the list has the stretch that they share.
 // The true values are from the rectangle's Fourier series.
 
-import spherewalk { Boundary, Point, Region, Values, point }
+import spherewalk { Boundary, Options, Point, Region, Values, point }
 
 fn closed(corners: [(F64, F64)]) -> Boundary {
   Boundary.outline(((copy corners) + [corners[0]]).map(((x, y)) => point(x, y)))
@@ -67,4 +67,37 @@ test "the later of two outlines has the side that they share" {
 test "a heater that's clear of the edge keeps its hits, though it's listed first" {
   region = Region([heater(20.0, 25.0, 0.001), plate()])
   expect_about(region, [100.0, 20.0], point(22.5, 1.25), 75.0)
+}
+
+// Returns the boundary that a walk from this point hits without a jump.
+fn boundary_at(boundaries: [Boundary], spot: Point) -> Int {
+  [boundary] = Region(boundaries).walk(spot, Options { walks: 1 }).hits.keys()
+    else panic("the walk was abandoned")
+  boundary
+}
+
+// What counts as rounding on the plate, whose largest coordinate is 30.
+const rounding = 30.0 * 1e-14
+
+test "boundaries lie along each other just when they're apart only by rounding" {
+  gap = each(-1000.0, -1.1, -0.9, 0.0, 0.9, 1.1, 1000.0) * rounding
+  (heater_at, plate_at) = each((0, 1), (1, 0))
+  var boundaries = [plate(), plate()]
+  boundaries[heater_at] = heater(20.0, 25.0, gap)
+
+  // If they're separate, a heater inside the plate hides the edge, and one outside is hidden.
+  owner = if gap.abs() < rounding { 1 } else if gap > 0.0 { heater_at } else { plate_at }
+  expect boundary_at(boundaries, point(22.0, 1e-8)) == owner
+}
+
+test "where ends that miss by rounding are joined, both belong to the later boundary" {
+  // These are near enough to be joined, but too far apart to lie along each other.
+  ends = [point(30.0, 0.0), point(30.0 - 0.8 * rounding, -0.8 * rounding)]
+  upper = [ends[0], point(30.0, 10.0), point(0.0, 10.0)]
+  lower = [point(0.0, 10.0), point(0.0, 0.0), ends[1]]
+  halves = [upper, lower].map(
+    path => Boundary.outline(if each(false, true) { path.reversed() } else { path })
+  )
+  boundaries = if each(false, true) { halves.reversed() } else { halves }
+  for end in ends { expect boundary_at(boundaries, end) == 1 }
 }

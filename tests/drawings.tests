@@ -1,0 +1,125 @@
+// Draws outlines and curves on a small grid, where they often overlap, meet and cross. Exact
+// integers say which boundary each spot belongs to, wherever the drawing is put.
+
+import spherewalk { Boundary, Options, Point, Region, point }
+
+// Corners are 6 apart, so that the halves and thirds of a side also end on whole numbers.
+const pitch = 6
+const width = 3 * pitch
+
+type Spot = (Int, Int)
+type Cell = Int where 0 <= it <= 3
+type Parts = Int where 1 <= it <= 3
+
+// Each of a shape's sides is cut into `parts` segments.
+data Shape { corners: List<(Cell, Cell)>, is_outline: Bool, parts: Parts }
+
+// The shapes are listed on either side of a square plate, which ensures that there's an outline.
+data Drawing { before: List<Shape>, plate_parts: Parts, after: List<Shape> }
+
+table Site | size: F64 | x: F64 | y: F64 {
+  origin   | 1.0       | 0.0    | 0.0
+  nearby   | 0.1       | -0.7   | 3.3
+  far      | 0.3       | 1e6    | -2e5
+  tiny     | 1e-200    | 0.0    | 1e-199
+  huge     | 1e300     | -1e302 | 0.0
+}
+
+data Placing { site: Site, radians: u8 }
+
+fn Placing.point_at(self, x: F64, y: F64) -> Point {
+  (cos, sin) = (F64(@radians).cos(), F64(@radians).sin())
+  point(@site.x, @site.y) + point(x * cos - y * sin, x * sin + y * cos) * @site.size
+}
+
+fn Placing.place(self, spot: Spot) -> Point { @point_at(F64(spot.0), F64(spot.1)) }
+
+// A shape with no length would be refused, so it's left out.
+fn Drawing.shapes(self) -> List<Shape> {
+  plate = Shape { corners: [(0, 0), (3, 0), (3, 3), (0, 3)], is_outline: true, parts: @plate_parts }
+  (@before + [plate] + @after).filter(shape => not shape.sides().is_empty())
+}
+
+fn Shape.sides(self) -> List<(Spot, Spot)> {
+  var spots: List<Spot> = @corners.map(((x, y)) => (x * pitch, y * pitch))
+  if @is_outline and not spots.is_empty() { spots.push(spots[0]) }
+  spots.dedup()
+  List.filled_by(max(spots.size - 1, 0), i => (spots[i], spots[i + 1]))
+}
+
+// Returns the spots that cut a side into equal parts, with both of its ends.
+fn cut(side: (Spot, Spot), parts: Int) -> List<Spot> {
+  (a, b) = side
+  List.filled_by(parts + 1, i => (a.0 + (b.0 - a.0) * i / parts, a.1 + (b.1 - a.1) * i / parts))
+}
+
+fn region_of(shapes: [Shape], placing: Placing) -> Region {
+  Region(shapes.map(shape => {
+    points = shape.sides().flat_map(side => cut(side, shape.parts)).map(spot => placing.place(spot))
+    if shape.is_outline { Boundary.outline(points) } else { Boundary.curve(points) }
+  }))
+}
+
+fn is_on(side: (Spot, Spot), spot: Spot) -> Bool {
+  (a, b) = side
+  (ax, ay, bx, by) = (a.0 - spot.0, a.1 - spot.1, b.0 - spot.0, b.1 - spot.1)
+  ax * by == ay * bx and ax * bx + ay * by <= 0
+}
+
+test "a point on several boundaries gets the latest one" (drawing: Drawing, placing: Placing) {
+  shapes = drawing.shapes()
+  (region, sides) = (region_of(shapes, placing), shapes.map(shape => shape.sides()))
+  for x in 0..=width {
+    for y in 0..=width {
+      latest = sides.find_last_where(own => own.any(side => is_on(side, (x, y)))) else continue
+      spot = placing.place((x, y))
+      if not shapes[latest].is_outline and not region.contains(spot) { continue }
+      expect region.walk(spot, Options { walks: 1 }).hits_on(latest) == 1
+    }
+  }
+}
+
+// Cuts every side at each corner of the grid that it passes through. Sides can only share whole
+// pieces like these, so this gives each piece once, with the latest shape that has it.
+fn owned_pieces(shapes: [Shape]) -> Map<(Spot, Spot), Int> {
+  var owners = Map<(Spot, Spot), Int>()
+  for at, shape in shapes {
+    for (a, b) in shape.sides() {
+      spots = cut((min(a, b), max(a, b)), (b.0 - a.0).gcd(b.1 - a.1) / pitch)
+      for i in 1..spots.size { owners[(spots[i - 1], spots[i])] = at }
+    }
+  }
+
+  owners
+}
+
+test "walks end as they do with the overlaps cut away by hand" (
+  drawing: Drawing,
+  placing: Placing,
+) {
+  shapes = drawing.shapes()
+  region = region_of(shapes, placing)
+
+  // The pieces fence in the walks, so the outline around them is never reached.
+  pieces = owned_pieces(shapes).entry_list()
+  frame = [(-1, -1), (width + 1, -1), (width + 1, width + 1), (-1, width + 1), (-1, -1)]
+  by_hand = Region(
+    pieces.map(piece => Boundary.curve([placing.place(piece.key.0), placing.place(piece.key.1)]))
+      + [Boundary.outline(frame.map(spot => placing.place(spot)))]
+  )
+
+  var differences = 0
+  for i in 0..81 {
+    start = placing.point_at(F64(i % 9) * 2.0 + 0.913, F64(i / 9) * 2.0 + 1.071)
+    if not region.contains(start) { continue }
+
+    // With the same start and seed, a walk takes the same path in both regions.
+    options = Options { walks: 1 }
+    [piece] = by_hand.walk(start, options).hits.keys() else panic("the walk was abandoned")
+    differences += 1 - region.walk(start, options).hits_on(pieces[piece].value)
+  }
+
+  // The regions differ in size, so one may stop a walk a jump sooner. Right beside a corner, that
+  // can change its boundary, which is too rare to happen twice.
+  expect differences <= 1
+}
