@@ -5,6 +5,7 @@
 - **Do curves have to enclose the region?** Taken as no: the outline has to close, and open curves may lie inside it. A curve has the same value on both sides.
 - **What does an abandoned walk count for?** Taken as nothing: estimates and shares are of the walks that finished, and the error allows for the rest.
 - **Is a point on the outline outside?** Taken as no: it's accepted, and gets that boundary's value.
+- **What if A lies along B, and B along C, but A and C are further apart than rounding?** Taken as: each pair follows the rule. Listed in that order, A loses the stretch to B and B loses it to C, so C gets all the hits. Listed as B, A, C, both A and C keep theirs.
 
 ## Rules that must always hold
 1. No walk goes missing or counts twice: hits on all boundaries plus abandoned walks are exactly the walks that I asked for.
@@ -14,12 +15,14 @@
 5. Trying new values gives just what walking again with them would.
 6. Estimates close in on the true field, and their errors say honestly how far off they may be.
 7. The same input and seed give the same answer, on any number of cores.
+8. A stretch that several boundaries share has the latest one's value, wherever the plate is and however it's turned.
 
 ## Other rules
 - Where outlines nest or cross, a point is inside if an odd number of them surround it.
 - Distances under 1e-14 of the largest coordinate, but at most 1e-6 of the region's size, count as rounding. A point that near the outline is on it, and ends within one to three times that of each other are joined. A tolerance finer than twice that distance acts as twice that distance.
 - A boundary with no length is refused. A repeated corner is ignored.
 - A curve may cross the outline. Its part outside has no effect, except on the box that the tolerance is measured by.
-- Where two boundaries are equally near, as at a shared corner or where they overlap, either may take the hit.
+- A walk counts for the boundary that owns the spot nearest to where it stopped. If separate spots are equally near, either may take the hit.
+- Where ends are joined across rounding, both ends and the gap belong to the later boundary.
 - If only one walk finished, the standard error is infinite.
 - The share of a boundary that no walk reached is 0, and so is that of a number that isn't a boundary's.

@@ -53,6 +53,12 @@ The true value is within `margin` of `value` at least 95 times in 100. Unlike `s
 
 Every boundary has a fixed value. There are no insulated edges or heat sources.
 
+## Boundaries that overlap
+
+Where boundaries lie along each other, the shared stretch belongs to the one that's latest in your list. The earlier ones get no hits there, and keep the rest of their length. So to lay a heater along a plate's edge, list it after the plate. This holds for outlines and curves alike, however many overlap, in either direction, and however each is cut into segments. A point on a shared stretch, or exactly where boundaries meet or cross, gets the latest one's value. The order has no effect on which points are inside.
+
+Boundaries lie along each other where they're apart only by rounding. That's less than 1e-14 of the largest coordinate of any boundary, ignoring its sign, but never more than 1e-6 of the longer side of the box around them all. On a plate from (0, 0) to (30, 10), it's 3e-13. Any that are further apart stay separate, whatever their order and whatever the `tolerance`, so a curve that's just outside the outline gets no hits.
+
 ## Demos
 
     stet run demo/plate.stet                                   # three spots in an L-shaped plate
@@ -67,12 +73,13 @@ The walks use every core. On four, a million walks took about 1 second with 100 
 - An estimate is never above the highest boundary value or below the lowest, and is never NaN. This holds because the mean is clamped to that range, which rounding could otherwise leave. That it's the right mean is only tested.
 - An estimate is refused just when every walk was abandoned or the number of values is wrong. Otherwise it reports how many walks were abandoned.
 - A point is refused just when `contains` says that it's outside. That `contains` is right is only tested, against exact arithmetic.
-- Every walk ends. It makes at most `max_steps` jumps, and is abandoned only after making them all. Deciding whether it has arrived is only tested.
+- Every walk ends. It makes at most `max_steps` jumps, and is abandoned only after making them all. Deciding whether it has arrived, and at which boundary, is only tested.
 
 ## What's only tested
 
 - Estimates match known solutions, in a square, a ring, a thin strip and an L, and their misses are as large as the errors say.
 - Each jump is on the largest circle that fits, compared with a search of every segment.
+- Shared stretches and meeting points go to the latest boundary, compared with exact arithmetic on random drawings that are turned, scaled and moved.
 - Outlines that don't close, and coordinates that aren't finite, are refused.
 - A point gets the same answer alone or among others, and on one core or many.
 

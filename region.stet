@@ -26,6 +26,8 @@ RegionProblem is Shown {
   }
 }
 
+// Where boundaries lie along each other, meet or cross, the latest in the list owns what they
+// share.
 pub fn Region.new(boundaries: [Boundary]) -> Region fails RegionProblem {
   claim if succeeds { result.boundary_count == boundaries.size }
 
@@ -81,8 +83,8 @@ fn loose_ends(boundaries: [Boundary]) -> List<End> {
 }
 
 // Returns walls that join the ends that miss each other only by rounding, as a circle's do when
-// it's drawn from 0 to tau. Any other loose end is refused, since walks would leak out through the
-// gap.
+// it's drawn from 0 to tau. A bridge is where two boundaries meet, so it belongs to the later one.
+// Any other loose end is refused, since walks would leak out through the gap.
 fn bridge_gaps(ends: [End], frame: Frame) -> List<Wall> fails RegionProblem {
   // An end waits in a grid, whose cells are as wide as the slack, until another lands beside it.
   var waiting = Map<(Int, Int), End>(), bridges = List<Wall>()
@@ -95,7 +97,7 @@ fn bridge_gaps(ends: [End], frame: Frame) -> List<Wall> fails RegionProblem {
       bridges.push(Wall {
         from,
         to: frame.local(mate.point),
-        boundary: end.boundary,
+        boundary: max(end.boundary, mate.boundary),
         kind: :outline,
       })
     } else {

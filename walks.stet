@@ -108,7 +108,11 @@ fn Region.walk_once(self, start: Point, first: Nearest, options: Options, edit r
     nearest = @walls.nearest_after_jump(position, nearest)
   }
 
-  if nearest.distance <= reach { :hit(@walls.boundary_of(nearest)) } else { :abandoned }
+  if nearest.distance <= reach {
+    :hit(@walls.owner(position, nearest, @frame.slack))
+  } else {
+    :abandoned
+  }
 }
 
 // Gives each point its own random numbers, so that the errors at different points are independent.

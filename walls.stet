@@ -1,4 +1,5 @@
-// The geometry that a walk needs: which wall is nearest, and whether a point is enclosed.
+// The geometry that a walk needs: which wall is nearest, which boundary a spot on it belongs to,
+// and whether a point is enclosed.
 
 import vectors { vec2 }
 import ./boundaries { Kind, Point }
@@ -119,8 +120,6 @@ internal inline fn Walls.nearest_after_jump(self, point: Point, before: Nearest)
   @nearest(point)
 }
 
-internal fn Walls.boundary_of(self, nearest: Nearest) -> Size { @all[nearest.wall].boundary }
-
 // Visits a node's children, nearest first, until the rest are too far away to matter.
 simd fn Walls.search(self, at: Size, point: Point, edit found: Found) {
   claim terminates
@@ -158,6 +157,51 @@ inline fn lane_of_least(values: [F64; lanes]) -> Int {
   low = Int(values[1] < values[0])
   high = 2 + Int(values[3] < values[2])
   low + (high - low) * Int(values[high] < values[low])
+}
+
+// Returns the boundary that owns the nearest spot on the walls, which is the latest one within
+// `slack` of that spot.
+internal fn Walls.owner(self, point: Point, nearest: Nearest, slack: F64) -> Size {
+  claim terminates
+
+  var wall = @all[nearest.wall]
+
+  // Most walks end far from any other wall. The second slack covers the clearance's rounding.
+  if nearest.clearance - nearest.distance > 2.0 * slack { return wall.boundary }
+
+  // The owner may itself lie along a later boundary, which is just too far from the first wall.
+  var spot = wall.spot_nearest(point)
+  loop {
+    decreases Int.max_value() - wall.boundary
+
+    var latest = wall
+    @find_latest(@nodes.size - 1, spot, slack, edit latest)
+    if latest.boundary <= wall.boundary { return wall.boundary }
+
+    // The spot only moves across, or it could creep from end to end along a row of tiny walls.
+    (wall, spot) = (latest, latest.spot_on_line(spot))
+  }
+}
+
+// Replaces `latest` with the latest wall within `slack` of the spot, if that's later still.
+fn Walls.find_latest(self, at: Size, spot: Point, slack: F64, edit latest: Wall) {
+  claim terminates
+  decreases at
+
+  node = @nodes[at]
+  squares = node.boxes.squared_distances(spot)
+  for lane in 0..lanes {
+    if squares[lane].sqrt() > 2.0 * slack { continue }  // The second covers the boxes' rounding.
+    match node.children[lane] {
+      :nothing => {}
+      // allow(deep-input): the tree is balanced, so a million walls make 10 levels.
+      :node(child) => @find_latest(child, spot, slack, edit latest)
+      :wall(index) => {
+        wall = @all[index]
+        if wall.boundary > latest.boundary and wall.distance_to(spot) <= slack { latest = wall }
+      }
+    }
+  }
 }
 
 // Whether the point is within `slack` of the outline, or a ray from it crosses the outline an odd
@@ -206,6 +250,19 @@ fn Wall.distance_to(self, point: Point) -> F64 {
   if ahead <= 0.0 { return offset.length() }
   if ahead >= along.length_squared() { return (point - @to).length() }
   (offset - along * (ahead / along.length_squared())).length()
+}
+
+fn Wall.spot_nearest(self, point: Point) -> Point {
+  along = @to - @from
+  if (point - @from).dot(along) <= 0.0 { return @from }
+  if (point - @to).dot(along) >= 0.0 { return @to }
+  @spot_on_line(point)
+}
+
+// Returns the nearest spot on the wall's line, which may be past either of its ends.
+fn Wall.spot_on_line(self, point: Point) -> Point {
+  axis = (@to - @from).normalize() else return @from
+  @from + axis * (point - @from).dot(axis)
 }
 
 // The ray runs toward greater x. An end that's level with it counts as below it, so a ray through a

@@ -101,3 +101,20 @@ test "where ends that miss by rounding are joined, both belong to the later boun
   boundaries = if each(false, true) { halves.reversed() } else { halves }
   for end in ends { expect boundary_at(boundaries, end) == 1 }
 }
+
+test "a boundary that takes a stretch can lose it in turn to a later one" {
+  // Each lies along the next, but the first and the last are too far apart.
+  layers = [1.4, 0.7].map(gap => heater(20.0, 25.0, gap * rounding)) + [plate()]
+  expect boundary_at(layers, point(22.0, 1e-8)) == 2
+
+  // With the middle one first in the list, the inner one loses nothing.
+  expect boundary_at([layers[1], layers[0], layers[2]], point(22.0, 1e-8)) == 1
+}
+
+test "a hit doesn't travel along a row of boundaries that are shorter than the rounding" {
+  step = 0.7 * rounding
+  row = List.filled_by(100, i => heater(20.0 + F64(i) * step, 20.0 + F64(i + 1) * step))
+
+  // The point is in the middle of boundary 11, and within rounding of boundary 12.
+  expect boundary_at([plate()] + row, point(20.0 + 10.5 * step, 0.0)) == 12
+}
