@@ -1,10 +1,6 @@
 # Notes
 
 ## Open questions about the spec
-- **Can a value vary along a boundary?** Taken as no: a boundary is any group of segments with one value, which is what lets hit counts stand in for the walks. A value that varies is given as many short boundaries.
-- **Do curves have to enclose the region?** Taken as no: the outline has to close, and open curves may lie inside it. A curve has the same value on both sides.
-- **What does an abandoned walk count for?** Taken as nothing: estimates and shares are of the walks that finished, and the error allows for the rest.
-- **Is a point on the outline outside?** Taken as no: it's accepted, and gets that boundary's value.
 - **What if A lies along B, and B along C, but A and C are further apart than rounding?** Taken as: each pair follows the rule. Listed in that order, A loses the stretch to B and B loses it to C, so C gets all the hits. Listed as B, A, C, both A and C keep theirs.
 
 ## Rules that must always hold
@@ -18,6 +14,8 @@
 8. A stretch that several boundaries share has the latest one's value, wherever the plate is and however it's turned.
 
 ## Other rules
+- A boundary has one value, which is the same on both sides. A value that varies is given as many short boundaries.
+- Abandoned walks are left out of the mean, and covered by the margin.
 - Where outlines nest or cross, a point is inside if an odd number of them surround it.
 - Distances under 1e-14 of the largest coordinate, but at most 1e-6 of the region's size, count as rounding. A point that near the outline is on it, and ends within one to three times that of each other are joined. A tolerance finer than twice that distance acts as twice that distance.
 - A boundary with no length is refused. A repeated corner is ignored.
