@@ -1,6 +1,7 @@
 // The geometry that a walk needs: which wall is nearest, which boundary a spot on it belongs to,
 // and whether a point is enclosed.
 
+import arrays
 import vectors { vec2 }
 import ./boundaries { Kind, Point }
 import ./boxes { Boxes, Rectangle, lanes }
@@ -12,7 +13,13 @@ internal data Wall { from: Point, to: Point, boundary: Size, kind: Kind }
 internal type Nearest { internal readonly distance: F64, wall: Size, clearance: F64 }
 
 // The walls are kept in a tree of boxes, so that a search looks at few of them. The root is last.
-internal type Walls { all: List<Wall>, nodes: List<Node> }
+internal type Walls {
+  all: List<Wall>,
+  nodes: List<Node>,
+  // For each node, the latest boundary under each child. It's kept apart, since larger nodes slow
+  // the search for the nearest wall.
+  latest: List<[Size; lanes]>,
+}
   // A node comes after its children, which is why searches end.
   claim every at, node in @nodes {
     every child in node.children {
@@ -28,7 +35,7 @@ type Child = nothing | wall(Size) | node(Size)
 internal fn Walls.new(take all: List<Wall>) -> Walls {
   require not all.is_empty()
 
-  var walls = Walls { all, nodes: [] }
+  var walls = Walls { all, nodes: [], latest: [] }
   _ = walls.add_node(0, walls.all.size)
   walls
 }
@@ -57,6 +64,7 @@ fn Walls.add_node(edit self, start: Size, end: Size) -> Size {
   }
 
   var node = Node { boxes: Boxes(), children: [:nothing; lanes] }
+  var latest: [Size; lanes] = [0; lanes]
   for lane in 0..(end - start).ceil_div(child_size) {
     invariant every child in node.children {
       if child is :node(below) { below < @nodes.size }
@@ -64,6 +72,7 @@ fn Walls.add_node(edit self, start: Size, end: Size) -> Size {
 
     first = start + lane * child_size
     last = min(first + child_size, end)
+    for wall in @all[first..last] { latest[lane] = max(latest[lane], wall.boundary) }
     if last - first == 1 {
       node.boxes.set(lane, Rectangle.of_segment(@all[first].from, @all[first].to))
       node.children[lane] = :wall(first)
@@ -76,6 +85,7 @@ fn Walls.add_node(edit self, start: Size, end: Size) -> Size {
   }
 
   @nodes.push(node)
+  @latest.push(latest)
   @nodes.size - 1
 }
 
@@ -183,23 +193,26 @@ internal fn Walls.owner(self, point: Point, nearest: Nearest, slack: F64) -> Siz
   }
 }
 
-// Replaces `latest` with the latest wall within `slack` of the spot, if that's later still.
-fn Walls.find_latest(self, at: Size, spot: Point, slack: F64, edit latest: Wall) {
+// Replaces `found` with the latest wall within `slack` of the spot, if that's later still. It
+// visits a node's children latest first, so that it looks at few walls even where thousands
+// overlap.
+fn Walls.find_latest(self, at: Size, spot: Point, slack: F64, edit found: Wall) {
   claim terminates
   decreases at
 
   node = @nodes[at]
   squares = node.boxes.squared_distances(spot)
-  for lane in 0..lanes {
+  var ranks = arrays.map(@latest[at], boundary => -F64(boundary))
+  for _ in 0..lanes {
+    lane = lane_of_least(ranks)
+    ranks[lane] = F64.infinity()
+    if @latest[at][lane] <= found.boundary { return }
     if squares[lane].sqrt() > 2.0 * slack { continue }  // The second covers the boxes' rounding.
     match node.children[lane] {
       :nothing => {}
       // allow(deep-input): the tree is balanced, so a million walls make 10 levels.
-      :node(child) => @find_latest(child, spot, slack, edit latest)
-      :wall(index) => {
-        wall = @all[index]
-        if wall.boundary > latest.boundary and wall.distance_to(spot) <= slack { latest = wall }
-      }
+      :node(child) => @find_latest(child, spot, slack, edit found)
+      :wall(wall) => if @all[wall].distance_to(spot) <= slack { found = @all[wall] }
     }
   }
 }

@@ -1,6 +1,7 @@
 // Where boundaries lie along each other, the latest in the list has the stretch that they share.
 // The true values are from the rectangle's Fourier series.
 
+import random
 import spherewalk { Boundary, Options, Point, Region, Values, point }
 
 fn closed(corners: [(F64, F64)]) -> Boundary {
@@ -117,4 +118,19 @@ test "a hit doesn't travel along a row of boundaries that are shorter than the r
 
   // The point is in the middle of boundary 11, and within rounding of boundary 12.
   expect boundary_at([plate()] + row, point(20.0 + 10.5 * step, 0.0)) == 12
+}
+
+test "the latest is found among a thousand heaters of all lengths" {
+  var rng = random.new(1)
+  spans = List.filled_by(1000, _ => {
+    (middle, half) = (1.0 + 28.0 * rng.float(), rng.float())
+    (middle - half, middle + half)
+  })
+
+  region = Region([plate()] + spans.map(((from, to)) => heater(from, to)))
+  for i in 0..=300 {
+    x = F64(i) / 10.0
+    latest = spans.find_last_where(((from, to)) => from <= x <= to).map(at => at + 1) else 0
+    expect region.walk(point(x, 0.0), Options { walks: 1 }).hits_on(latest) == 1
+  }
 }
