@@ -134,3 +134,15 @@ test "the latest is found among a thousand heaters of all lengths" {
     expect region.walk(point(x, 0.0), Options { walks: 1 }).hits_on(latest) == 1
   }
 }
+
+test "far from the origin, boundaries lie along each other only within a millionth of the size" {
+  // Here 1e-14 of the largest coordinate would be 1e-4, and a millionth of the plate is 3e-5.
+  (gap, owner) = each((2e-5, 1), (4e-5, 0))
+  far = 1e10
+  boundaries = [
+    heater(20.0, 25.0, far + gap),
+    closed([(0.0, far), (30.0, far), (30.0, far + 10.0), (0.0, far + 10.0)]),
+  ]
+
+  expect boundary_at(boundaries, point(22.0, far + 6e-5)) == owner
+}
