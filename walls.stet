@@ -274,7 +274,7 @@ fn Wall.spot_nearest(self, point: Point) -> Point {
 
 // Returns the nearest spot on the wall's line, which may be past either of its ends.
 fn Wall.spot_on_line(self, point: Point) -> Point {
-  axis = (@to - @from).normalize() else return @from
+  axis = (@to - @from).normalize() else return point  // It's too short to have a line.
   @from + axis * (point - @from).dot(axis)
 }
 
