@@ -1,7 +1,6 @@
 // The geometry that a walk needs: which wall is nearest, which boundary a spot on it belongs to,
 // and whether a point is enclosed.
 
-import arrays
 import vectors { vec2 }
 import ./boundaries { Kind, Point }
 import ./boxes { Boxes, Rectangle, lanes }
@@ -202,7 +201,8 @@ fn Walls.find_latest(self, at: Size, spot: Point, slack: F64, edit found: Wall) 
 
   node = @nodes[at]
   squares = node.boxes.squared_distances(spot)
-  var ranks = arrays.map(@latest[at], boundary => -F64(boundary))
+  var ranks = [0.0; lanes]
+  for lane, boundary in @latest[at] { ranks[lane] = -F64(boundary) }
   for _ in 0..lanes {
     lane = lane_of_least(ranks)
     ranks[lane] = F64.infinity()
