@@ -1,0 +1,55 @@
+// A walk is a hit just when it has come near enough to a boundary, and is otherwise abandoned.
+
+import math { pi }
+import spherewalk { Boundary, Options, Point, Region, point }
+
+expect Options {} == Options { walks: 10_000, max_steps: 1000, tolerance: 1e-9, seed: 0 }
+
+fn rectangle(left: F64, right: F64, height: F64) -> Boundary {
+  corners = [(left, 0.0), (right, 0.0), (right, height), (left, height), (left, 0.0)]
+  Boundary.outline(corners.map(((x, y)) => point(x, y)))
+}
+
+// Checks that walks arrive at `reach` from a level edge, which passes through `foot`.
+fn expect_reach(region: Region, foot: Point, tolerance: F64, reach: F64) {
+  options = Options { walks: 2000, max_steps: 1, tolerance }
+  expect region.walk(foot + point(0.0, 0.98 * reach), options).abandoned == 0
+
+  // From further out, a walk's only jump has to land on the arc that's within reach of the edge.
+  for reaches in [1.02, 2.0, 10.0] {
+    influence = region.walk(foot + point(0.0, reaches * reach), options)
+    chance = (1.0 - 1.0 / reaches).acos() / pi
+    deviation = (2000.0 * chance * (1.0 - chance)).sqrt()
+    expect (F64(influence.finished()) - 2000.0 * chance).abs() <= 4.0 * deviation
+  }
+}
+
+test "at the step limit, a walk is a hit only if it's within the tolerance" {
+  tolerance = each(1e-3, 1e-5, 1e-9, 1e-13)
+  expect_reach(Region([rectangle(0.0, 30.0, 10.0)]), point(22.0, 0.0), tolerance, 30.0 * tolerance)
+}
+
+test "the tolerance is a fraction of the longer side of the box around all the boundaries" {
+  beyond = Boundary.curve([point(5.0, 5.0), point(5.0, -70.0)])
+  expect_reach(Region([rectangle(0.0, 10.0, 30.0)]), point(7.0, 0.0), 1e-6, 30e-6)
+  expect_reach(Region([rectangle(0.0, 10.0, 30.0), beyond]), point(7.0, 0.0), 1e-6, 100e-6)
+  expect_reach(Region([rectangle(-1.5e308, 1.5e308, 1e308)]), point(0.0, 0.0), 1e-6, 3e302)
+}
+
+test "a tolerance that's finer than twice the rounding acts as twice the rounding" {
+  // The last plate is so far out that its rounding is a millionth of its size.
+  (left, rounding) = each((0.0, 30e-14), (-1e6, 1e-8), (1e10, 30e-6))
+  tolerance = each(5e-324, 1e-300, 1.5 * rounding / 30.0)
+  region = Region([rectangle(left, left + 30.0, 10.0)])
+  expect_reach(region, point(left + 22.0, 0.0), tolerance, 2.0 * rounding)
+}
+
+test "the finest tolerance abandons no walks, and lets none out" {
+  corners = [(0.0, 0.0), (24.0, 18.0), (18.0, 26.0), (-6.0, 8.0), (0.0, 0.0)]
+  plate = Boundary.outline(corners.map(((x, y)) => point(x, y)))
+  region = Region([plate, Boundary.curve([point(-9.0, -1.0), point(30.0, -1.0)])])
+
+  // The second start is outside by a rounding.
+  start = each(point(9.0, 13.0), point(12.0, 9.0 - 2e-13))
+  expect region.walk(start, Options { walks: 1000, tolerance: 5e-324 }).hits_on(0) == 1000
+}
