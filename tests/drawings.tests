@@ -123,3 +123,28 @@ test "walks end as they do with the overlaps cut away by hand" (
   // can change its boundary, which is too rare to happen twice.
   expect differences <= 1
 }
+
+// Counts the sides that a ray crosses. It's too steep to pass through another whole spot.
+fn is_enclosed(outline: [(Spot, Spot)], spot: Spot) -> Bool {
+  crossings = outline.count(((a, b)) => {
+    (ax, ay, bx, by) = (a.0 - spot.0, a.1 - spot.1, b.0 - spot.0, b.1 - spot.1)
+    (is_a_left, is_b_left) = (ay > 100 * ax, by > 100 * bx)
+    is_a_left != is_b_left and (ax * by > ay * bx) == is_b_left
+  })
+
+  crossings % 2 == 1 or outline.any(side => is_on(side, spot))
+}
+
+test "a point is inside just when an odd number of outlines surround it" (
+  drawing: Drawing,
+  placing: Placing,
+) {
+  shapes = drawing.shapes()
+  region = region_of(shapes, placing)
+  outline = shapes.filter(shape => shape.is_outline).flat_map(shape => shape.sides())
+  for x in -1..=width + 1 {
+    for y in -1..=width + 1 {
+      expect region.contains(placing.place((x, y))) == is_enclosed(outline, (x, y))
+    }
+  }
+}

@@ -1,0 +1,87 @@
+// Rounding is 1e-14 of the largest coordinate, but at most 1e-6 of the region's size. It decides
+// how far outside a point may be, and how far apart an outline's ends may be.
+
+import math { tau }
+import spherewalk { Boundary, Options, Point, Region, point }
+
+// Each plate is 30 by 10 of its units.
+table Site | unit: F64 | left: F64 | rounding: F64 {
+  plain    | 1.0       | 0.0       | 30e-14
+  centered | 1.0       | -15.0     | 15e-14
+  tiny     | 1e-200    | -30.0     | 30e-214
+  huge     | 1e307     | -15.0     | 15e293
+}
+
+fn closed(corners: [Point]) -> Boundary { Boundary.outline((copy corners) + [corners[0]]) }
+
+fn rectangle(low: Point, high: Point) -> Boundary {
+  closed([low, point(high.x, low.y), high, point(low.x, high.y)])
+}
+
+fn direction(turns: F64) -> Point { point((tau * turns).cos(), (tau * turns).sin()) }
+
+// Checks that the region ends at `rounding` from a spot on its outline, in a direction.
+fn expect_edge(region: Region, spot: Point, outward: Point, rounding: F64) {
+  options = Options { walks: 1 }
+  for roundings in [-100.0, -1.1, 0.0, 0.9] {
+    start = spot + outward * (roundings * rounding)
+    expect region.contains(start) and region.walk(start, options).finished() == 1
+  }
+
+  for roundings in [1.1, 1.9, 3.0, 100.0] {
+    start = spot + outward * (roundings * rounding)
+    expect not region.contains(start)
+    expect region.walk(start, options) fails _
+    expect region.walk_all([spot, start], options) fails _
+  }
+}
+
+test "a point is on a side just when it's within rounding of it" {
+  site = each(Site.all)
+  (low, high) = (point(site.left, 0.0) * site.unit, point(site.left + 30.0, 10.0) * site.unit)
+  region = Region([rectangle(low, high)])
+  middle = low * 0.5 + high * 0.5
+  expect_edge(region, point(middle.x, low.y), point(0.0, -1.0), site.rounding)
+  expect_edge(region, point(middle.x, high.y), point(0.0, 1.0), site.rounding)
+  expect_edge(region, point(low.x, middle.y), point(-1.0, 0.0), site.rounding)
+  expect_edge(region, point(high.x, middle.y), point(1.0, 0.0), site.rounding)
+}
+
+test "the same goes for slanted sides and corners, and for a hole's sides" {
+  count = each(3, 5, 40)
+  corners = List.filled_by(count, i => direction(F64(i) / F64(count)))
+  region = Region([closed(corners), closed(corners.map(corner => corner * 0.5))])
+  for i, corner in corners {
+    middle = corner.mix(corners[(i + 1) % count], 0.5)
+    outward = middle / middle.length()
+    expect_edge(region, corner, corner, 1e-14)
+    expect_edge(region, middle, outward, 1e-14)
+    expect_edge(region, middle * 0.5, -outward, 1e-14)
+  }
+}
+
+test "rounding grows with the largest coordinate, up to a millionth of the region's size" {
+  (far, rounding) = each((1e6, 1e-8), (-1e6, 1e-8), (1e10, 30e-6))
+  beside = Region([rectangle(point(far, 0.0), point(far + 30.0, 10.0))])
+  expect_edge(beside, point(far + 22.0, 0.0), point(0.0, -1.0), rounding)
+
+  above = Region([rectangle(point(0.0, far), point(30.0, far + 10.0))])
+  expect_edge(above, point(0.0, far + 5.0), point(-1.0, 0.0), rounding)
+}
+
+test "a curve's coordinates count toward the rounding" {
+  beyond = Boundary.curve([point(5.0, 5.0), point(5.0, 1000.0)])
+  region = Region([rectangle(point(0.0, 0.0), point(30.0, 10.0)), beyond])
+  expect_edge(region, point(22.0, 0.0), point(0.0, -1.0), 1e-11)
+}
+
+test "ends are joined within one rounding, and never beyond three" (shift: (u8, u8)) {
+  rounding = 30e-14
+  start = point(F64(shift.0), F64(shift.1)) * (rounding / 100.0)
+  path = [start, point(30.0, 0.0), point(30.0, 10.0), point(-5.0, 10.0)]
+  for i in 0..16 {
+    miss = direction(F64(i) / 16.0) * rounding
+    expect Region([Boundary.outline(path + [start + miss * 0.95])]).contains(point(15.0, 5.0))
+    expect Region([Boundary.outline(path + [start + miss * 3.0])]) fails :open_outline(_)
+  }
+}
