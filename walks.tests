@@ -100,3 +100,22 @@ test "the default tolerance suits a strip that's a million times as long as it's
   strip = sides_of([at(0.0, 0.0), at(1e6, 0.0), at(1e6, 1.0), at(0.0, 1.0)])
   expect is_near(Region(strip).walk(at(5e5, 0.3)), 2, 0.3)
 }
+
+test "no two points, seeds or batches share their random numbers" {
+  coordinates = [0.0, 5e-324, 0.5, 1.0, (1.0).nextafter(2.0), -1.0, 2.0, 1e300]
+  seeds = [0, 1, 2, -1, 256, 1 << 32, Int.min_value(), Int.max_value()]
+  var seen = Set<u64>()
+  for seed in seeds {
+    for x in coordinates {
+      for y in coordinates {
+        for batch in 0..max_batches {
+          // Taking several numbers also finds a stream that's just a step behind another.
+          var rng = random.stream(seed_at(at(x, y), seed), batch)
+          for _ in 0..3 { seen.add(rng.next()) }
+        }
+      }
+    }
+  }
+
+  expect seen.size == seeds.size * coordinates.size * coordinates.size * max_batches * 3
+}
