@@ -148,3 +148,58 @@ test "a point is inside just when an odd number of outlines surround it" (
     }
   }
 }
+
+// The spot on a side that's nearest to a start. It needn't be whole, so the spot and the start are
+// both multiplied by `scale`.
+data Foot { spot: Spot, scale: Int, squared_distance: Int }
+
+fn scaled(spot: Spot, scale: Int) -> Spot { (spot.0 * scale, spot.1 * scale) }
+
+fn Foot.new(side: (Spot, Spot), start: Spot) -> Foot {
+  (a, b) = side
+  (dx, dy) = (b.0 - a.0, b.1 - a.1)
+  scale = dx * dx + dy * dy
+  ahead = ((start.0 - a.0) * dx + (start.1 - a.1) * dy).clamp(0, scale)
+  spot = (a.0 * scale + dx * ahead, a.1 * scale + dy * ahead)
+  (x, y) = (spot.0 - start.0 * scale, spot.1 - start.1 * scale)
+  Foot { spot, scale, squared_distance: x * x + y * y }
+}
+
+fn Foot.is_nearer(self, other: Foot) -> Bool {
+  @squared_distance * other.scale * other.scale < other.squared_distance * @scale * @scale
+}
+
+fn Foot.is_on(self, side: (Spot, Spot)) -> Bool {
+  is_on((scaled(side.0, @scale), scaled(side.1, @scale)), @spot)
+}
+
+// Returns the latest shape at each of the spots that are nearest to a start.
+fn nearest_owners(sides: [List<(Spot, Spot)>], start: Spot) -> List<Int> {
+  feet = sides.flat_map(own => own.map(side => Foot(side, start)))
+  var best = feet[0]
+  for foot in feet {
+    if foot.is_nearer(best) { best = foot }
+  }
+
+  feet
+    .filter(foot => not best.is_nearer(foot))
+    .filter_map(foot => sides.find_last_where(own => own.any(side => foot.is_on(side))))
+}
+
+test "a walk that stops short counts for the latest boundary at its nearest spot" (
+  drawing: Drawing,
+  placing: Placing,
+) {
+  shapes = drawing.shapes()
+  (region, sides) = (region_of(shapes, placing), shapes.map(shape => shape.sides()))
+  for x in 0..=width {
+    for y in 0..=width {
+      start = placing.place((x, y))
+      if not region.contains(start) { continue }
+
+      // With so coarse a tolerance, the walk stops where it starts.
+      influence = region.walk(start, Options { walks: 1, tolerance: 0.99 })
+      expect nearest_owners(sides, (x, y)).any(owner => influence.hits_on(owner) == 1)
+    }
+  }
+}

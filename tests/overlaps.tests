@@ -146,3 +146,12 @@ test "far from the origin, boundaries lie along each other only within a million
 
   expect boundary_at(boundaries, point(22.0, far + 6e-5)) == owner
 }
+
+test "a walk that stops past the tip where two curves meet counts for the later one" {
+  tip = point(15.0, 5.0)
+  arms = [point(10.0, 4.0), point(11.0, 7.0)].map(
+    end => Boundary.curve(if each(false, true) { [end, tip] } else { [tip, end] })
+  )
+  boundaries = [plate()] + if each(false, true) { arms.reversed() } else { arms }
+  for rise in [-1e-8, 0.0, 1e-8] { expect boundary_at(boundaries, tip + point(1e-8, rise)) == 2 }
+}
