@@ -119,3 +119,71 @@ test "no two points, seeds or batches share their random numbers" {
 
   expect seen.size == seeds.size * coordinates.size * coordinates.size * max_batches * 3
 }
+
+// The plain version walks in the user's coordinates, and looks at every segment before each jump.
+// It shares only its random numbers with the real one.
+fn plain_nearest(boundaries: [Boundary], position: Point) -> (F64, Int) {
+  var least = F64.infinity(), owner = 0
+  for index, boundary in boundaries {
+    for segment in boundary.segments {
+      along = segment.to - segment.from
+      part = ((position - segment.from).dot(along) / along.length_squared()).clamp(0.0, 1.0)
+      distance = (segment.from * (1.0 - part) + segment.to * part - position).length()
+      if distance <= least { (least, owner) = (distance, index) }
+    }
+  }
+
+  (least, owner)
+}
+
+// Returns the boundary that a walk hits, or none if it's abandoned.
+fn plain_walk(
+  boundaries: [Boundary],
+  start: Point,
+  reach: F64,
+  max_steps: Int,
+  edit rng: Rng,
+) -> Int? {
+  var position = start, jumps = 0
+  loop {
+    (distance, owner) = plain_nearest(boundaries, position)
+    if distance <= reach { return owner }
+    if jumps == max_steps { return none }
+    angle = 2.0 * pi * rng.float()
+    position += at(angle.cos(), angle.sin()) * distance
+    jumps += 1
+  }
+}
+
+test "every walk ends where the plain version's does" (seed: Int) {
+  // An L whose longer side is 30, with a hole and a curve.
+  corners = [
+    at(0.0, 0.0),
+    at(30.0, 1.0),
+    at(29.0, 10.0),
+    at(12.0, 9.0),
+    at(11.0, 25.0),
+    at(1.0, 24.0),
+  ]
+  boundaries = sides_of(corners)
+    + sides_of([at(4.0, 15.0), at(8.0, 16.0), at(5.0, 20.0)])
+    + [Boundary.curve([at(14.0, 3.0), at(18.0, 6.0), at(22.0, 4.0)])]
+
+  // The last case has as many batches as there can be, and they aren't all the same size.
+  (walks, batches, max_steps, tolerance) =
+    each((100, 1, 1000, 1e-9), (100, 1, 28, 1e-9), (600, 2, 9, 1e-4), (17_000, 64, 1, 0.05))
+  start = at(9.0, 7.0)
+  var endings = List<Int?>()
+  for batch in 0..batches {
+    var rng = random.stream(seed_at(start, seed), batch)
+    for _ in batch..walks by batches {
+      endings.push(plain_walk(boundaries, start, 30.0 * tolerance, max_steps, edit rng))
+    }
+  }
+
+  influence = Region(boundaries).walk(start, Options { walks, max_steps, tolerance, seed })
+  expect influence.abandoned == endings.count(ending => ending is none)
+  for boundary in 0..boundaries.size {
+    expect influence.hits_on(boundary) == endings.count(ending => ending == boundary)
+  }
+}

@@ -60,3 +60,28 @@ fn harmonic(field: Int, x: F64, y: F64) -> F64 {
     else => x.exp() * y.sin()
   }
 }
+
+test "the README's example gives the numbers that it shows" {
+  (a, b, c, d) = (point(0.0, 1.0), point(0.0, 0.0), point(1.0, 0.0), point(1.0, 1.0))
+  region = Region([Boundary.outline([d, a]), Boundary.outline([a, b, c, d])])
+  influence = region.walk(point(0.5, 0.5), Options { walks: 100_000 })
+  expect influence.share(0).to_fixed(2) == "0.25" and influence.abandoned == 0
+
+  (top, shown) = each((100.0, "40.0 ± 0.3"), (300.0, "89.9 ± 1.2"))
+  estimate = Values([top, 20.0]).estimate(influence)
+  expect "{estimate.value.to_fixed(1)} ± {estimate.margin.to_fixed(1)}" == shown
+}
+
+test "trying new values gives just what walking again with them does" (tries: [[i16; 2]; 3]) {
+  (spot, options) = (point(0.3, 0.6), Options { walks: 40, max_steps: 35 })
+  kept = plate().walk(spot, options)
+  for numbers in tries {
+    values = Values(numbers.map(number => F64(number)))
+    estimate = values.estimate(kept)
+    expect estimate == values.estimate(plate().walk(spot, options))
+
+    // The shares alone give the same value.
+    by_shares = kept.share(0) * values.items[0] + kept.share(1) * values.items[1]
+    expect (estimate.value - by_shares).abs() <= 1e-10
+  }
+}
