@@ -118,7 +118,7 @@ data Frame {
   size: F64,
   parts: F64,
   // Distances below this, in the frame's units, may be just rounding in the user's coordinates.
-  slack: F64,
+  slack: F64 where 0.0 < it <= max_slack,
 }
 
 // The slack allows for some 45 roundings of the largest coordinate. It's limited so that a region

@@ -84,6 +84,13 @@ fn Region.walk_batch(self, start: Point, walks: Int, options: Options, edit rng:
   claim terminates
   claim result.walks == walks and result.boundary_count == @boundary_count
 
+  // Each walk is really made, and is counted as what it was.
+  claim Region.walk_once.calls.size == walks
+  claim result.abandoned == Region.walk_once.calls.count(call => call.result == :abandoned)
+  claim every boundary: Int {
+    result.hits_on(boundary) == Region.walk_once.calls.count(call => call.result == :hit(boundary))
+  }
+
   first = @walls.nearest(start)
   var influence = Influence.empty(@boundary_count)
   for _ in 0..walks {
@@ -93,16 +100,44 @@ fn Region.walk_batch(self, start: Point, walks: Int, options: Options, edit rng:
   influence
 }
 
+// The claims state this apart from the code, so that one slip can't change both.
+spec fn Region.has_arrived(self, nearest: Nearest, options: Options) -> Bool {
+  nearest.distance <= options.tolerance or nearest.distance <= 2.0 * @frame.slack
+}
+
 fn Region.walk_once(self, start: Point, first: Nearest, options: Options, edit rng: Rng) -> Ending {
   // A walk is only abandoned after all of its jumps, and never makes more.
   claim direction_at.calls.size <= options.max_steps
   claim if result is :abandoned { direction_at.calls.size == options.max_steps }
+
+  // It's a hit just when its last search found a wall near enough, even at the step limit.
+  claim if Walls.nearest_after_jump never called {
+    (result is :hit(_)) == @has_arrived(first, options)
+  } else {
+    last Walls.nearest_after_jump returned found
+      and (result is :hit(_)) == @has_arrived(found, options)
+  }
+
+  // It only jumps if it hasn't arrived, and draws each angle from a full turn.
+  claim before Walls.nearest_after_jump(_, _, previous) { not @has_arrived(previous, options) }
+  claim before direction_at(angle) {
+    last Rng.float returned turns and identical(angle, tau * turns)
+  }
+
+  // A hit goes to the owner of the spot that it's near, and not just to the nearest wall.
+  claim if result is :hit(boundary) { last Walls.owner returned owner and owner == boundary }
 
   // A start may be outside by as much as the slack. A walk that jumped from there could get away.
   reach = max(options.tolerance, 2.0 * @frame.slack)
 
   var position = start, nearest = first
   for _ in 0..options.max_steps {
+    invariant if Walls.nearest_after_jump never called {
+      identical(nearest, first)
+    } else {
+      last Walls.nearest_after_jump returned found and identical(nearest, found)
+    }
+
     if nearest.distance <= reach { break }
     position += direction_at(tau * rng.float()) * nearest.distance
     nearest = @walls.nearest_after_jump(position, nearest)
