@@ -76,6 +76,11 @@ pub fn Influence.hits_on(self, boundary: Int) -> Int { @hits.get(boundary) else 
 // that boundary's value moves by 1. It's 0 for a boundary that no walk reached.
 pub fn Influence.share(self, boundary: Int) -> F64 {
   claim 0.0 <= result <= 1.0
+  claim if @hits_on(boundary) == 0 {
+    result == 0.0
+  } else {
+    result == F64(@hits_on(boundary)) / F64(@walks - @abandoned)
+  }
 
   count = @hits.get(boundary) else return 0.0
   F64(count) / F64(@finished())
@@ -83,5 +88,8 @@ pub fn Influence.share(self, boundary: Int) -> F64 {
 
 // Returns every boundary's share, in the boundaries' order.
 pub fn Influence.shares(self) -> List<F64> {
+  claim result.size == @boundary_count
+  claim every boundary, share in result { share == @share(boundary) }
+
   List.filled_by(@boundary_count, boundary => @share(boundary))
 }

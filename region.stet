@@ -31,6 +31,12 @@ RegionProblem is Shown {
 pub fn Region.new(boundaries: [Boundary]) -> Region fails RegionProblem {
   claim if succeeds { result.boundary_count == boundaries.size }
 
+  // Sound boundaries are only refused for a loose end.
+  spec is_sound = boundaries.any(boundary => boundary.kind is :outline)
+    and boundaries.all(boundary => has_finite_length(boundary))
+
+  claim if is_sound { succeeds or fails :open_outline(_) } else { fails }
+
   for at, boundary in boundaries {
     if boundary.segments.any(segment => not (is_finite(segment.from) and is_finite(segment.to))) {
       fail :not_finite(at)
@@ -53,6 +59,16 @@ pub fn Region.new(boundaries: [Boundary]) -> Region fails RegionProblem {
   }
 
   Region { boundary_count: boundaries.size, frame, walls: Walls(walls) }
+}
+
+spec fn has_finite_length(boundary: Boundary) -> Bool {
+  boundary.segments.any(segment => segment.from != segment.to)
+    and every segment in boundary.segments {
+      segment.from.x.is_finite()
+        and segment.from.y.is_finite()
+        and segment.to.x.is_finite()
+        and segment.to.y.is_finite()
+    }
 }
 
 // Whether a point is inside the outline and not in a hole. One on the outline counts as inside.

@@ -53,6 +53,11 @@ pub fn Region.walk_all(self, points: [Point], options: Options = Options {}) -> 
     }
   }
 
+  // A point's answer doesn't depend on the other points, or on its place among them.
+  claim if succeeds {
+    every at, influence in result { identical(influence, @walk(points[at], options)) }
+  }
+
   if points.first_where(point => not @contains(point)) is some(point) { fail Outside { point } }
   parallel.map(points, point => @walk_inside(point, options))
 }
