@@ -77,3 +77,61 @@ test "errors are never negative or NaN" (items: [F64; 3], hits: [u8; 3], abandon
   estimate = values.estimate(influence_of([Int(hits[0]) + 1, hits[1], hits[2]], abandoned))
   expect estimate.standard_error >= 0.0 and estimate.margin >= 0.0
 }
+
+// This takes one item for each walk, and none of the care about overflow.
+fn plain_margin(found: [F64], abandoned: Int, lowest: F64, highest: F64) -> F64 {
+  mean = found.sum() / F64(found.size)
+  worst = max(highest - mean, mean - lowest)
+  misses = found.map(value => value - mean) + List.filled(abandoned, worst)
+  (walks, odds) = (F64(misses.size), (4.0 / 0.05).ln())
+  variance = misses.sum(miss => miss * miss) / (walks - 1.0)
+  noise = (2.0 * variance * odds / walks).sqrt()
+  rare = 7.0 * (highest - lowest) * odds / (3.0 * (walks - 1.0))
+  min(worst * F64(abandoned) / walks + noise + rare, worst)
+}
+
+test "the errors match plain versions, for values of either sign" (
+  pairs: [(u8, i16); 3],
+  abandoned: u8,
+) {
+  hits = [Int(pairs[0].0) + 2, pairs[1].0, pairs[2].0]
+  var found = List<F64>()
+  for at, count in hits { found.grow_by(count, F64(pairs[at].1)) }
+
+  values = Values(pairs.map(pair => F64(pair.1)))
+  estimate = values.estimate(influence_of(hits, abandoned))
+  margin = plain_margin(found, abandoned, values.lowest, values.highest)
+  expect (estimate.margin - margin).abs() <= 1e-8
+
+  (count, mean) = (F64(found.size), found.sum() / F64(found.size))
+  variance = found.sum(value => (value - mean).powi(2)) / (count - 1.0)
+  expect (estimate.standard_error - (variance / count).sqrt()).abs() <= 1e-8
+}
+
+// This doesn't use the margin's formula. It adds up the chance of every outcome that would miss.
+test "the margin misses at most 5 times in 100, even if only one boundary's walks are abandoned" {
+  walks = each(1, 2, 10, 60)
+  chance = each(0.01, 0.1, 0.5, 0.9, 0.99)  // That a walk would end on boundary 1.
+  lost = each(0.0, 0.3, 0.9)                // That such a walk is abandoned first.
+  items = each([-30.0, 70.0], [70.0, -30.0])
+  truth = (1.0 - chance) * items[0] + chance * items[1]
+
+  var total = 0.0, risk = 0.0
+  for bound in 0..=walks {
+    for abandoned in 0..=bound {
+      odds = binomial(walks, bound, chance) * binomial(bound, abandoned, lost)
+      total += odds
+      influence = influence_of([walks - bound, bound - abandoned], abandoned)
+      estimate = Values(items).estimate(influence) catch :all_abandoned { continue }
+      if (estimate.value - truth).abs() > estimate.margin { risk += odds }
+    }
+  }
+
+  expect (total - 1.0).abs() <= 1e-9 and risk <= 0.05
+}
+
+fn binomial(tries: Int, wins: Int, chance: F64) -> F64 {
+  var ways = 1.0
+  for i in 0..wins { ways *= F64(tries - i) / F64(i + 1) }
+  ways * chance.powi(wins) * (1.0 - chance).powi(tries - wins)
+}
