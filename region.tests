@@ -1,3 +1,4 @@
+import ./boundaries { Segment }
 import ./shapes { at, circle, ring, square }
 
 test "a square contains its inside, sides and corners, and nothing else" {
@@ -112,4 +113,59 @@ test "any polygon contains just the points that exact arithmetic says" (more: Li
       expect region.contains(at(F64(x), F64(y))) == is_enclosed(corners, (x, y))
     }
   }
+}
+
+test "a region that's one step of an F64 wide still has its corners" {
+  low = each(0.0, 1.0, (1.0).nextafter(2.0), -1e300)
+  high = low.nextafter(F64.infinity())
+  region = Region(square(low, high))
+  expect region.contains(at(each(low, high), each(low, high)))
+  expect not region.contains(at(high.nextafter(F64.infinity()), low))
+}
+
+test "a segment with no length is ignored, wherever it is" {
+  (inside, in_hole) = (at(1.5, 0.0), at(0.5, 0.0))
+  (rim, hole) = (ring(circle(2.0, 8)), ring(circle(1.0, 8)))
+  dots = [inside, in_hole].map(dot => Segment { from: dot, to: dot })
+  dotted = Region([rim, Boundary { segments: hole.segments + dots }])
+  options = Options { walks: 100 }
+  expect not dotted.contains(in_hole)
+  expect dotted.walk(inside, options) == Region([rim, hole]).walk(inside, options)
+}
+
+// With so few corners, a list of strokes often closes.
+type Corner = a | b | c
+data Stroke { from: Corner, to: Corner, is_curve: Bool }
+
+table place(corner: Corner) -> Point {
+  :a => at(0.25, 0.25)
+  :b => at(2.0, 0.5)
+  :c => at(0.5, 3.0)
+}
+
+test "an outline is refused just when an odd number of its segments end somewhere" (
+  drawn: List<Stroke>,
+) {
+  strokes = drawn.filter(stroke => stroke.from != stroke.to)
+  boundaries = square() + strokes.map(stroke => {
+    ends = [place(stroke.from), place(stroke.to)]
+    if stroke.is_curve { Boundary.curve(ends) } else { Boundary.outline(ends) }
+  })
+
+  loose = Corner.all.filter(corner => {
+    strokes.count(each => not each.is_curve and (each.from == corner or each.to == corner)) % 2 == 1
+  })
+
+  _ = Region(boundaries) catch problem {
+    expect problem is :open_outline(end) and loose.any(corner => place(corner) == end)
+    return
+  }
+
+  expect loose.is_empty()
+}
+
+test "an open outline is refused even if a curve closes it, and whichever is listed first" {
+  corners = [at(0.0, 1.0), at(0.0, 0.0), at(1.0, 0.0), at(1.0, 1.0)]
+  (cup, lid) = (Boundary.outline(corners), Boundary.curve([corners[0], corners[3]]))
+  expect Region(each([cup, lid], [lid, cup])) fails :open_outline(_)
 }
