@@ -99,17 +99,24 @@ fn loose_ends(boundaries: [Boundary]) -> List<End> {
 }
 
 // Returns walls that join the ends that miss each other only by rounding, as a circle's do when
-// it's drawn from 0 to tau. A bridge is where two boundaries meet, so it belongs to the later one.
-// Any other loose end is refused, since walks would leak out through the gap.
+// it's drawn from 0 to tau. Any other loose end is refused, since walks would leak out through the
+// gap.
 fn bridge_gaps(ends: [End], frame: Frame) -> List<Wall> fails RegionProblem {
-  // An end waits in a grid, whose cells are as wide as the slack, until another lands beside it.
-  var waiting = Map<(Int, Int), End>(), bridges = List<Wall>()
+  // The nearest ends go first, or one could lose its mate to an end of another joint.
+  var bridges = List<Wall>()
+  further = join_ends(ends, frame, frame.slack, edit bridges)
+  loose = join_ends(further, frame, 3.0 * frame.slack, edit bridges)
+  if loose.first() is some(end) { fail :open_outline(end.point) }
+  bridges
+}
+
+// Bridges pairs of ends that are within `reach`, and returns the ends that are left. A bridge is
+// where two boundaries meet, so it belongs to the later one.
+fn join_ends(ends: [End], frame: Frame, reach: F64, edit bridges: List<Wall>) -> List<End> {
+  var waiting = EndGrid()
   for end in ends {
     from = frame.local(end.point)
-    cell = (frame.cell_of(from.x), frame.cell_of(from.y))
-    around = List.filled_by(9, i => (cell.0 + i % 3 - 1, cell.1 + i / 3 - 1))
-    if around.first_where(near => waiting.has(near)) is some(near)
-        and waiting.swap_remove(near) is some(mate) {
+    if take_mate(edit waiting, from, frame, reach) is some(mate) {
       bridges.push(Wall {
         from,
         to: frame.local(mate.point),
@@ -117,12 +124,29 @@ fn bridge_gaps(ends: [End], frame: Frame) -> List<Wall> fails RegionProblem {
         kind: :outline,
       })
     } else {
-      waiting[cell] = end
+      waiting.get_or_insert((frame.cell_of(from.x), frame.cell_of(from.y)), []).push(end)
     }
   }
 
-  if waiting.values().first() is some(end) { fail :open_outline(end.point) }
-  bridges
+  waiting.values().flat_map(cell => cell)
+}
+
+// An end waits in a grid, whose cells are as wide as the slack, until another lands beside it.
+type EndGrid = Map<(Int, Int), List<End>>
+
+// Removes an end that's within `reach` of a spot, from the spot's cell or one that touches it.
+fn take_mate(edit waiting: EndGrid, spot: Point, frame: Frame, reach: F64) -> End? {
+  (x, y) = (frame.cell_of(spot.x), frame.cell_of(spot.y))
+  for i in 0..9 {
+    cell = (x + i % 3 - 1, y + i / 3 - 1)
+    edit ends = waiting.get(cell) else continue
+    at = ends.find_where(end => (frame.local(end.point) - spot).length() <= reach) else continue
+    mate = ends.swap_remove(at)
+    if ends.is_empty() { _ = waiting.swap_remove(cell) }
+    return mate
+  }
+
+  none
 }
 
 // A region's own coordinates, in which the box around its boundaries is centered on the origin and

@@ -2,6 +2,7 @@
 // how far outside a point may be, and how far apart an outline's ends may be.
 
 import math { tau }
+import random
 import spherewalk { Boundary, Options, Point, Region, point }
 
 // Each plate is 30 by 10 of its units.
@@ -83,5 +84,23 @@ test "ends are joined within one rounding, and never beyond three" (shift: (u8, 
     miss = direction(F64(i) / 16.0) * rounding
     expect Region([Boundary.outline(path + [start + miss * 0.95])]).contains(point(15.0, 5.0))
     expect Region([Boundary.outline(path + [start + miss * 3.0])]) fails :open_outline(_)
+  }
+}
+
+test "ends within rounding are joined to each other, though another joint is close by" {
+  // Two triangles point at each other. Each side is a boundary, and two of them miss at each tip.
+  rounding = 30e-14
+  (shift, apart) = (F64(each(0..10)) / 10.0, each(1.1, 1.5, 2.5))
+  tips = [0.0, 0.9, 0.9 + apart, 1.8 + apart].map(x => point((shift + x) * rounding, 0.0))
+  corners = [point(-30.0, 10.0), point(-30.0, -10.0), point(30.0, -10.0), point(30.0, 10.0)]
+  var sides = List.filled_by(4, i => Boundary.outline([tips[i], corners[i]]))
+    + [Boundary.outline(corners[..2]), Boundary.outline(corners[2..])]
+
+  var rng = random.new(1)
+  for _ in 0..30 {
+    rng.shuffle(edit sides)
+    region = Region(sides)
+    expect region.contains(point(-20.0, 0.0)) and region.contains(point(20.0, 0.0))
+    expect not region.contains(point(0.0, 5.0))
   }
 }
