@@ -1,5 +1,6 @@
 // Uses the package as another program would, on fields whose true values are known.
 
+import math { tau }
 import spherewalk { Boundary, Options, Region, Values, point }
 
 // A unit square, whose top side is the second boundary. By symmetry, its share at the center is
@@ -84,4 +85,28 @@ test "trying new values gives just what walking again with them does" (tries: [[
     by_shares = kept.share(0) * values.items[0] + kept.share(1) * values.items[1]
     expect (estimate.value - by_shares).abs() <= 1e-10
   }
+}
+
+test "a field is found inside a hundred thousand boundaries, and none of them is lost" {
+  count = 100_000
+  corners = List.filled_by(count + 1, i => {
+    angle = tau * F64(i) / F64(count)
+    point(angle.cos(), angle.sin()) * (1.0 + 0.3 * (7.0 * angle).cos())
+  })
+
+  region = Region(List.filled_by(count, i => Boundary.outline(corners[i..i + 2])))
+  middles = List.filled_by(count, i => corners[i].mix(corners[i + 1], 0.5))
+  for i, influence in region.walk_all(middles, Options { walks: 1 }) {
+    expect influence.hits_on(i) == 1
+  }
+
+  // A corner belongs to the later of its two sides.
+  for i, influence in region.walk_all(corners[1..count], Options { walks: 1 }) {
+    expect influence.hits_on(i + 1) == 1
+  }
+
+  values = Values(middles.map(p => harmonic(2, p.x, p.y)))
+  estimate = values.estimate(region.walk(point(0.2, 0.4), Options { walks: 2000 }))
+  expect estimate.abandoned == 0 and estimate.standard_error < 0.02
+  expect (estimate.value - harmonic(2, 0.2, 0.4)).abs() < 4.0 * estimate.standard_error
 }

@@ -53,3 +53,13 @@ test "the finest tolerance abandons no walks, and lets none out" {
   start = each(point(9.0, 13.0), point(12.0, 9.0 - 2e-13))
   expect region.walk(start, Options { walks: 1000, tolerance: 5e-324 }).hits_on(0) == 1000
 }
+
+test "the rare long walk goes on to the limit that was asked for, alone or among other points" {
+  (region, start) = (Region([rectangle(0.0, 30.0, 10.0)]), point(15.0, 5.0))
+  patient = Options { walks: 50_000, tolerance: 1e-14 }
+  hasty = Options { ..patient, max_steps: 150 }
+  expect region.walk(start, patient).abandoned == 0
+
+  influence = region.walk(start, hasty)
+  expect influence.abandoned > 0 and region.walk_all([start], hasty) == [influence]
+}
