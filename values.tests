@@ -31,6 +31,12 @@ test "one value all around gives exactly that value, however the shares round" (
   expect Values([value; 5]).estimate(influence).value == value
 }
 
+test "walks that all found one value give it exactly, with no standard error" {
+  influence = influence_of([0, 0] + List.filled(1000, 1))
+  estimate = Values([0.0, 100.0] + List.filled(1000, 20.1)).estimate(influence)
+  expect estimate.value == 20.1 and estimate.standard_error == 0.0
+}
+
 test "an estimate matches a plain mean of each walk's value" (pairs: [(u8, i16); 4]) {
   var found = List<Int>()
   for (count, value) in pairs { found.grow_by(Int(count) + 1, value) }

@@ -1,7 +1,7 @@
 // Uses the package as another program would, on fields whose true values are known.
 
 import math { tau }
-import spherewalk { Boundary, Options, Region, Values, point }
+import spherewalk { Boundary, Influence, Options, Region, Values, point }
 
 // A unit square, whose top side is the second boundary. By symmetry, its share at the center is
 // 1/4.
@@ -109,4 +109,22 @@ test "a field is found inside a hundred thousand boundaries, and none of them is
   estimate = values.estimate(region.walk(point(0.2, 0.4), Options { walks: 2000 }))
   expect estimate.abandoned == 0 and estimate.standard_error < 0.02
   expect (estimate.value - harmonic(2, 0.2, 0.4)).abs() < 4.0 * estimate.standard_error
+}
+
+// Each side of this circle is a boundary, and has the same share at the center.
+fn walk_from_center(sides: Int) -> Influence {
+  corners = List.filled_by(sides + 1, i => {
+    angle = tau * F64(i) / F64(sides)
+    point(angle.cos(), angle.sin())
+  })
+
+  region = Region(List.filled_by(sides, i => Boundary.outline(corners[i..i + 2])))
+  region.walk(point(0.0, 0.0), Options { tolerance: 1e-4 })
+}
+
+test "the margin holds for values that are large and close together" {
+  // These are clock readings in seconds, and every other one is a millisecond late.
+  values = Values(List.filled_by(10_000, i => 1.8e9 + 0.001 * F64(i % 2)))
+  estimate = values.estimate(walk_from_center(10_000))
+  expect (estimate.value - (1.8e9 + 0.0005)).abs() <= estimate.margin < 0.00002
 }
