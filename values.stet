@@ -74,6 +74,13 @@ pub fn Values.estimate(self, influence: Influence) -> Estimate fails EstimatePro
       and any value in @items { result.value <= value }
   }
 
+  // Rounding doesn't show if the walks all found the same value.
+  claim every found in @items {
+    if succeeds and (every boundary, _ in influence.hits { @items[boundary] == found }) {
+      result.value == found
+    }
+  }
+
   claim if succeeds {
     result.abandoned == influence.abandoned
       and result.finished + result.abandoned == influence.walks

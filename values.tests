@@ -46,6 +46,33 @@ test "an estimate matches a plain mean of each walk's value" (pairs: [(u8, i16);
   expect (estimate.value - F64(found.sum()) / F64(found.size)).abs() <= 1e-10
 }
 
+// A whole number of at most 53 bits, times a power of two, is an exact F64. So values of any size
+// can be given as small steps from a shared offset, and their true mean found from the steps alone.
+type Offset = Int where -9_000_000_000_000_000 <= it <= 9_000_000_000_000_000
+type Exponent = Int where -1074 <= it <= 970
+
+test "an estimate is the exact mean to within rounding, and the margin covers that rounding" (
+  pairs: [(u8, i16); 3],
+  offset: Offset,
+  exponent: Exponent,
+) {
+  // Each value is on one boundary or on many, and each of those has up to 8 hits.
+  count = 3 * each(1, 100)
+  hits = List.filled_by(count, i => Int(pairs[i % 3].0) % 8 + 1)
+  steps = List.filled_by(count, i => Int(pairs[i % 3].1))
+  mean_step = F64(List.filled_by(count, i => hits[i] * steps[i]).sum()) / F64(hits.sum())
+
+  values = Values(steps.map(step => F64(offset + step).ldexp(exponent)))
+  estimate = values.estimate(influence_of(hits))
+  miss = (estimate.value.ldexp(-exponent) - F64(offset) - mean_step).abs().ldexp(exponent)
+  rounding = 2.0 * F64.epsilon() * estimate.value.abs() + 1e-12 * (values.highest - values.lowest)
+  expect miss <= rounding + F64.smallest_normal()
+
+  // If the shares are the true chances, then the exact mean is the true value. The margin is worked
+  // out in halves, so it may be short by the last bit of the smallest numbers.
+  expect miss <= estimate.margin + 1e-323
+}
+
 test "the largest values don't overflow" {
   values = Values([F64.max_value(), F64.min_value()])
   estimate = values.estimate(influence_of([500, 500]))
