@@ -72,6 +72,17 @@ pub fn Influence.finished(self) -> Int {
 
 pub fn Influence.hits_on(self, boundary: Int) -> Int { @hits.get(boundary) else 0 }
 
+// Returns a boundary that has at least as many hits as any other.
+internal fn Influence.most_hit(self) -> Int {
+  require @finished() > 0
+
+  claim @hits.has(result)
+
+  most =
+    @hits.entry_list().max_by(entry => entry.value) else panic("a finished walk hit a boundary")
+  most.key
+}
+
 // Returns a boundary's fraction of the finished walks, which is how far the estimate moves when
 // that boundary's value moves by 1. It's 0 for a boundary that no walk reached.
 pub fn Influence.share(self, boundary: Int) -> F64 {

@@ -108,16 +108,35 @@ fn Values.mean(self, influence: Influence) -> F64 {
   require @items.size == influence.boundary_count, influence.finished() > 0
 
   claim @lowest <= result <= @highest
-
-  var sum = 0.0
-  for boundary, _ in influence.hits {
-    invariant not sum.is_nan()
-
-    sum += influence.share(boundary) * @items[boundary]
+  claim every found in @items {
+    if (every boundary, _ in influence.hits { @items[boundary] == found }) { result == found }
   }
 
+  // A sum of the values themselves can round by more than they differ, if they're large and close
+  // together. So it's only used where they're so far apart that a difference overflows.
+  near = @mean_from(@items[influence.most_hit()], influence)
+  mean = if near.is_finite() { near } else { @mean_from(0.0, influence) }
+
   // The exact mean is in this range, but rounding can take the sum just past either end of it.
-  sum.clamp(@lowest, @highest)
+  mean.clamp(@lowest, @highest)
+}
+
+// Returns the mean of the values that the walks found, by adding up their differences from `base`.
+fn Values.mean_from(self, base: F64, influence: Influence) -> F64 {
+  require @items.size == influence.boundary_count, base.is_finite()
+
+  claim if base == 0.0 { not result.is_nan() }
+  claim if (every boundary, _ in influence.hits { @items[boundary] == base }) { result == base }
+
+  var shift = 0.0
+  for boundary, _ in influence.hits {
+    invariant if base == 0.0 { not shift.is_nan() }
+    invariant shift == 0.0 or any other, _ in influence.hits { @items[other] != base }
+
+    shift += influence.share(boundary) * (@items[boundary] - base)
+  }
+
+  base + shift
 }
 
 // Returns half the standard deviation of the values that the walks found. Errors are worked out in
@@ -147,5 +166,9 @@ fn Values.half_margin(self, influence: Influence, mean: F64, half_spread: F64) -
   spread = (half_spread * (1.0 - lost).sqrt()).hypot(worst * lost.sqrt())
   rate = (4.0 / margin_risk).ln() / F64(influence.walks - 1)
   range = @highest / 2.0 - @lowest / 2.0
-  min(worst * lost + spread * (2.0 * rate).sqrt() + range * (rate * 7.0 / 3.0), worst)
+  noise = spread * (2.0 * rate).sqrt() + range * (rate * 7.0 / 3.0)
+
+  // With enough walks, the noise can be finer than an F64 of the mean's size can show.
+  rounding = max(mean.abs() * F64.epsilon(), F64.smallest_normal())
+  min(worst * lost + noise + rounding, worst)
 }
