@@ -133,6 +133,16 @@ test "a segment with no length is ignored, wherever it is" {
   expect dotted.walk(inside, options) == Region([rim, hole]).walk(inside, options)
 }
 
+test "a segment with no length doesn't coarsen the tolerance, though it's far away" {
+  // A small plate in map coordinates, whose top side was padded with a segment of zeros.
+  plate = square(5e6, 5e6 + 0.02)
+  var padded = copy plate
+  padded[2].segments.push(Segment { from: at(0.0, 0.0), to: at(0.0, 0.0) })
+
+  (spot, options) = (at(5e6 + 0.01, 5e6 + 0.016), Options { walks: 100 })
+  expect Region(padded).walk(spot, options).shares() == Region(plate).walk(spot, options).shares()
+}
+
 // With so few corners, a list of strokes often closes.
 type Corner = a | b | c
 data Stroke { from: Corner, to: Corner, is_curve: Bool }
