@@ -143,6 +143,37 @@ test "a segment with no length doesn't coarsen the tolerance, though it's far aw
   expect Region(padded).walk(spot, options).shares() == Region(plate).walk(spot, options).shares()
 }
 
+// A segment with no length, which is either anywhere at all or on the end of another segment.
+type Dot = anywhere(F64, F64) | on_end(u8)
+
+test "segments with no length change nothing about a region" (dots: List<(Dot, u8)>) {
+  // The two halves of the outline miss each other by rounding at one end.
+  plain = [
+    Boundary.outline([at(0.0, 0.0), at(3.0, 0.0), at(3.0, 1.0)]),
+    Boundary.outline([at(3.0, 1.0), at(0.0, 1.0), at(0.0, 1e-14)]),
+    Boundary.curve([at(1.0, 0.5), at(2.0, 0.5)]),
+    ring([at(0.2, 0.2), at(0.8, 0.2), at(0.5, 0.8)]),
+  ]
+  ends = plain.flat_map(boundary => boundary.segments).flat_map(side => [side.from, side.to])
+
+  var dotted = copy plain
+  for (dot, place) in dots {
+    spot = match dot {
+      :anywhere(x, y) => at(x, y)
+      :on_end(end) => ends[Int(end) % ends.size]
+    }
+
+    edit segments = dotted[Int(place) % 4].segments
+    segments.insert(Int(place) / 4 % (segments.size + 1), Segment { from: spot, to: spot })
+    if not is_finite(spot) {
+      expect Region(dotted) fails :not_finite(_)
+      return
+    }
+  }
+
+  expect Region(dotted) == Region(plain)
+}
+
 // With so few corners, a list of strokes often closes.
 type Corner = a | b | c
 data Stroke { from: Corner, to: Corner, is_curve: Bool }
