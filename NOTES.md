@@ -18,7 +18,7 @@
 - Abandoned walks are left out of the mean, and covered by the margin.
 - Where outlines nest or cross, a point is inside if an odd number of them surround it.
 - Distances under 1e-14 of the largest coordinate, but at most 1e-6 of the region's size, count as rounding. A point that near the outline is on it, and ends within one to three times that of each other are joined. Ends within that distance itself are paired first, and one with several such neighbors may be joined to any of them. A tolerance finer than twice that distance acts as twice that distance.
-- A boundary with no length is refused. A repeated corner is ignored.
+- A boundary with no length is refused. A repeated corner, or any other segment with no length, is ignored wherever it is.
 - A curve may cross the outline. Its part outside has no effect, except on the box that the tolerance is measured by.
 - A walk counts for the boundary that owns the spot nearest to where it stopped. If separate spots are equally near, either may take the hit.
 - Where ends are joined across rounding, both ends and the gap belong to the later boundary.

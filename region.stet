@@ -6,7 +6,7 @@ import math { tau }
 import parallel
 import random { Rng }
 import vectors { vec2 }
-import ./boundaries { Boundary, Point, is_finite }
+import ./boundaries { Boundary, Kind, Point, is_finite }
 import ./boxes { direction_at }
 import ./influence { Ending, Influence }
 import ./walls { Nearest, Wall, Walls }
@@ -48,14 +48,12 @@ pub fn Region.new(boundaries: [Boundary]) -> Region fails RegionProblem {
 
   if boundaries.all(boundary => boundary.kind is :curve) { fail :no_outline }
 
-  frame = Frame.around(boundaries)
-  var walls = bridge_gaps(loose_ends(boundaries), frame)
-  for at, boundary in boundaries {
-    for segment in boundary.segments {
-      if segment.from == segment.to { continue }
-      (from, to) = (frame.local(segment.from), frame.local(segment.to))
-      walls.push(Wall { from, to, boundary: at, kind: boundary.kind })
-    }
+  pieces = pieces_of(boundaries)
+  frame = Frame.around(pieces)
+  var walls = bridge_gaps(loose_ends(pieces), frame)
+  for piece in pieces {
+    (from, to) = (frame.local(piece.from), frame.local(piece.to))
+    walls.push(Wall { from, to, boundary: piece.boundary, kind: piece.kind })
   }
 
   Region { boundary_count: boundaries.size, frame, walls: Walls(walls) }
@@ -80,17 +78,33 @@ pub fn Region.contains(self, point: Point) -> Bool {
   @walls.encloses(local, @frame.slack)
 }
 
+// A boundary's segment, in the user's coordinates.
+data Piece { from: Point, to: Point, boundary: Size, kind: Kind }
+
+// Leaves out the segments that have no length, so that nothing later has to allow for them.
+fn pieces_of(boundaries: [Boundary]) -> List<Piece> {
+  var pieces = List<Piece>()
+  for at, boundary in boundaries {
+    for segment in boundary.segments {
+      if segment.from == segment.to { continue }
+      pieces.push(Piece { from: segment.from, to: segment.to, boundary: at, kind: boundary.kind })
+    }
+  }
+
+  pieces
+}
+
 data End { point: Point, boundary: Size }
 
 // Returns the points at which an odd number of the outline's segments end.
-fn loose_ends(boundaries: [Boundary]) -> List<End> {
+fn loose_ends(pieces: [Piece]) -> List<End> {
   var loose = Map<(u64, u64), End>()
-  for at, boundary in boundaries {
-    if boundary.kind is :curve { continue }
-    for segment in boundary.segments {
-      for end in [segment.from, segment.to] {
-        key = ((end.x + 0.0).bits(), (end.y + 0.0).bits())  // Adding 0 turns -0 into 0.
-        if loose.swap_remove(key) is none { loose[key] = End { point: end, boundary: at } }
+  for piece in pieces {
+    if piece.kind is :curve { continue }
+    for end in [piece.from, piece.to] {
+      key = ((end.x + 0.0).bits(), (end.y + 0.0).bits())  // Adding 0 turns -0 into 0.
+      if loose.swap_remove(key) is none {
+        loose[key] = End { point: end, boundary: piece.boundary }
       }
     }
   }
@@ -166,13 +180,11 @@ data Frame {
 const slack_per_magnitude = 1e-14
 const max_slack = 1e-6
 
-fn Frame.around(boundaries: [Boundary]) -> Frame {
+fn Frame.around(pieces: [Piece]) -> Frame {
   var low = vec2(F64.max_value(), F64.max_value()), high = -low
-  for boundary in boundaries {
-    for segment in boundary.segments {
-      low = low.min(segment.from).min(segment.to)
-      high = high.max(segment.from).max(segment.to)
-    }
+  for piece in pieces {
+    low = low.min(piece.from).min(piece.to)
+    high = high.max(piece.from).max(piece.to)
   }
 
   parts = if is_finite(high - low) { 1.0 } else { 2.0 }
