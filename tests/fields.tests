@@ -128,3 +128,15 @@ test "the margin holds for values that are large and close together" {
   estimate = values.estimate(walk_from_center(10_000))
   expect (estimate.value - (1.8e9 + 0.0005)).abs() <= estimate.margin < 0.00002
 }
+
+test "points along a level edge of many boundaries don't each search the whole edge" {
+  // A test has a limited number of steps, which searching the whole edge would use up.
+  count = 50_000
+  edge = List.filled_by(count + 1, i => point(F64(i), 0.0))
+  rest = Boundary.outline([edge[count], point(0.0, 1000.0), edge[0]])
+  region = Region(List.filled_by(count, i => Boundary.outline(edge[i..i + 2])) + [rest])
+  middles = List.filled_by(count, i => point(F64(i) + 0.5, 0.0))
+  for i, influence in region.walk_all(middles, Options { walks: 1 }) {
+    expect influence.hits_on(i) == 1
+  }
+}
