@@ -92,11 +92,3 @@ internal inline fn Boxes.squared_distances(self, point: Point) -> [F64; lanes] {
 
   squares
 }
-
-// Whether a box comes within `slack` of the level line at y.
-internal fn Boxes.reaches_level(self, lane: Int, y: F64, slack: F64) -> Bool {
-  require 0 <= lane < lanes
-
-  half_height = @axis_y[lane].abs() * @half_along[lane] + @axis_x[lane].abs() * @half_across[lane]
-  (y - @center_y[lane]).abs() <= half_height + slack
-}

@@ -18,6 +18,9 @@ internal type Walls {
   // For each node, the latest boundary under each child. It's kept apart, since larger nodes slow
   // the search for the nearest wall.
   latest: List<[Size; lanes]>,
+  // For each node, the heights of the outline under each child. They're empty if it has only
+  // curves.
+  heights: List<[Heights; lanes]>,
 }
   // A node comes after its children, which is why searches end.
   claim every at, node in @nodes {
@@ -31,10 +34,27 @@ type Node { boxes: Boxes, children: [Child; lanes] }
 // A case holds a position in `all` or in `nodes`.
 type Child = nothing | wall(Size) | node(Size)
 
+// The least and the greatest y of some walls' ends. Unlike a box, these are exact, so a ray can
+// pass over a level edge without looking at its walls.
+data Heights { low: F64 = F64.infinity(), high: F64 = -F64.infinity() }
+
+fn Heights.of_outline(walls: [Wall]) -> Heights {
+  var heights = Heights {}
+  for wall in walls {
+    if wall.kind is :curve { continue }
+    heights.low = min(heights.low, min(wall.from.y, wall.to.y))
+    heights.high = max(heights.high, max(wall.from.y, wall.to.y))
+  }
+
+  heights
+}
+
+fn Heights.is_empty(self) -> Bool { @low > @high }
+
 internal fn Walls.new(take all: List<Wall>) -> Walls {
   require not all.is_empty()
 
-  var walls = Walls { all, nodes: [], latest: [] }
+  var walls = Walls { all, nodes: [], latest: [], heights: [] }
   _ = walls.add_node(0, walls.all.size)
   walls
 }
@@ -63,7 +83,7 @@ fn Walls.add_node(edit self, start: Size, end: Size) -> Size {
   }
 
   var node = Node { boxes: Boxes(), children: [:nothing; lanes] }
-  var latest: [Size; lanes] = [0; lanes]
+  var latest: [Size; lanes] = [0; lanes], heights = [Heights {}; lanes]
   for lane in 0..(end - start).ceil_div(child_size) {
     invariant every child in node.children {
       if child is :node(below) { below < @nodes.size }
@@ -72,6 +92,7 @@ fn Walls.add_node(edit self, start: Size, end: Size) -> Size {
     first = start + lane * child_size
     last = min(first + child_size, end)
     for wall in @all[first..last] { latest[lane] = max(latest[lane], wall.boundary) }
+    heights[lane] = Heights.of_outline(@all[first..last])
     if last - first == 1 {
       node.boxes.set(lane, Rectangle.of_segment(@all[first].from, @all[first].to))
       node.children[lane] = :wall(first)
@@ -85,6 +106,7 @@ fn Walls.add_node(edit self, start: Size, end: Size) -> Size {
 
   @nodes.push(node)
   @latest.push(latest)
+  @heights.push(heights)
   @nodes.size - 1
 }
 
@@ -220,38 +242,50 @@ fn Walls.find_latest(self, at: Size, spot: Point, slack: F64, edit found: Wall) 
 // Whether the point is within `slack` of the outline, or a ray from it crosses the outline an odd
 // number of times.
 internal fn Walls.encloses(self, point: Point, slack: F64) -> Bool {
-  var is_inside = false
-  for index in @level_with(point.y, 2.0 * slack) {  // The second slack covers the boxes' rounding.
-    wall = @all[index]
-    if wall.kind is :curve { continue }
-    if wall.distance_to(point) <= slack { return true }
-    if wall.crosses_ray_from(point) { is_inside = not is_inside }
-  }
-
-  is_inside
+  root = @nodes.size - 1
+  @touches_outline(root, point, slack) or @count_crossings(root, point) % 2 == 1
 }
 
-// Returns the positions of the walls that come within `slack` of the level line at y.
-fn Walls.level_with(self, y: F64, slack: F64) -> List<Size> {
-  var found = List<Size>()
-  @gather_level(@nodes.size - 1, y, slack, edit found)
-  found
-}
-
-fn Walls.gather_level(self, at: Size, y: F64, slack: F64, edit found: List<Size>) {
+// Whether a wall of the outline, under a node, is within `slack` of the point.
+fn Walls.touches_outline(self, at: Size, point: Point, slack: F64) -> Bool {
   claim terminates
   decreases at
 
   node = @nodes[at]
-  for lane in 0..lanes {
-    if not node.boxes.reaches_level(lane, y, slack) { continue }
-    match node.children[lane] {
-      :nothing => {}
+  squares = node.boxes.squared_distances(point)
+  for lane, heights in @heights[at] {
+    if heights.is_empty() { continue }
+    if squares[lane].sqrt() > 2.0 * slack { continue }  // The second covers the boxes' rounding.
+    touches = match node.children[lane] {
+      :nothing => false
       // allow(deep-input): the tree is balanced, so a million walls make 10 levels.
-      :node(child) => @gather_level(child, y, slack, edit found)
-      :wall(wall) => found.push(wall)
+      :node(child) => @touches_outline(child, point, slack)
+      :wall(wall) => @all[wall].distance_to(point) <= slack
+    }
+
+    if touches { return true }
+  }
+
+  false
+}
+
+// Counts the walls of the outline, under a node, that a ray from the point crosses.
+fn Walls.count_crossings(self, at: Size, point: Point) -> Int {
+  claim terminates
+  decreases at
+
+  var count = 0
+  for lane, heights in @heights[at] {
+    if not (heights.low <= point.y < heights.high) { continue }
+    count += match @nodes[at].children[lane] {
+      :nothing => 0
+      // allow(deep-input): the tree is balanced, so a million walls make 10 levels.
+      :node(child) => @count_crossings(child, point)
+      :wall(wall) => Int(@all[wall].crosses_ray_from(point))
     }
   }
+
+  count
 }
 
 fn Wall.middle(self) -> Point { (@from + @to) * 0.5 }
