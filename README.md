@@ -70,14 +70,14 @@ The walks use every core. On four, a million walks took about 1 second with 100 
 ## What's proved
 
 - Hits on all boundaries plus abandoned walks are exactly the walks that you asked for.
-- An estimate is never above the highest boundary value or below the lowest, and is never NaN. This holds because the mean is clamped to that range, which rounding could otherwise leave. That it's the right mean is only tested.
+- An estimate is never above the highest boundary value or below the lowest, and is never NaN. This holds because the mean is clamped to that range, which rounding could otherwise leave. If the walks all found one value, the estimate is exactly that value. Otherwise, that it's the right mean is only tested.
 - An estimate is refused just when every walk was abandoned or the number of values is wrong. Otherwise it reports how many walks were abandoned.
 - A boundary's share is its hits divided by the finished walks, or 0 if it has none.
 - A point is refused just when `contains` says that it's outside. That `contains` is right is only tested.
 - Boundaries are refused if a coordinate isn't finite, if one has no length, or if none is an outline. Otherwise they can only be refused for a loose end. Finding loose ends is only tested.
 - Every walk ends. It makes at most `max_steps` jumps, and is abandoned only after making them all.
 - A walk is a hit just when its last measured distance from the boundaries is within the tolerance, or within twice the rounding. That holds at the step limit too. Measuring the distance and the rounding, and choosing the boundary, are only tested.
-- A point's walks are made in batches. A batch counts each walk as what it was, a hit on its boundary or abandoned, and adding a batch to the total keeps those counts. That each batch is added just once is only tested.
+- A point's walks are made in batches. A batch makes each walk with the start and options that it was given, and counts it as what it was, a hit on its boundary or abandoned. Adding a batch to the total keeps those counts. That each batch is given your point and options, and is added just once, is only tested.
 - `walk_all` gives each point just what `walk` would.
 
 The proofs don't rule out a panic. They take Stet's own libraries as right, including that work on many cores gives what it would on one.
@@ -85,12 +85,15 @@ The proofs don't rule out a panic. They take Stet's own libraries as right, incl
 ## What's only tested
 
 - Estimates match known solutions, in a square, a ring, a thin strip, an L and a flower with 100,000 sides, and their misses are as large as the errors say.
+- An estimate is the exact mean to within rounding, and the margin covers that rounding, for values of any size and however close together.
 - The standard error and the margin match plain formulas. With two boundaries and up to 60 walks, the chance that the margin misses is added up over every outcome, and is at most 5 in 100.
 - Each jump is on the largest circle that fits, and whole walks end where a plain version's do. Both are compared with a search of every segment.
 - Jumps favor no direction, and no two batches, points or seeds share their luck.
 - Walks arrive at the distance that the tolerance says, and the options have the defaults above.
 - Which points are inside, and which boundary gets a hit, are compared with exact arithmetic on random drawings that are turned, scaled and moved. That includes shared stretches and meeting points.
 - Rounding is as large as this page says, for points beside the outline, for boundaries that lie along each other, and for joining an outline's ends. Outlines that don't close are refused.
+- Segments with no length change nothing.
+- Checking a point on a long straight edge, or in line with it, doesn't search the whole edge.
 - New values give what walking again would, and the example above prints what it shows.
 - A point gets the same answer on one core or many.
 

@@ -89,6 +89,11 @@ fn Region.walk_batch(self, start: Point, walks: Int, options: Options, edit rng:
   claim terminates
   claim result.walks == walks and result.boundary_count == @boundary_count
 
+  // Each walk has the batch's start, tolerance and step limit.
+  claim before Region.walk_once(_, from, _, given, _) {
+    identical(from, start) and identical(given, options)
+  }
+
   // Each walk is really made, and is counted as what it was.
   claim Region.walk_once.calls.size == walks
   claim result.abandoned == Region.walk_once.calls.count(call => call.result == :abandoned)
