@@ -49,7 +49,7 @@ the top's share is 0.25
 | `tolerance` | 1e-9 | How near a boundary counts as a hit, as a fraction of the longer side of the box around all the boundaries. |
 | `seed` | 0 | The same seed, region and point give the same answer. |
 
-The true value is within `margin` of `value` at least 95 times in 100. Unlike `standard_error`, the margin allows for abandoned walks and for boundaries that no walk happened to hit. Neither covers the tolerance, so keep that far below your narrowest gap.
+The true value is within `margin` of `value` at least 95 times in 100. Unlike `standard_error`, the margin allows for abandoned walks and for boundaries that no walk happened to hit. Neither covers the tolerance, so keep that far below your narrowest gap and your smallest hole or curve. The tolerance grows with the box around all the boundaries, so don't run a curve far outside the region.
 
 Every boundary has a fixed value. There are no insulated edges or heat sources.
 
