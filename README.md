@@ -93,7 +93,7 @@ The proofs don't rule out a panic. They take Stet's own libraries as right, incl
 - Which points are inside, and which boundary gets a hit, are compared with exact arithmetic on random drawings that are turned, scaled and moved. That includes shared stretches and meeting points.
 - Rounding is as large as this page says, for points beside the outline, for boundaries that lie along each other, and for joining an outline's ends. Outlines that don't close are refused.
 - Segments with no length change nothing.
-- Checking a point on a long straight edge, or in line with it, doesn't search the whole edge.
+- Checking a point on a long straight edge, or in line with it, doesn't search the whole edge. It does look at every segment that runs from below the point's height to above it, as a comb's teeth do.
 - New values give what walking again would, and the example above prints what it shows.
 - A point gets the same answer on one core or many.
 
