@@ -28,7 +28,7 @@ RegionProblem is Shown {
 
 // Where boundaries lie along each other, meet or cross, the latest in the list owns what they
 // share.
-pub fn Region.new(boundaries: [Boundary]) -> Region fails RegionProblem {
+pub fn Region.new(boundaries: [Boundary], _precision: F64 = 0.0) -> Region fails RegionProblem {
   claim if succeeds { result.boundary_count == boundaries.size }
 
   // Sound boundaries are only refused for a loose end.

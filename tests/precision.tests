@@ -1,0 +1,70 @@
+// A stated precision takes rounding's place. The true values are from the rectangle's Fourier
+// series.
+
+import spherewalk { Boundary, Estimate, Point, Region, Values, point }
+
+fn points_of(corners: [(F64, F64)]) -> List<Point> { corners.map(((x, y)) => point(x, y)) }
+
+fn closed(corners: [Point]) -> Boundary { Boundary.outline((copy corners) + [corners[0]]) }
+
+fn corners() -> List<Point> {
+  points_of([(0.0, 0.0), (30.0, 0.0), (30.0, 10.0), (0.0, 10.0)])
+}
+
+fn heater(y: F64) -> Boundary { Boundary.curve([point(20.0, y), point(25.0, y)]) }
+
+// The plate is at 20, and the heater that's listed after it is at 100.
+fn heated(region: Region, spot: Point) -> Estimate {
+  Values([20.0, 100.0]).estimate(region.walk(spot))
+}
+
+fn expect_about(estimate: Estimate, truth: F64) {
+  expect (estimate.value - truth).abs() <= estimate.margin
+}
+
+test "a heater that's typed to six decimals heats a slanted edge, given that precision" {
+  plate = closed(points_of([
+    (0.0, 0.0),
+    (22.981333, 19.283628),
+    (16.553457, 26.944073),
+    (-6.427876, 7.660444),
+  ]))
+  curve = Boundary.curve([point(15.320889, 12.855752), point(19.151111, 16.06969)])
+  spot = point(16.432515, 15.420277)
+  expect_about(heated(Region([plate, curve], 0.000002), spot), 74.93)
+  expect Values([100.0, 20.0]).estimate(Region([curve, plate], 0.000002).walk(spot)).value == 20.0
+  expect heated(Region([plate, curve]), spot).value == 20.0
+}
+
+test "so does one that's typed to two decimals, and crosses the edge" {
+  plate = closed(points_of([(0.0, 0.0), (27.19, 12.68), (22.96, 21.74), (-4.23, 9.06)]))
+  curve = Boundary.curve([point(18.13, 8.45), point(22.66, 10.57)])
+  expect_about(heated(Region([plate, curve], 0.02), point(19.86, 10.64)), 75.0)
+}
+
+test "a point or a heater is on the edge if it's within the precision, and not if it's further" {
+  (plate, spot) = (closed(corners()), point(22.5, 1.25))
+  region = Region([plate], 0.02)
+  expect region.contains(point(15.0, -0.015))
+  expect region.walk(point(15.0, -0.025)) fails _
+  expect_about(heated(Region([plate, heater(-0.015)], 0.02), spot), 75.0)
+  expect heated(Region([plate, heater(-0.025)], 0.02), spot).value == 20.0
+}
+
+test "ends within the precision are joined, and ends that are far apart aren't" {
+  ajar = Boundary.outline(corners() + [point(0.0, 0.015)])
+  expect Region([ajar]) fails :open_outline(_)
+  expect Region([ajar], 0.02).walk(point(0.5, 0.5)).abandoned == 0
+  expect Region([Boundary.outline(corners() + [point(0.0, 0.07)])], 0.02) fails :open_outline(_)
+}
+
+fn far_out(spot: Point) -> Point {
+  (cos, sin) = ((30.0).to_radians().cos(), (30.0).to_radians().sin())
+  point(spot.x * cos - spot.y * sin + 1e12, spot.x * sin + spot.y * cos + 1e12)
+}
+
+test "a plate that's 1e12 from the origin keeps its heater, given a precision" {
+  curve = Boundary.curve([far_out(point(20.0, 0.0)), far_out(point(25.0, 0.0))])
+  region = Region([closed(corners().map(far_out)), curve], 0.001)
+  expect_about(heated(region, far_out(point(22.5, 1.25))), 74.93)
+}
