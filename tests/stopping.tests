@@ -44,6 +44,11 @@ test "a tolerance that's finer than twice the rounding acts as twice the roundin
   expect_reach(region, point(left + 22.0, 0.0), tolerance, 2.0 * rounding)
 }
 
+test "a tolerance that's finer than twice the precision acts as twice the precision" {
+  (tolerance, reach) = each((1e-9, 0.04), (0.001, 0.04), (0.002, 0.06))
+  expect_reach(Region([rectangle(0.0, 30.0, 10.0)], 0.02), point(15.0, 0.0), tolerance, reach)
+}
+
 test "the finest tolerance abandons no walks, and lets none out" {
   corners = [(0.0, 0.0), (24.0, 18.0), (18.0, 26.0), (-6.0, 8.0), (0.0, 0.0)]
   plate = Boundary.outline(corners.map(((x, y)) => point(x, y)))

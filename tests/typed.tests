@@ -1,0 +1,166 @@
+// Draws a 30 by 10 plate at any angle. Whatever is within the stated precision has to act as if it
+// touched, and whatever is further off has to stay apart.
+
+import math { tau }
+import random
+import spherewalk { Boundary, Options, Point, Region, Values, point }
+
+fn turned(spot: Point, turns: F64) -> Point {
+  (cos, sin) = ((tau * turns).cos(), (tau * turns).sin())
+  point(spot.x * cos - spot.y * sin, spot.x * sin + spot.y * cos)
+}
+
+fn rim() -> List<Point> {
+  [point(0.0, 0.0), point(30.0, 0.0), point(30.0, 10.0), point(0.0, 10.0), point(0.0, 0.0)]
+}
+
+// Returns the boundary that owns the spot nearest to a point. With so coarse a tolerance, the walk
+// stops where it starts.
+fn owner_near(region: Region, spot: Point) -> Int {
+  [boundary] = region.walk(spot, Options { walks: 1, tolerance: 0.99 }).hits.keys()
+    else panic("the walk was abandoned")
+  boundary
+}
+
+type Degrees = Int where 0 <= it < 360
+type Decimals = Int where 2 <= it <= 9
+type Way = nearest | down | up | toward_zero
+
+data Typing { decimals: Decimals, way: Way }
+
+fn Typing.number(self, exact: F64) -> F64 {
+  scale = F64((10).pow(@decimals))
+  digits = match @way {
+    :nearest => (exact * scale).round()
+    :down => (exact * scale).floor()
+    :up => (exact * scale).ceil()
+    :toward_zero => (exact * scale).trunc()
+  }
+
+  digits / scale
+}
+
+fn Typing.points(self, exact: [Point], turns: F64) -> List<Point> {
+  exact.map(spot => turned(spot, turns)).map(spot => point(@number(spot.x), @number(spot.y)))
+}
+
+// This is what README.md says to state.
+fn Typing.precision(self) -> F64 {
+  (if @way is :nearest { 2.0 } else { 3.0 }) / F64((10).pow(@decimals))
+}
+
+// A heater runs between two whole numbers along the plate's bottom edge.
+type Mark = Int where 0 <= it <= 30
+type Span = (Mark, Mark)
+
+test "the latest typed boundary has a shared stretch, however it's turned and rounded" (
+  before: List<Span>,
+  after: List<Span>,
+  degrees: Degrees,
+  typing: Typing,
+) {
+  turns = F64(degrees) / 360.0
+  plate_at = before.count(span => span.0 != span.1)
+  spans = (before + [(0, 30)] + after).filter(span => span.0 != span.1)
+  var boundaries = spans.map(((from, to)) => {
+    Boundary.curve(typing.points([point(F64(from), 0.0), point(F64(to), 0.0)], turns))
+  })
+
+  boundaries[plate_at] = Boundary.outline(typing.points(rim(), turns))
+  region = Region(boundaries, typing.precision())
+  for x in 0..30 {
+    latest = spans.find_last_where(((from, to)) => min(from, to) <= x < max(from, to))
+    for y in [0.0, 0.25] {
+      expect owner_near(region, turned(point(F64(x) + 0.5, y), turns)) == latest
+    }
+  }
+}
+
+test "typed heaters give the true value, on plates that are turned at random" {
+  typing = Typing { decimals: each(2, 6), way: :nearest }
+  var rng = random.new(1)
+  for _ in 0..200 {
+    turns = rng.float()
+    plate = Boundary.outline(typing.points(rim(), turns))
+    heater = Boundary.curve(typing.points([point(20.0, 0.0), point(25.0, 0.0)], turns))
+    region = Region([plate, heater], typing.precision())
+    influence = region.walk(turned(point(22.5, 1.25), turns), Options { walks: 500 })
+    estimate = Values([20.0, 100.0]).estimate(influence)
+    expect (estimate.value - 74.93).abs() <= estimate.margin
+  }
+}
+
+// `fineness` is the precision, in the plate's own units.
+table Site | unit: F64 | shift: F64 | fineness: F64 {
+  coarse   | 1.0       | 0.0        | 0.25
+  fine     | 1.0       | -7.0       | 1e-10
+  map      | 1.0       | 5e6        | 0.001
+  tiny     | 1e-200    | 100.0      | 0.02
+  huge     | 6e306     | 0.0        | 0.02
+}
+
+data Placing { site: Site, degrees: Degrees }
+
+fn Placing.place(self, spot: Point) -> Point {
+  centered = turned(spot - point(15.0, 5.0), F64(@degrees) / 360.0)
+  (centered + point(@site.shift, @site.shift)) * @site.unit
+}
+
+fn Placing.outline(self, path: [Point]) -> Boundary { Boundary.outline(path.map(at => @place(at))) }
+
+fn Placing.curve(self, path: [Point]) -> Boundary { Boundary.curve(path.map(at => @place(at))) }
+
+fn Placing.region(self, boundaries: [Boundary]) -> Region {
+  Region(boundaries, @site.fineness * @site.unit)
+}
+
+test "boundaries lie along each other just when they're within the precision" (placing: Placing) {
+  for gap in [-3.0, -1.01, -1.0, -0.5, 0.0, 0.5, 1.0, 1.01, 3.0] {
+    y = gap * placing.site.fineness
+    (plate, heater) = (placing.outline(rim()), placing.curve([point(20.0, y), point(25.0, y)]))
+    start = placing.place(point(22.0, 2.0))
+
+    // If they're separate, a heater inside the plate hides the edge, and one outside is hidden.
+    expect owner_near(placing.region([plate, heater]), start) == Int(gap >= -1.0)
+    expect owner_near(placing.region([heater, plate]), start) == Int(gap <= 1.0)
+  }
+}
+
+test "a point is on the outline just when it's within the precision" (placing: Placing) {
+  hole = rim().map(corner => corner * 0.2 + point(4.0, 4.0))
+  region = placing.region([placing.outline(rim()), placing.outline(hole)])
+
+  // These are a side, a corner and a side of the hole, each with its way out.
+  exits = [
+    (point(22.0, 0.0), point(0.0, -1.0)),
+    (point(30.0, 10.0), point(0.6, 0.8)),
+    (point(7.0, 4.0), point(0.0, 1.0)),
+  ]
+
+  for (spot, outward) in exits {
+    for distance in [-3.0, 0.0, 0.5, 1.0, 1.01, 1.9, 3.0] {
+      start = placing.place(spot + outward * (distance * placing.site.fineness))
+      expect region.contains(start) == (distance <= 1.0)
+    }
+  }
+}
+
+test "ends within the precision are joined, and no walk gets out between any that are" (
+  placing: Placing,
+  bearing: Degrees,
+) {
+  // A walk that got out would reach this fence.
+  fence = placing.curve(rim().map(corner => corner * 1.2 - point(3.0, 1.0)))
+  for gap in [0.5, 1.0, 1.5, 2.0, 2.5, 3.01] {
+    miss = turned(point(gap * placing.site.fineness, 0.0), F64(bearing) / 360.0)
+    region = placing.region([placing.outline(rim()[..4] + [miss]), fence]) catch problem {
+      expect gap > 1.0 and problem is :open_outline(_)
+      continue
+    }
+
+    expect gap < 3.0
+    expect not region.contains(placing.place(point(-2.0, 0.0)))
+    start = placing.place(point(4.0, 4.0) * placing.site.fineness)
+    expect region.walk(start, Options { walks: 50 }).hits_on(0) == 50
+  }
+}
