@@ -35,6 +35,7 @@ the top's share is 0.25
 | `Boundary.curve(points)` | A curve inside the region, which encloses nothing. |
 | `Boundary { segments, kind }` | Either kind, from segments in any order. |
 | `Region(boundaries)` | Checks the boundaries. From here on, each is known by its position in the list. |
+| `Region(boundaries, precision: 0.02)` | The same, for a drawing whose numbers were typed or exported to a few decimals. See [Precision](#precision). |
 | `region.contains(point)` | Says whether a point is inside, or on the outline. |
 | `region.walk(point, options)` | Returns an `Influence`, or fails with `Outside`. |
 | `region.walk_all(points, options)` | The same for many points. If one is outside, it walks from none. |
@@ -49,7 +50,7 @@ the top's share is 0.25
 | `tolerance` | 1e-9 | How near a boundary counts as a hit, as a fraction of the longer side of the box around all the boundaries. |
 | `seed` | 0 | The same seed, region and point give the same answer. |
 
-The true value is within `margin` of `value` at least 95 times in 100. Unlike `standard_error`, the margin allows for abandoned walks and for boundaries that no walk happened to hit. Neither covers the tolerance, so keep that far below your narrowest gap and your smallest hole or curve. The tolerance grows with the box around all the boundaries, so don't run a curve far outside the region.
+The true value is within `margin` of `value` at least 95 times in 100. Unlike `standard_error`, the margin allows for abandoned walks and for boundaries that no walk happened to hit. Neither covers the tolerance or a stated precision, so keep those far below your narrowest gap and your smallest hole or curve. The tolerance grows with the box around all the boundaries, so don't run a curve far outside the region.
 
 Every boundary has a fixed value. There are no insulated edges or heat sources.
 
@@ -57,7 +58,31 @@ Every boundary has a fixed value. There are no insulated edges or heat sources.
 
 Where boundaries lie along each other, the shared stretch belongs to the one that's latest in your list. The earlier ones get no hits there, and keep the rest of their length. So to lay a heater along a plate's edge, list it after the plate. This holds for outlines and curves alike, however many overlap, in either direction, and however each is cut into segments. A point on a shared stretch, or exactly where boundaries meet or cross, gets the latest one's value. The order has no effect on which points are inside.
 
-Boundaries lie along each other where they're apart only by rounding. That's less than 1e-14 of the largest coordinate of any boundary, ignoring its sign, but never more than 1e-6 of the longer side of the box around them all. On a plate from (0, 0) to (30, 10), it's 3e-13. Any that are further apart stay separate, whatever their order and whatever the `tolerance`, so a curve that's just outside the outline gets no hits.
+Boundaries lie along each other where they're apart only by rounding, or by the precision that you state. Rounding is less than 1e-14 of the largest coordinate of any boundary, ignoring its sign, but never more than 1e-6 of the longer side of the box around them all. On a plate from (0, 0) to (30, 10), it's 3e-13. Any that are further apart stay separate, whatever their order and whatever the `tolerance`, so a curve that's just outside the outline gets no hits.
+
+### Precision
+
+Typed or exported numbers miss by far more than that rounding. **Without a precision, a typed heater on a slanted edge may be partly or wholly lost, with no warning.** So state how far apart things that are meant to touch may be, in your own units:
+
+```stet
+corners = [point(0.0, 0.0), point(27.19, 12.68), point(22.96, 21.74), point(-4.23, 9.06)]
+plate = Boundary.outline(corners + [corners[0]])
+heater = Boundary.curve([point(18.13, 8.45), point(22.66, 10.57)])
+region = Region([plate, heater], precision: 0.02)
+```
+
+| Your numbers are | State |
+|-|-|
+| Rounded to the nearest, at some number of decimals | 2 in the last place: 0.02 for two decimals, 0.002 for three, 0.000002 for six |
+| Cut off, or rounded up or down | 3 in the last place: 0.03 for two decimals |
+| So far from the origin that an F64 rounds them by more than 1e-6 of the plate's size | At least 1e-15 of the largest coordinate: 0.001 for a plate at 1e12 |
+
+A plate that's so far out isn't refused, but it needs a precision just as a typed one does.
+
+- Where the precision is greater than the rounding, it takes the rounding's place, and the cap of 1e-6 doesn't apply. Boundaries that near lie along each other, an outline's ends that near are joined, and a point that near the outline is on it. A `tolerance` that's finer than twice the precision acts as twice the precision.
+- The default is 0, which has no effect.
+- A precision is refused with `bad_precision` if it's negative, isn't finite, or is over a hundredth of the longer side of the box around the outline.
+- Details that are finer than the precision are blurred, such as a narrow gap, a small hole or just where a heater ends. The margin doesn't cover that blur, so state no more than your drawing needs.
 
 ## Demos
 
@@ -74,9 +99,9 @@ The walks use every core. On four, a million walks took about 1 second with 100 
 - An estimate is refused just when every walk was abandoned or the number of values is wrong. Otherwise it reports how many walks were abandoned.
 - A boundary's share is its hits divided by the finished walks, or 0 if it has none.
 - A point is refused just when `contains` says that it's outside. That `contains` is right is only tested.
-- Boundaries are refused if a coordinate isn't finite, if one has no length, or if none is an outline. Otherwise they can only be refused for a loose end. Finding loose ends is only tested.
+- Boundaries are refused if a coordinate isn't finite, if one has no length, or if none is an outline. Next, a precision is refused just when it isn't from 0 to the outline's limit. Otherwise they can only be refused for a loose end. Working out that limit and finding loose ends are only tested.
 - Every walk ends. It makes at most `max_steps` jumps, and is abandoned only after making them all.
-- A walk is a hit just when its last measured distance from the boundaries is within the tolerance, or within twice the rounding. That holds at the step limit too. Measuring the distance and the rounding, and choosing the boundary, are only tested.
+- A walk is a hit just when its last measured distance from the boundaries is within the tolerance, or within twice the rounding or the precision. That holds at the step limit too. Measuring the distance, the rounding and the precision, and choosing the boundary, are only tested.
 - A point's walks are made in batches. A batch makes each walk with the start and options that it was given, and counts it as what it was, a hit on its boundary or abandoned. Adding a batch to the total keeps those counts. That each batch is given your point and options, and is added just once, is only tested.
 - `walk_all` gives each point just what `walk` would.
 
@@ -92,6 +117,8 @@ The proofs don't rule out a panic. They take Stet's own libraries as right, incl
 - Walks arrive at the distance that the tolerance says, and the options have the defaults above.
 - Which points are inside, and which boundary gets a hit, are compared with exact arithmetic on random drawings that are turned, scaled and moved. That includes shared stretches and meeting points.
 - Rounding is as large as this page says, for points beside the outline, for boundaries that lie along each other, and for joining an outline's ends. Outlines that don't close are refused.
+- A stated precision takes the rounding's place in each of those, and for the tolerance, at any angle and on several scales. No walk gets out through a joined gap. One that's no greater than the rounding changes nothing.
+- With the precision that this page advises, the latest boundary has each shared stretch, on random drawings that are turned and then rounded to 2 to 9 decimals.
 - Segments with no length change nothing.
 - Checking a point on a long straight edge, or in line with it, doesn't search the whole edge. It does look at every segment that runs from below the point's height to above it, as a comb's teeth do.
 - New values give what walking again would, and the example above prints what it shows.
@@ -99,4 +126,4 @@ The proofs don't rule out a panic. They take Stet's own libraries as right, incl
 
 ## What's checked at run time
 
-An option outside its range, such as 0 walks, panics. So would a hit on a boundary that doesn't exist, or a rounding that isn't above 0 and at most 1e-6 of the region's size, though only a bug here could cause those.
+An option outside its range, such as 0 walks, panics. So would a hit on a boundary that doesn't exist, a rounding that isn't above 0 and at most 1e-6 of the region's size, or an accepted precision of half that size, though only a bug here could cause those.

@@ -5,15 +5,21 @@ part walks
 import math { tau }
 import parallel
 import random { Rng }
-import vectors { vec2 }
 import ./boundaries { Boundary, Kind, Point, is_finite }
+import ./bounds { Bounds }
 import ./boxes { direction_at }
 import ./influence { Ending, Influence }
 import ./walls { Nearest, Wall, Walls }
 
 pub type Region { pub readonly boundary_count: Size, frame: Frame, walls: Walls }
 
-pub type RegionProblem = no_outline | not_finite(Int) | no_length(Int) | open_outline(Point)
+// An Int is a boundary's position. `bad_precision` holds the coarsest that the outline allows.
+pub type RegionProblem =
+  | no_outline
+  | not_finite(Int)
+  | no_length(Int)
+  | open_outline(Point)
+  | bad_precision(F64)
 
 RegionProblem is Shown {
   fn text(self) -> Text {
@@ -22,20 +28,30 @@ RegionProblem is Shown {
       :not_finite(boundary) => "boundary {boundary} has a coordinate that isn't finite"
       :no_length(boundary) => "boundary {boundary} has no length"
       :open_outline(end) => "the outline has a loose end at ({end.x}, {end.y})"
+      :bad_precision(coarsest) =>
+        "the precision has to be from 0 to {coarsest}, a hundredth of the outline's longer side"
     }
   }
 }
 
 // Where boundaries lie along each other, meet or cross, the latest in the list owns what they
-// share.
-pub fn Region.new(boundaries: [Boundary], _precision: F64 = 0.0) -> Region fails RegionProblem {
+// share. `precision` is how far apart things that are meant to touch may be in the drawing, in its
+// own units. For numbers that were rounded to two decimals, that's 0.02.
+pub fn Region.new(boundaries: [Boundary], precision: F64 = 0.0) -> Region fails RegionProblem {
   claim if succeeds { result.boundary_count == boundaries.size }
 
-  // Sound boundaries are only refused for a loose end.
   spec is_sound = boundaries.any(boundary => boundary.kind is :outline)
     and boundaries.all(boundary => has_finite_length(boundary))
 
-  claim if is_sound { succeeds or fails :open_outline(_) } else { fails }
+  spec is_precise = 0.0 <= precision <= coarsest_precision(outline_bounds(pieces_of(boundaries)))
+
+  claim if not is_sound {
+    fails :not_finite(_) or fails :no_length(_) or fails :no_outline
+  } else if not is_precise {
+    fails :bad_precision(_)
+  } else {
+    succeeds or fails :open_outline(_)
+  }
 
   for at, boundary in boundaries {
     if boundary.segments.any(segment => not (is_finite(segment.from) and is_finite(segment.to))) {
@@ -49,7 +65,10 @@ pub fn Region.new(boundaries: [Boundary], _precision: F64 = 0.0) -> Region fails
   if boundaries.all(boundary => boundary.kind is :curve) { fail :no_outline }
 
   pieces = pieces_of(boundaries)
-  frame = Frame.around(pieces)
+  coarsest = coarsest_precision(outline_bounds(pieces))
+  if not (0.0 <= precision <= coarsest) { fail :bad_precision(coarsest) }
+
+  frame = Frame.around(pieces, precision)
   var walls = bridge_gaps(loose_ends(pieces), frame)
   for piece in pieces {
     (from, to) = (frame.local(piece.from), frame.local(piece.to))
@@ -94,6 +113,25 @@ fn pieces_of(boundaries: [Boundary]) -> List<Piece> {
   pieces
 }
 
+fn outline_bounds(pieces: [Piece]) -> Bounds { bounds_of(pieces, piece => piece.kind is :outline) }
+
+fn bounds_of(pieces: [Piece], is_counted: fn(Piece) -> Bool) -> Bounds {
+  var bounds = Bounds.empty()
+  for piece in pieces {
+    if not is_counted(piece) { continue }
+    bounds.take_in(piece.from)
+    bounds.take_in(piece.to)
+  }
+
+  bounds
+}
+
+// A precision that's coarser than this would blur the outline itself.
+fn coarsest_precision(outline: Bounds) -> F64 {
+  parts = outline.parts()
+  outline.longer_side(parts) / 100.0 * parts
+}
+
 data End { point: Point, boundary: Size }
 
 // Returns the points at which an odd number of the outline's segments end.
@@ -112,7 +150,7 @@ fn loose_ends(pieces: [Piece]) -> List<End> {
   loose.values()
 }
 
-// Returns walls that join the ends that miss each other only by rounding, as a circle's do when
+// Returns walls that join the ends that miss each other only by the slack, as a circle's do when
 // it's drawn from 0 to tau. Any other loose end is refused, since walks would leak out through the
 // gap.
 fn bridge_gaps(ends: [End], frame: Frame) -> List<Wall> fails RegionProblem {
@@ -171,28 +209,33 @@ data Frame {
   // The longer side is `size` times `parts`, since it may be too large for one F64.
   size: F64,
   parts: F64,
-  // Distances below this, in the frame's units, may be just rounding in the user's coordinates.
-  slack: F64 where 0.0 < it <= max_slack,
+  // Things that are this near, in the frame's units, count as touching. It's the rounding in the
+  // user's coordinates, or their stated precision if that's greater.
+  slack: F64 where 0.0 < it < 0.5,
 }
 
-// The slack allows for some 45 roundings of the largest coordinate. It's limited so that a region
-// that's barely larger than that rounding doesn't take in the points around it.
-const slack_per_magnitude = 1e-14
-const max_slack = 1e-6
+// This allows for some 45 roundings of the largest coordinate. It's limited so that a region that's
+// barely larger than that rounding doesn't take in the points around it.
+const rounding_per_magnitude = 1e-14
+const max_rounding = 1e-6
 
-fn Frame.around(pieces: [Piece]) -> Frame {
-  var low = vec2(F64.max_value(), F64.max_value()), high = -low
-  for piece in pieces {
-    low = low.min(piece.from).min(piece.to)
-    high = high.max(piece.from).max(piece.to)
-  }
+type Rounding = F64 where 0.0 < it <= max_rounding
 
-  parts = if is_finite(high - low) { 1.0 } else { 2.0 }
-  sides = high / parts - low / parts
-  size = max(sides.x, sides.y)
+fn Frame.around(pieces: [Piece], precision: F64) -> Frame {
+  bounds = bounds_of(pieces, _ => true)
+  (low, high, parts) = (bounds.low, bounds.high, bounds.parts())
+  size = bounds.longer_side(parts)
   reach = low.abs().max(high.abs())
-  slack = min(max(reach.x, reach.y) / parts / size * slack_per_magnitude, max_slack)
-  Frame { center: low + sides * (parts / 2.0), size, parts, slack }
+  rounding = min(max(reach.x, reach.y) / parts / size * rounding_per_magnitude, max_rounding)
+  center = low + (high / parts - low / parts) * (parts / 2.0)
+  Frame { center, size, parts, slack: slack_for(precision / size / parts, rounding) }
+}
+
+fn slack_for(precision: F64, rounding: Rounding) -> F64 {
+  if precision <= rounding { return rounding }
+
+  // Typed numbers are often exactly the precision apart, and an F64's rounding mustn't part them.
+  precision + min(rounding, precision / 1000.0)
 }
 
 fn Frame.local(self, point: Point) -> Point { (point - @center) / @size / @parts }

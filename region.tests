@@ -84,6 +84,19 @@ test "any coordinates make a region or are refused" (corners: List<(F64, F64)>) 
   }
 }
 
+test "any precision makes a region or is refused" (corners: List<(F64, F64)>, precision: F64) {
+  points = corners.map(((x, y)) => at(x, y))
+  outline = [Boundary.outline(points + points.first_items(each(0, 1)))]
+  region = Region(outline, precision) catch problem {
+    :bad_precision(coarsest) = problem else return
+    Region(outline, coarsest) catch :open_outline(_) { return }
+  }
+
+  for point in points {
+    expect region.contains(point) and region.walk(point, Options { walks: 2 }).abandoned == 0
+  }
+}
+
 // On so small a grid, sides often overlap and cross, and the ray often passes through corners.
 type Cell = Int where 0 <= it <= 6
 type Spot = (Cell, Cell)

@@ -1,7 +1,7 @@
 // A stated precision takes rounding's place. The true values are from the rectangle's Fourier
 // series.
 
-import spherewalk { Boundary, Estimate, Point, Region, Values, point }
+import spherewalk { Boundary, Estimate, Options, Point, Region, Values, point }
 
 fn points_of(corners: [(F64, F64)]) -> List<Point> { corners.map(((x, y)) => point(x, y)) }
 
@@ -56,6 +56,25 @@ test "ends within the precision are joined, and ends that are far apart aren't" 
   expect Region([ajar]) fails :open_outline(_)
   expect Region([ajar], 0.02).walk(point(0.5, 0.5)).abandoned == 0
   expect Region([Boundary.outline(corners() + [point(0.0, 0.07)])], 0.02) fails :open_outline(_)
+}
+
+test "a precision is accepted just from 0 to a hundredth of the outline's longer side" {
+  beyond = Boundary.curve([point(5.0, 5.0), point(5.0, 1000.0)])
+  boundaries = [closed(corners()), beyond].first_items(each(1, 2))
+  for precision in [-0.0, 5e-324, 0.29, 0.3] {
+    expect Region(boundaries, precision: precision).contains(point(15.0, 5.0))
+  }
+
+  for precision in [0.31, (0.3).nextafter(1.0), -0.01, -5e-324, F64.infinity(), F64.nan()] {
+    expect Region(boundaries, precision) fails :bad_precision(_)
+  }
+}
+
+test "a precision that's no greater than the rounding changes nothing" {
+  (boundaries, spot) = ([closed(corners()), heater(0.0)], point(22.5, 1.25))
+  (region, options) = (Region(boundaries, each(0.0, 1e-20, 2.9e-13)), Options { walks: 1000 })
+  expect region == Region(boundaries)
+  expect region.walk(spot, options) == Region(boundaries).walk(spot, options)
 }
 
 fn far_out(spot: Point) -> Point {

@@ -6,8 +6,8 @@ fn plate() -> Boundary {
   Boundary.outline([point(0.0, 0.0), point(4.0, 0.0), point(0.0, 3.0), point(0.0, 0.0)])
 }
 
-fn region_problem(boundaries: [Boundary]) -> Text {
-  _ = Region(boundaries) catch problem { return "{problem}" }
+fn region_problem(boundaries: [Boundary], precision: F64 = 0.0) -> Text {
+  _ = Region(boundaries, precision) catch problem { return "{problem}" }
   "none"
 }
 
@@ -28,6 +28,11 @@ test "a region's refusal names the first boundary at fault, or a loose end" {
 
   open = Boundary.outline([point(1.0, 2.0), point(3.0, 4.0)])
   expect region_problem([plate(), open]) == "the outline has a loose end at (1, 2)"
+}
+
+test "a refusal of a precision says what's allowed" {
+  expect region_problem([plate()], each(0.05, -0.01, F64.nan()))
+    == "the precision has to be from 0 to 0.04, a hundredth of the outline's longer side"
 }
 
 test "a refusal of values or of an estimate says why" {
