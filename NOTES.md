@@ -22,6 +22,7 @@
 - A stated precision that's greater than the rounding takes its place in every rule here. Things that are exactly the precision apart count as within it. To make sure of that, it's stretched by the rounding, or by a thousandth of itself if that's less.
 - Crowded loose ends each take the first mate that they find. So an outline may be refused as open, depending on the boundaries' order, though another pairing would have closed it.
 - If A lies along B, and B along C, but A and C are further apart than rounding, each pair follows the rule. Listed in that order, C gets all the hits. Listed as B, A, C, both A and C keep theirs.
+- With a stated precision, a hit stops being passed to later boundaries once it has moved one precision along them. So on a jagged edge of boundaries that are shorter than the precision, it stays within a few precisions of where the walk stopped.
 - A boundary that's smaller than the tolerance isn't refused, and nor is a plate that's too far from the origin for its size.
 - A boundary with no length is refused. A repeated corner, or any other segment with no length, is ignored wherever it is.
 - A curve may cross the outline. Its part outside has no effect, except on the tolerance and the rounding, which are measured over all the boundaries.

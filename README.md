@@ -118,7 +118,7 @@ The proofs don't rule out a panic. They take Stet's own libraries as right, incl
 - Which points are inside, and which boundary gets a hit, are compared with exact arithmetic on random drawings that are turned, scaled and moved. That includes shared stretches and meeting points.
 - Rounding is as large as this page says, for points beside the outline, for boundaries that lie along each other, and for joining an outline's ends. Outlines that don't close are refused.
 - A stated precision takes the rounding's place in each of those, and for the tolerance, at any angle and on several scales. No walk gets out through a joined gap. One that's no greater than the rounding changes nothing.
-- With the precision that this page advises, the latest boundary has each shared stretch, on random drawings that are turned and then rounded to 2 to 9 decimals.
+- With the precision that this page advises, the latest boundary has each shared stretch, on random drawings that are turned and then rounded to 2 to 9 decimals. On a typed edge of boundaries that are shorter than the precision, a hit stays within four precisions of its spot.
 - Segments with no length change nothing.
 - Checking a point on a long straight edge, or in line with it, doesn't search the whole edge. It does look at every segment that runs from below the point's height to above it, as a comb's teeth do.
 - New values give what walking again would, and the example above prints what it shows.

@@ -212,6 +212,9 @@ data Frame {
   // Things that are this near, in the frame's units, count as touching. It's the rounding in the
   // user's coordinates, or their stated precision if that's greater.
   slack: F64 where 0.0 < it < 0.5,
+  // How far a hit may drift along a row of walls that are shorter than the slack. Only a precision
+  // is coarse enough to need a limit.
+  max_drift: F64,
 }
 
 // This allows for some 45 roundings of the largest coordinate. It's limited so that a region that's
@@ -228,7 +231,9 @@ fn Frame.around(pieces: [Piece], precision: F64) -> Frame {
   reach = low.abs().max(high.abs())
   rounding = min(max(reach.x, reach.y) / parts / size * rounding_per_magnitude, max_rounding)
   center = low + (high / parts - low / parts) * (parts / 2.0)
-  Frame { center, size, parts, slack: slack_for(precision / size / parts, rounding) }
+  slack = slack_for(precision / size / parts, rounding)
+  max_drift = if slack > rounding { slack } else { F64.infinity() }
+  Frame { center, size, parts, slack, max_drift }
 }
 
 fn slack_for(precision: F64, rounding: Rounding) -> F64 {

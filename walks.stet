@@ -154,7 +154,7 @@ fn Region.walk_once(self, start: Point, first: Nearest, options: Options, edit r
   }
 
   if nearest.distance <= reach {
-    :hit(@walls.owner(position, nearest, @frame.slack))
+    :hit(@walls.owner(position, nearest, @frame.slack, @frame.max_drift))
   } else {
     :abandoned
   }

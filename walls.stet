@@ -191,8 +191,8 @@ inline fn lane_of_least(values: [F64; lanes]) -> Int {
 }
 
 // Returns the boundary that owns the nearest spot on the walls, which is the latest one within
-// `slack` of that spot.
-internal fn Walls.owner(self, point: Point, nearest: Nearest, slack: F64) -> Size {
+// `slack` of that spot. A hit isn't passed on from wall to wall once it's `max_drift` along them.
+internal fn Walls.owner(self, point: Point, nearest: Nearest, slack: F64, max_drift: F64) -> Size {
   claim terminates
 
   var wall = @all[nearest.wall]
@@ -201,7 +201,8 @@ internal fn Walls.owner(self, point: Point, nearest: Nearest, slack: F64) -> Siz
   if nearest.clearance - nearest.distance > 2.0 * slack { return wall.boundary }
 
   // The owner may itself lie along a later boundary, which is just too far from the first wall.
-  var spot = wall.spot_nearest(point)
+  first_spot = wall.spot_nearest(point)
+  var spot = first_spot
   loop {
     decreases Int.max_value() - wall.boundary
 
@@ -211,6 +212,9 @@ internal fn Walls.owner(self, point: Point, nearest: Nearest, slack: F64) -> Siz
 
     // The spot only moves across, or it could creep from end to end along a row of tiny walls.
     (wall, spot) = (latest, latest.spot_on_line(spot))
+
+    // In a row that zigzags, a move across one wall is still a move along the next.
+    if (spot - wall.spot_on_line(first_spot)).length() > max_drift { return wall.boundary }
   }
 }
 

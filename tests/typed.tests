@@ -164,3 +164,22 @@ test "ends within the precision are joined, and no walk gets out between any tha
     expect region.walk(start, Options { walks: 50 }).hits_on(0) == 50
   }
 }
+
+test "a hit doesn't travel along an edge whose typed boundaries are shorter than the precision" {
+  // Typed to two decimals, the edge is a staircase. Each of its steps is a boundary.
+  (turns, precision) = (each(30.0, 37.0, 45.0) / 360.0, each(0.02, 0.1))
+  typing = Typing { decimals: 2, way: :nearest }
+  var edge = typing.points(List.filled_by(6001, i => point(F64(i) / 200.0, 0.0)), turns)
+  edge.dedup()
+  steps = List.filled_by(edge.size - 1, i => Boundary.outline(edge[i..i + 2]))
+  region = Region([Boundary.outline(typing.points(rim()[1..], turns))] + steps, precision)
+
+  var furthest = 0.0
+  for i in 0..steps.size {
+    spot = edge[i].mix(edge[i + 1], 0.4)
+    furthest = max(furthest, (edge[owner_near(region, spot) - 1] - spot).length())
+  }
+
+  // A hit may be passed on a few times, by up to one precision each time.
+  expect furthest <= 4.0 * precision
+}
