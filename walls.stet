@@ -233,7 +233,7 @@ fn Walls.find_latest(self, at: Size, spot: Point, slack: F64, edit found: Wall) 
     lane = lane_of_least(ranks)
     ranks[lane] = F64.infinity()
     if @latest[at][lane] <= found.boundary { return }
-    if squares[lane].sqrt() > 2.0 * slack { continue }  // The second covers the boxes' rounding.
+    if is_out_of_reach(squares[lane], slack) { continue }
     match node.children[lane] {
       :nothing => {}
       // allow(deep-input): the tree is balanced, so a million walls make 10 levels.
@@ -241,6 +241,15 @@ fn Walls.find_latest(self, at: Size, spot: Point, slack: F64, edit found: Wall) 
       :wall(wall) => if @all[wall].distance_to(spot) <= slack { found = @all[wall] }
     }
   }
+}
+
+// A box's distance is rounded by far less than this.
+const box_rounding = 1e-12
+
+// Whether a box is so far away that none of its walls can be within `slack`. This allows for
+// rounding and no more, since a coarse slack may have thousands of walls just beyond it.
+inline fn is_out_of_reach(squared_distance: F64, slack: F64) -> Bool {
+  squared_distance.sqrt() > slack + min(slack, box_rounding)
 }
 
 // Whether the point is within `slack` of the outline, or a ray from it crosses the outline an odd
@@ -259,7 +268,7 @@ fn Walls.touches_outline(self, at: Size, point: Point, slack: F64) -> Bool {
   squares = node.boxes.squared_distances(point)
   for lane, heights in @heights[at] {
     if heights.is_empty() { continue }
-    if squares[lane].sqrt() > 2.0 * slack { continue }  // The second covers the boxes' rounding.
+    if is_out_of_reach(squares[lane], slack) { continue }
     touches = match node.children[lane] {
       :nothing => false
       // allow(deep-input): the tree is balanced, so a million walls make 10 levels.
