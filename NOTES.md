@@ -1,7 +1,7 @@
 # Notes
 
 ## Open questions about the spec
-- **Should the parts of curves outside the region count toward the tolerance and the rounding?** Taken as: yes, since both are measured over all the boundaries. So a far-off curve can spoil an answer with no warning. Beside a unit square, one that runs out to 1e9 turns 34 into 100.0 ± 0.1, and one that runs out to 1e15 makes (5, 5) inside, against rules 6 and 3. The alternative is to measure both by the outline alone, and to refuse a curve that's too long to place that precisely.
+None.
 
 ## Rules that must always hold
 1. No walk goes missing or counts twice: hits on all boundaries plus abandoned walks are exactly the walks that I asked for.
@@ -26,6 +26,7 @@
 - A boundary that's smaller than the tolerance isn't refused, and nor is a plate that's too far from the origin for its size.
 - A boundary with no length is refused. A repeated corner, or any other segment with no length, is ignored wherever it is.
 - A curve may cross the outline. Its part outside has no effect, except on the tolerance and the rounding, which are measured over all the boundaries.
+- Refusals come in this order: a coordinate that isn't finite or a boundary with no length, no outline, a curve that's too far out, a bad precision, and a loose end.
 - A walk counts for the boundary that owns the spot nearest to where it stopped. If separate spots are equally near, either may take the hit.
 - Where ends are joined across rounding, both ends and the gap belong to the later boundary.
 - If only one walk finished, the standard error is infinite.

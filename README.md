@@ -32,7 +32,7 @@ the top's share is 0.25
 | Call | What it does |
 |-|-|
 | `Boundary.outline(points)` | A part of the outline, or of a hole's. Together these parts have to close. |
-| `Boundary.curve(points)` | A curve inside the region, which encloses nothing. |
+| `Boundary.curve(points)` | A curve inside the region, which encloses nothing. It may run outside, up to the limit below. |
 | `Boundary { segments, kind }` | Either kind, from segments in any order. |
 | `Region(boundaries)` | Checks the boundaries. From here on, each is known by its position in the list. |
 | `Region(boundaries, precision: 0.02)` | The same, for a drawing whose numbers were typed or exported to a few decimals. See [Precision](#precision). |
@@ -50,7 +50,9 @@ the top's share is 0.25
 | `tolerance` | 1e-9 | How near a boundary counts as a hit, as a fraction of the longer side of the box around all the boundaries. |
 | `seed` | 0 | The same seed, region and point give the same answer. |
 
-The true value is within `margin` of `value` at least 95 times in 100. Unlike `standard_error`, the margin allows for abandoned walks and for boundaries that no walk happened to hit. Neither covers the tolerance or a stated precision, so keep those far below your narrowest gap and your smallest hole or curve. The tolerance grows with the box around all the boundaries, so don't run a curve far outside the region.
+The true value is within `margin` of `value` at least 95 times in 100. Unlike `standard_error`, the margin allows for abandoned walks and for boundaries that no walk happened to hit. Neither covers the tolerance or a stated precision, so keep those far below your narrowest gap and your smallest hole or curve.
+
+A curve may run outside the region, but the tolerance and the rounding grow with the box around all the boundaries, so there's a limit. Take the box around the outline, holes included, and widen it on every side by 1,000 times its longer side. If any part of a curve lies beyond that, the boundaries are refused with `far_curve`, which names the first such curve. Exactly on the limit is allowed, and segments with no length are ignored.
 
 Every boundary has a fixed value. There are no insulated edges or heat sources.
 
@@ -99,7 +101,7 @@ The walks use every core. On four, a million walks took about 1 second with 100 
 - An estimate is refused just when every walk was abandoned or the number of values is wrong. Otherwise it reports how many walks were abandoned.
 - A boundary's share is its hits divided by the finished walks, or 0 if it has none.
 - A point is refused just when `contains` says that it's outside. That `contains` is right is only tested.
-- Boundaries are refused if a coordinate isn't finite, if one has no length, or if none is an outline. Next, a precision is refused just when it isn't from 0 to the outline's limit. Otherwise they can only be refused for a loose end. Working out that limit and finding loose ends are only tested.
+- Boundaries are refused if a coordinate isn't finite, if one has no length, or if none is an outline. Next, they're refused if a curve is found to be too far out, and then if the precision isn't from 0 to its limit. Otherwise they can only be refused for a loose end. Working out the two limits, and finding far curves and loose ends, are only tested.
 - Every walk ends. It makes at most `max_steps` jumps, and is abandoned only after making them all.
 - A walk is a hit just when its last measured distance from the boundaries is within the tolerance, or within twice the rounding or the precision. That holds at the step limit too. Measuring the distance, the rounding and the precision, and choosing the boundary, are only tested.
 - A point's walks are made in batches. A batch makes each walk with the start and options that it was given, and counts it as what it was, a hit on its boundary or abandoned. Adding a batch to the total keeps those counts. That each batch is given your point and options, and is added just once, is only tested.
@@ -119,6 +121,7 @@ The proofs don't rule out a panic. They take Stet's own libraries as right, incl
 - Rounding is as large as this page says, for points beside the outline, for boundaries that lie along each other, and for joining an outline's ends. Outlines that don't close are refused.
 - A stated precision takes the rounding's place in each of those, and for the tolerance, at any angle and on several scales. No walk gets out through a joined gap. One that's no greater than the rounding changes nothing.
 - With the precision that this page advises, the latest boundary has each shared stretch, on random drawings that are turned and then rounded to 2 to 9 decimals. On a typed edge of boundaries that are shorter than the precision, a hit stays within four precisions of its spot.
+- The first curve that's past the limit is named, on every side and at the extremes of scale. One that's within it leaves walks ending as they would with its outside part cut off, at the default tolerance.
 - Segments with no length change nothing.
 - Checking a point on a long straight edge, or in line with it, doesn't search the whole edge. It does look at every segment that runs from below the point's height to above it, as a comb's teeth do.
 - New values give what walking again would, and the example above prints what it shows.

@@ -24,3 +24,16 @@ internal fn Bounds.longer_side(self, parts: F64) -> F64 {
   sides = @high / parts - @low / parts
   max(sides.x, sides.y)
 }
+
+// Moves every side out by a multiple of the longer side. One that goes past every F64 is infinite.
+internal fn Bounds.widened(self, times: F64) -> Bounds {
+  // A move may be too large for an F64 though the side ends up in range. Then it's made in halves.
+  parts = if (@longer_side(1.0) * times).is_finite() { 1.0 } else { 2.0 }
+  distance = @longer_side(parts) * times
+  move = vec2(distance, distance)
+  Bounds { low: (@low / parts - move) * parts, high: (@high / parts + move) * parts }
+}
+
+internal fn Bounds.has(self, point: Point) -> Bool {
+  @low.x <= point.x <= @high.x and @low.y <= point.y <= @high.y
+}

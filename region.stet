@@ -20,6 +20,7 @@ pub type RegionProblem =
   | no_length(Int)
   | open_outline(Point)
   | bad_precision(F64)
+  | far_curve(Int)
 
 RegionProblem is Shown {
   fn text(self) -> Text {
@@ -30,6 +31,8 @@ RegionProblem is Shown {
       :open_outline(end) => "the outline has a loose end at ({end.x}, {end.y})"
       :bad_precision(coarsest) =>
         "the precision has to be from 0 to {coarsest}, a hundredth of the outline's longer side"
+      :far_curve(boundary) =>
+        "boundary {boundary} runs over {max_overhang} times the outline's longer side outside it"
     }
   }
 }
@@ -42,12 +45,14 @@ pub fn Region.new(boundaries: [Boundary], precision: F64 = 0.0) -> Region fails 
 
   spec is_sound = boundaries.any(boundary => boundary.kind is :outline)
     and boundaries.all(boundary => has_finite_length(boundary))
+  spec box = outline_bounds(pieces_of(boundaries))
 
-  spec is_precise = 0.0 <= precision <= coarsest_precision(outline_bounds(pieces_of(boundaries)))
-
+  // These are the only refusals, in the order that they're made.
   claim if not is_sound {
     fails :not_finite(_) or fails :no_length(_) or fails :no_outline
-  } else if not is_precise {
+  } else if first_far_curve(pieces_of(boundaries), box) is some(first) {
+    fails :far_curve(named) and named == first
+  } else if not (0.0 <= precision <= coarsest_precision(box)) {
     fails :bad_precision(_)
   } else {
     succeeds or fails :open_outline(_)
@@ -65,7 +70,10 @@ pub fn Region.new(boundaries: [Boundary], precision: F64 = 0.0) -> Region fails 
   if boundaries.all(boundary => boundary.kind is :curve) { fail :no_outline }
 
   pieces = pieces_of(boundaries)
-  coarsest = coarsest_precision(outline_bounds(pieces))
+  outline = outline_bounds(pieces)
+  if first_far_curve(pieces, outline) is some(at) { fail :far_curve(at) }
+
+  coarsest = coarsest_precision(outline)
   if not (0.0 <= precision <= coarsest) { fail :bad_precision(coarsest) }
 
   frame = Frame.around(pieces, precision)
@@ -124,6 +132,16 @@ fn bounds_of(pieces: [Piece], is_counted: fn(Piece) -> Bool) -> Bounds {
   }
 
   bounds
+}
+
+// How many of the outline's longer sides a curve may run outside its box. The tolerance and the
+// rounding grow with the box around all the boundaries, so a longer curve would spoil the inside.
+const max_overhang = 1000.0
+
+// Returns the first boundary that runs further out than that, which can only be a curve.
+fn first_far_curve(pieces: [Piece], outline: Bounds) -> Int? {
+  limit = outline.widened(max_overhang)
+  pieces.first_where(piece => not (limit.has(piece.from) and limit.has(piece.to)))?.boundary
 }
 
 // A precision that's coarser than this would blur the outline itself.

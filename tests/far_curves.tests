@@ -17,7 +17,7 @@ fn problem_with(boundaries: [Boundary], precision: F64 = 0.0) -> Text {
 }
 
 fn too_far(boundary: Int) -> Text {
-  "boundary {boundary} runs outside the outline's box by more than 1000 times its longer side"
+  "boundary {boundary} runs over 1000 times the outline's longer side outside it"
 }
 
 fn expect_true_value(wire: Boundary) {
