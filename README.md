@@ -79,7 +79,7 @@ region = Region([plate, heater], precision: 0.02)
 | Cut off, or rounded up or down | 3 in the last place: 0.03 for two decimals |
 | So far from the origin that an F64 rounds them by more than 1e-6 of the plate's size | At least 1e-15 of the largest coordinate: 0.001 for a plate at 1e12 |
 
-A plate that's so far out isn't refused, but it needs a precision just as a typed one does.
+A plate that's so far out isn't refused, but it needs a precision just as a typed one does. If it's typed too, add the two.
 
 - Where the precision is greater than the rounding, it takes the rounding's place, and the cap of 1e-6 doesn't apply. Boundaries that near lie along each other, an outline's ends that near are joined, and a point that near the outline is on it. A `tolerance` that's finer than twice the precision acts as twice the precision.
 - The default is 0, which has no effect.
