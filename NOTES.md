@@ -5,7 +5,7 @@ None.
 
 ## Rules that must always hold
 1. No walk goes missing or counts twice: hits on all boundaries plus abandoned walks are exactly the walks that I asked for.
-2. An estimate is never above my highest boundary value or below my lowest.
+2. An estimate is never above my highest fixed boundary's value or below my lowest.
 3. A point that's further outside my region than the rounding and my stated precision is refused, and a point inside it never is.
 4. A walk that reaches the step limit is reported, and is never passed off as a hit.
 5. Trying new values gives just what walking again with them would.
@@ -13,6 +13,9 @@ None.
 7. The same input and seed give the same answer, on any number of cores.
 8. A stretch that several boundaries share has the latest one's value, wherever the plate is, however it's turned and whichever way my numbers were rounded. This holds for boundaries that are within the rounding or my stated precision of each other.
 9. No walk leaks out through a gap whose ends were joined.
+10. No walk passes through insulation, at any edge, corner, joint or seal, however the plate is turned or moved.
+11. An insulated boundary gets no hits, and its number has no effect on an estimate or its errors.
+12. A region with no insulation gives the same answers as it did before there was any, as fast.
 
 ## Other rules
 - A boundary has one value, which is the same on both sides. A value that varies is given as many short boundaries.
@@ -26,8 +29,12 @@ None.
 - A boundary that's smaller than the tolerance isn't refused, and nor is a plate that's too far from the origin for its size.
 - A boundary with no length is refused. A repeated corner, or any other segment with no length, is ignored wherever it is.
 - A curve may cross the outline. Its part outside has no effect, except on the tolerance and the rounding, which are measured over all the boundaries.
-- Refusals come in this order: a coordinate that isn't finite or a boundary with no length, no outline, a curve that's too far out, a bad precision, and a loose end.
+- Refusals come in this order: a coordinate that isn't finite or a boundary with no length, no outline, nothing fixed, a curve that's too far out, a bad precision, and a loose end.
 - A walk counts for the boundary that owns the spot nearest to where it stopped. If separate spots are equally near, either may take the hit.
 - Where ends are joined across rounding, both ends and the gap belong to the later boundary.
 - If only one walk finished, the standard error is infinite.
 - The share of a boundary that no walk reached is 0, and so is that of a number that isn't a boundary's.
+- The latest boundary owns a shared stretch, whether it's fixed or insulated. A point where a fixed stretch meets or crosses an insulated one gets the fixed value, whatever their order.
+- Insulation that comes within the rounding or the precision of another boundary is sealed to it, at a corner as well as at an end. A gap that's over three times as wide carries heat.
+- A point on an insulated edge, or just outside it, gets the field's value there. One on an insulated curve gets the value on one of its sides.
+- Every jump counts toward the step limit, also one that ends on insulation. All the walks from a point that's shut off from every fixed stretch are abandoned.
