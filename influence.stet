@@ -3,25 +3,39 @@
 // A boundary is known by its position in the list that the region was made from.
 pub type Influence {
   pub readonly boundary_count: Size,
+  internal readonly insulated: Insulated = none,
   pub readonly walks: Int = 0,
   // Boundaries that no walk reached are left out, since there may be far more of them than walks.
   pub readonly hits: Map<Int, Int> = Map(),
-  // The walks that reached the step limit before any boundary.
+  // The walks that reached the step limit before any fixed boundary.
   pub readonly abandoned: Int = 0,
 }
   claim @hits.values().sum() + @abandoned == @walks
   claim 0 <= @abandoned <= @walks
   claim every boundary, count in @hits { 0 <= boundary < @boundary_count and count > 0 }
+  claim every boundary, _ in @hits { is_fixed(@insulated, boundary) }
+
+// Whether each boundary is insulated, or none if they're all fixed. A region's points share it.
+internal type Insulated = Frozen<List<Bool>>?
+
+internal fn is_fixed(insulated: Insulated, boundary: Int) -> Bool {
+  not (insulated is some(flags) and flags.value[boundary])
+}
 
 internal type Ending = hit(Int) | abandoned
 
-internal fn Influence.empty(boundary_count: Size) -> Influence { Influence { boundary_count } }
+internal fn Influence.empty(boundary_count: Size, insulated: Insulated = none) -> Influence {
+  Influence { boundary_count, insulated }
+}
 
 // Counts one more walk.
 internal fn Influence.record(edit self, ending: Ending) {
-  require if ending is :hit(boundary) { 0 <= boundary < @boundary_count }
+  require if ending is :hit(boundary) {
+    0 <= boundary < @boundary_count and is_fixed(@insulated, boundary)
+  }
 
   claim @walks == old @walks + 1 and @boundary_count == old @boundary_count
+  claim identical(@insulated, old @insulated)
   claim @abandoned == old @abandoned + Int(ending is :abandoned)
   claim every boundary: Int {
     @hits_on(boundary) == (old self).hits_on(boundary) + Int(ending == :hit(boundary))
@@ -37,8 +51,10 @@ internal fn Influence.record(edit self, ending: Ending) {
 // Counts some further walks from the same point.
 internal fn Influence.add(edit self, other: Influence) {
   require other.boundary_count == @boundary_count
+  proved require identical(other.insulated, @insulated)
 
   claim @walks == old @walks + other.walks and @boundary_count == old @boundary_count
+  claim identical(@insulated, old @insulated)
   claim @abandoned == old @abandoned + other.abandoned
   claim every boundary: Int {
     @hits_on(boundary) == (old self).hits_on(boundary) + other.hits_on(boundary)

@@ -1,9 +1,9 @@
 // Turns the counts of where walks ended into an estimate, for any values on the boundaries.
 
-import ./influence { Influence }
+import ./influence { Influence, is_fixed }
 
 // A value for each boundary, in the boundaries' order. They're checked once, so that an estimate
-// only has to look at the boundaries that its walks reached.
+// only has to look at the boundaries that its walks reached, unless some are insulated.
 pub type Values {
   pub readonly items: List<F64>,
   pub readonly lowest: F64,
@@ -39,13 +39,16 @@ pub data Estimate {
 
 pub data WrongCount { values: Size, boundaries: Size }
 
-pub type EstimateProblem = wrong_count(WrongCount) | all_abandoned
+// If every walk was abandoned, it's `maybe_shut_off` where there's insulation, and otherwise
+// `all_abandoned`.
+pub type EstimateProblem = wrong_count(WrongCount) | all_abandoned | maybe_shut_off
 
 EstimateProblem is Shown {
   fn text(self) -> Text {
     match self {
       :wrong_count(count) => "there are {count.values} values for {count.boundaries} boundaries"
       :all_abandoned => "every walk reached the step limit, so raise max_steps"
+      :maybe_shut_off => "every walk was abandoned: either insulation shuts the point off from every fixed boundary, or the step limit is too low, so raise max_steps"
     }
   }
 }
@@ -70,8 +73,8 @@ pub fn Values.new(items: [F64]) -> Values fails ValuesProblem {
 pub fn Values.estimate(self, influence: Influence) -> Estimate fails EstimateProblem {
   claim fails == (@items.size != influence.boundary_count or influence.abandoned == influence.walks)
   claim if succeeds {
-    (any value in @items { value <= result.value })
-      and any value in @items { result.value <= value }
+    (any at, value in @items { is_fixed(influence.insulated, at) and value <= result.value })
+      and any at, value in @items { is_fixed(influence.insulated, at) and result.value <= value }
   }
 
   // Rounding doesn't show if the walks all found the same value.
@@ -90,9 +93,12 @@ pub fn Values.estimate(self, influence: Influence) -> Estimate fails EstimatePro
     fail :wrong_count(WrongCount { values: @items.size, boundaries: influence.boundary_count })
   }
 
-  if influence.finished() == 0 { fail :all_abandoned }
+  if influence.finished() == 0 {
+    fail if influence.insulated is none { :all_abandoned } else { :maybe_shut_off }
+  }
 
-  (value, finished) = (@mean(influence), influence.finished())
+  range = @fixed_range(influence)
+  (value, finished) = (@mean(influence, range), influence.finished())
   half_spread = @half_spread(influence, value)
   standard_error = if finished == 1 {
     F64.infinity()
@@ -100,14 +106,44 @@ pub fn Values.estimate(self, influence: Influence) -> Estimate fails EstimatePro
     half_spread / F64(finished - 1).sqrt() * 2.0
   }
 
-  margin = @half_margin(influence, value, half_spread) * 2.0
+  margin = half_margin(influence, range, value, half_spread) * 2.0
   Estimate { value, standard_error, margin, finished, abandoned: influence.abandoned }
 }
 
-fn Values.mean(self, influence: Influence) -> F64 {
+data Range { lowest: F64, highest: F64 }
+
+// Returns the range of the fixed boundaries' values, which is the range of the true field.
+fn Values.fixed_range(self, influence: Influence) -> Range {
   require @items.size == influence.boundary_count, influence.finished() > 0
 
-  claim @lowest <= result <= @highest
+  claim every at, value in @items {
+    if is_fixed(influence.insulated, at) { result.lowest <= value <= result.highest }
+  }
+
+  claim any at, value in @items { is_fixed(influence.insulated, at) and value == result.lowest }
+  claim any at, value in @items {
+    is_fixed(influence.insulated, at) and value == result.highest
+  }
+
+  if influence.insulated is none { return Range { lowest: @lowest, highest: @highest } }
+
+  var lowest = @items[influence.most_hit()], highest = lowest
+  for at, value in @items {
+    if not is_fixed(influence.insulated, at) { continue }
+    if value < lowest { lowest = value }
+    if value > highest { highest = value }
+  }
+
+  Range { lowest, highest }
+}
+
+fn Values.mean(self, influence: Influence, range: Range) -> F64 {
+  require @items.size == influence.boundary_count, influence.finished() > 0
+  proved require every boundary, _ in influence.hits {
+    range.lowest <= @items[boundary] <= range.highest
+  }
+
+  claim range.lowest <= result <= range.highest
   claim every found in @items {
     if (every boundary, _ in influence.hits { @items[boundary] == found }) { result == found }
   }
@@ -118,7 +154,7 @@ fn Values.mean(self, influence: Influence) -> F64 {
   mean = if near.is_finite() { near } else { @mean_from(0.0, influence) }
 
   // The exact mean is in this range, but rounding can take the sum just past either end of it.
-  mean.clamp(@lowest, @highest)
+  mean.clamp(range.lowest, range.highest)
 }
 
 // Returns the mean of the values that the walks found, by adding up their differences from `base`.
@@ -157,16 +193,16 @@ const margin_risk = 0.05
 
 // This is the empirical Bernstein bound (Maurer and Pontil, 2009, theorem 4), taken on both sides.
 // It's applied to all the walks, as if each abandoned one had gone on to the worst possible value.
-fn Values.half_margin(self, influence: Influence, mean: F64, half_spread: F64) -> F64 {
+fn half_margin(influence: Influence, range: Range, mean: F64, half_spread: F64) -> F64 {
   // The true value is in the range too, so it can't be further off than this.
-  worst = max(@highest / 2.0 - mean / 2.0, mean / 2.0 - @lowest / 2.0)
+  worst = max(range.highest / 2.0 - mean / 2.0, mean / 2.0 - range.lowest / 2.0)
   if influence.walks == 1 { return worst }
 
   lost = F64(influence.abandoned) / F64(influence.walks)
   spread = (half_spread * (1.0 - lost).sqrt()).hypot(worst * lost.sqrt())
   rate = (4.0 / margin_risk).ln() / F64(influence.walks - 1)
-  range = @highest / 2.0 - @lowest / 2.0
-  noise = spread * (2.0 * rate).sqrt() + range * (rate * 7.0 / 3.0)
+  width = range.highest / 2.0 - range.lowest / 2.0
+  noise = spread * (2.0 * rate).sqrt() + width * (rate * 7.0 / 3.0)
 
   // With enough walks, the noise can be finer than an F64 of the mean's size can show.
   rounding = max(mean.abs() * F64.epsilon(), F64.smallest_normal())

@@ -168,3 +168,29 @@ fn binomial(tries: Int, wins: Int, chance: F64) -> F64 {
   for i in 0..wins { ways *= F64(tries - i) / F64(i + 1) }
   ways * chance.powi(wins) * (1.0 - chance).powi(tries - wins)
 }
+
+test "an insulated boundary's number has no effect, wherever it's listed" (
+  numbers: [F64; 4],
+  hits: [u8; 3],
+  abandoned: u8,
+) {
+  values = Values(numbers) catch :not_finite(_) { return }
+  insulated = each(0..4)
+  counts = [Int(hits[0]) + 1, hits[1], hits[2]]
+  var influence = Influence.empty(4, Frozen.of(List.filled_by(4, at => at == insulated)))
+  for at, count in counts {
+    for _ in 0..count { influence.record(:hit(at + Int(at >= insulated))) }
+  }
+
+  for _ in 0..Int(abandoned) { influence.record(:abandoned) }
+
+  var fixed = copy values.items
+  _ = fixed.remove(insulated)
+  expect values.estimate(influence) == Values(fixed).estimate(influence_of(counts, abandoned))
+}
+
+test "if every walk was abandoned beside insulation, the point may be shut off" {
+  var influence = Influence.empty(2, Frozen.of(List.filled_by(2, at => at == 1)))
+  influence.record(:abandoned)
+  expect Values([1.0, 2.0]).estimate(influence) fails :maybe_shut_off
+}
