@@ -59,6 +59,36 @@ fn trend(points: [Point]) -> Point {
 
 internal fn direction_at(angle: F64) -> Point { vec2(angle.cos(), angle.sin()) }
 
+// `direction` is a unit vector.
+internal data Ray { from: Point, direction: Point }
+
+internal fn Ray.at(self, distance: F64) -> Point { @from + @direction * distance }
+
+// A range of distances along a ray. It's empty if it ends before it starts.
+internal data Span { start: F64, end: F64 }
+
+internal inline fn Span.within(self, other: Span) -> Span {
+  Span {
+    start: if other.start > @start { other.start } else { @start },
+    end: if other.end < @end { other.end } else { @end },
+  }
+}
+
+// Returns where a coordinate that changes at a steady rate is from -half to half.
+internal inline fn Span.of_band(initial: F64, rate: F64, half: F64) -> Span {
+  ahead = if rate < 0.0 { initial } else { -initial }
+  Span { start: (ahead - half) / rate.abs(), end: (ahead + half) / rate.abs() }
+}
+
+// Returns the ray as it's seen from the box's center, with the box's axis as x.
+internal inline fn Rectangle.view(self, ray: Ray) -> Ray {
+  offset = ray.from - @center
+  Ray {
+    from: vec2(@axis.dot(offset), @axis.cross(offset)),
+    direction: vec2(@axis.dot(ray.direction), @axis.cross(ray.direction)),
+  }
+}
+
 // A lane that hasn't been set is infinitely far from every point.
 internal type Boxes {
   center_x: [F64; lanes] = [0.0; lanes],
@@ -91,4 +121,29 @@ internal inline fn Boxes.squared_distances(self, point: Point) -> [F64; lanes] {
   }
 
   squares
+}
+
+internal inline fn Boxes.get(self, lane: Int) -> Rectangle {
+  require 0 <= lane < lanes
+
+  Rectangle {
+    center: vec2(@center_x[lane], @center_y[lane]),
+    axis: vec2(@axis_x[lane], @axis_y[lane]),
+    half: vec2(@half_along[lane], @half_across[lane]),
+  }
+}
+
+// Returns how far a ray goes before it's in each box, once that's padded. A miss is infinite.
+internal inline fn Boxes.entries(self, ray: Ray, padding: F64) -> [F64; lanes] {
+  var entries = [0.0; lanes]
+  for k in 0..lanes {
+    box = @get(k)
+    seen = box.view(ray)
+    span = Span { start: 0.0, end: F64.infinity() }
+      .within(Span.of_band(seen.from.x, seen.direction.x, box.half.x + padding))
+      .within(Span.of_band(seen.from.y, seen.direction.y, box.half.y + padding))
+    entries[k] = if span.start <= span.end { span.start } else { F64.infinity() }
+  }
+
+  entries
 }

@@ -1,9 +1,11 @@
 // The geometry that a walk needs: which wall is nearest, which boundary a spot on it belongs to,
 // and whether a point is enclosed.
 
+part rays
+
 import vectors { vec2 }
 import ./boundaries { Kind, Point }
-import ./boxes { Boxes, Rectangle, lanes }
+import ./boxes { Boxes, Ray, Rectangle, Span, lanes }
 
 // A boundary's segment, in the region's own coordinates.
 internal data Wall { from: Point, to: Point, boundary: Size, kind: Kind }

@@ -1,3 +1,4 @@
+import math { tau }
 import random
 import ./boxes { direction_at }
 import ./shapes { at, circle }
@@ -94,4 +95,54 @@ test "every jump of a walk is on the largest circle that fits" {
   }
 
   expect searches_saved > 1000
+}
+
+// Returns how far a ray goes before it crosses a wall.
+fn plain_crossing(wall: Wall, ray: Ray) -> F64? {
+  (along, offset) = (wall.to - wall.from, wall.from - ray.from)
+  distance = offset.cross(along) / ray.direction.cross(along)
+  fraction = offset.cross(ray.direction) / ray.direction.cross(along)
+  if distance >= 0.0 and 0.0 <= fraction <= 1.0 { distance } else { none }
+}
+
+test "a ray stops at the first wall that it would cross" {
+  count = each(3, 5, 17, 300)
+  var rng = random.new(count)
+  walls = loop_through(List.filled_by(count, _ => at(rng.float() - 0.5, rng.float() - 0.5)))
+  tree = Walls(walls)
+  for i in 0..300 {
+    direction = if i < 30 { at(0.0, 1.0) } else { direction_at(7.0 * rng.float()) }
+    ray = Ray { from: at(rng.float() - 0.5, rng.float() - 0.5), direction }
+    first = walls.filter_map(wall => plain_crossing(wall, ray)).min() else F64.infinity()
+    if tree.first_stop(ray, 0.4) is some(stop) {
+      expect first <= 0.4 and 0.0 < first - stop.distance < 1e-10
+      expect plain_distance(stop.wall, ray.at(stop.distance)) <= 2.0 * skin
+      expect stop.normal.dot(direction) < 0.0
+    } else {
+      expect first > 0.4
+    }
+  }
+}
+
+test "no ray gets out of a loop, though it's aimed at the corners again and again" {
+  count = each(3, 4, 9, 40)
+  var rng = random.new(count)
+  for _ in 0..20 {
+    // Every other corner is the tip of a spike.
+    (turn, waist) = (7.0 * rng.float(), if count < 9 { 0.5 } else { 0.5 * rng.float().powi(4) })
+    corners = List.filled_by(count, i => {
+      direction_at(turn + tau * F64(i) / F64(count)) * if i % 2 == 0 { 0.5 } else { waist }
+    })
+
+    tree = Walls(loop_through(corners))
+    var position = at(0.0, 0.0), target = corners[0]
+    for i in 0..1000 {
+      if i % 50 == 0 { target = corners[rng.below(count)] }
+      aim = target + at(rng.normal(), rng.normal()) * skin - position
+      ray = Ray { from: position, direction: aim.normalize() else at(1.0, 0.0) }
+      stop = tree.first_stop(ray, 2.0) else panic("the ray got out")
+      position = ray.at(stop.distance)
+      expect tree.encloses(position, 0.0) and tree.nearest(position).distance > skin / 2.0
+    }
+  }
 }
