@@ -31,3 +31,6 @@ fn path_through(points: [Point]) -> List<Segment> {
 }
 
 internal fn is_finite(point: Point) -> Bool { point.x.is_finite() and point.y.is_finite() }
+
+// Equal points have equal keys. Adding 0 turns -0 into 0.
+internal fn key_of(point: Point) -> (u64, u64) { ((point.x + 0.0).bits(), (point.y + 0.0).bits()) }

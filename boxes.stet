@@ -59,6 +59,11 @@ fn trend(points: [Point]) -> Point {
 
 internal fn direction_at(angle: F64) -> Point { vec2(angle.cos(), angle.sin()) }
 
+// Returns how far the box reaches to either side of a line through its center.
+internal inline fn Rectangle.half_across(self, direction: Point) -> F64 {
+  direction.cross(@axis).abs() * @half.x + direction.dot(@axis).abs() * @half.y
+}
+
 // `direction` is a unit vector.
 internal data Ray { from: Point, direction: Point }
 

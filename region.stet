@@ -5,7 +5,7 @@ part walks
 import math { tau }
 import parallel
 import random { Rng }
-import ./boundaries { Boundary, Kind, Point, is_finite }
+import ./boundaries { Boundary, Kind, Point, is_finite, key_of }
 import ./bounds { Bounds }
 import ./boxes { direction_at }
 import ./influence { Ending, Influence }
@@ -158,7 +158,7 @@ fn loose_ends(pieces: [Piece]) -> List<End> {
   for piece in pieces {
     if piece.kind is :curve { continue }
     for end in [piece.from, piece.to] {
-      key = ((end.x + 0.0).bits(), (end.y + 0.0).bits())  // Adding 0 turns -0 into 0.
+      key = key_of(end)
       if loose.swap_remove(key) is none {
         loose[key] = End { point: end, boundary: piece.boundary }
       }

@@ -1,7 +1,7 @@
 // The geometry that a walk needs: which wall is nearest, which boundary a spot on it belongs to,
 // and whether a point is enclosed.
 
-part rays
+part filters, rays
 
 import vectors { vec2 }
 import ./boundaries { Kind, Point }
@@ -15,7 +15,7 @@ internal type Nearest { internal readonly distance: F64, wall: Size, clearance: 
 
 // The walls are kept in a tree of boxes, so that a search looks at few of them. The root is last.
 internal type Walls {
-  all: List<Wall>,
+  internal readonly all: List<Wall>,
   nodes: List<Node>,
   // For each node, the latest boundary under each child. It's kept apart, since larger nodes slow
   // the search for the nearest wall.

@@ -1,0 +1,100 @@
+// Finds the nearest corner that insulation turns away behind, as it's seen from a point. Short of
+// that corner, no insulation hides a part of the plate that a walk could get round to.
+
+import math { pi, tau }
+import vectors { vec2 }
+import ./boundaries { Point, key_of }
+import ./boxes { Rectangle, direction_at }
+import ./walls { Wall, Walls, skin }
+
+// Each corner is kept as a wall with no length, whose `boundary` is the position of its fan.
+internal type Corners { points: Walls, sights: List<List<Sights>> }
+
+// Returns none if the walls have no such corner from any side.
+internal fn Corners.of(tree: Walls) -> Corners? {
+  var seen = Set<(u64, u64)>(), points = List<Wall>(), fans = List<Fan>()
+  for wall in tree.all {
+    for end in [wall.from, wall.to] {
+      if seen.has(key_of(end)) { continue }
+      seen.add(key_of(end))
+      fan = Fan.past(arms_at(end, tree)) else continue
+      points.push(Wall { from: end, to: end, boundary: fans.size, kind: :curve })
+      fans.push(fan)
+    }
+  }
+
+  if points.is_empty() { return none }
+  corners = Walls(points)
+  joined = corners.summaries(corner => fans[corner.boundary], (a, b) => a.joined(b))
+  Corners { points: corners, sights: joined.map(node => node.map(fan => fan.sights())) }
+}
+
+// Returns the distance to the nearest such corner, or `limit` if that's less.
+internal fn Corners.distance(self, point: Point, limit: F64) -> F64 {
+  nearest = @points.nearest_where(point, limit, (box, slot) => {
+    @sights[slot.node][slot.lane].may_reach(box, point)
+  })
+
+  nearest?.distance else limit
+}
+
+// Returns the angles at which walls leave a point. Those whose skins touch there count as joined.
+fn arms_at(point: Point, tree: Walls) -> List<F64> {
+  var arms = List<F64>()
+  for wall in tree.near(point, 2.0 * skin) {
+    for (start, end) in [(wall.from, wall.to), (wall.to, wall.from)] {
+      if (end - point).length() > 2.0 * skin { arms.push((end.y - start.y).atan2(end.x - start.x)) }
+    }
+  }
+
+  arms
+}
+
+// The lines whose angles are within `half` of `middle`. A line has no direction, so angles that
+// differ by a half turn are the same.
+data Fan { middle: F64, half: F64 }
+
+// This is more than an angle is rounded by.
+const angle_rounding = 4e-15
+
+// Returns the lines through a corner that have all of its arms on one side, if there are any.
+fn Fan.past(take arms: List<F64>) -> Fan? {
+  arms.sort_by(arm => arm)
+  arms.push((try arms.first()) + tau)
+  for i in 1..arms.size {
+    spare = arms[i] - arms[i - 1] - pi
+    if spare > angle_rounding {
+      return Fan { middle: arms[i - 1] + spare / 2.0, half: spare / 2.0 + angle_rounding }
+    }
+  }
+
+  none
+}
+
+fn Fan.joined(self, other: Fan) -> Fan {
+  apart = other.middle - @middle
+  offset = apart - (apart / pi).round() * pi
+  (low, high) = (min(-@half, offset - other.half), max(@half, offset + other.half))
+  Fan { middle: @middle + (low + high) / 2.0, half: (high - low) / 2.0 + angle_rounding }
+}
+
+// The directions of a fan's first and last lines. They're zero if it has every line.
+data Sights { first: Point, last: Point }
+
+fn Fan.sights(self) -> Sights {
+  if @half >= pi / 2.0 {
+    return Sights { first: vec2(0.0, 0.0), last: vec2(0.0, 0.0) }
+  }
+
+  Sights { first: direction_at(@middle - @half), last: direction_at(@middle + @half) }
+}
+
+// Whether one of the fan's lines may pass through both the point and the box.
+inline fn Sights.may_reach(self, box: Rectangle, point: Point) -> Bool {
+  offset = box.center - point
+  (first, last) = (@first.cross(offset), @last.cross(offset))
+  (first_width, last_width) = (box.half_across(@first), box.half_across(@last))
+  is_left = first > first_width and last > last_width
+  is_right = first < -first_width and last < -last_width
+  not (is_left or is_right)
+}
