@@ -1,6 +1,6 @@
 // Checks a set of boundaries, and says which points they enclose.
 
-part walks
+part walks, stars
 
 import math { tau }
 import parallel
@@ -8,10 +8,18 @@ import random { Rng }
 import ./boundaries { Boundary, Kind, Point, is_finite, key_of }
 import ./bounds { Bounds }
 import ./boxes { direction_at }
-import ./influence { Ending, Influence }
+import ./influence { Ending, Influence, Insulated }
+import ./insulation { Footing, Insulation }
 import ./walls { Nearest, Wall, Walls }
 
-pub type Region { pub readonly boundary_count: Size, frame: Frame, walls: Walls }
+pub type Region {
+  pub readonly boundary_count: Size,
+  frame: Frame,
+  walls: Walls,
+  // Both of these are none if every boundary is fixed.
+  insulated: Insulated,
+  insulation: Insulation?,
+}
 
 // An Int is a boundary's position. `bad_precision` holds the coarsest that the outline allows.
 pub type RegionProblem =
@@ -21,11 +29,13 @@ pub type RegionProblem =
   | open_outline(Point)
   | bad_precision(F64)
   | far_curve(Int)
+  | all_insulated
 
 RegionProblem is Shown {
   fn text(self) -> Text {
     match self {
       :no_outline => "no boundary is part of an outline, so nothing is enclosed"
+      :all_insulated => "every boundary is insulated, so nothing fixes the field's value"
       :not_finite(boundary) => "boundary {boundary} has a coordinate that isn't finite"
       :no_length(boundary) => "boundary {boundary} has no length"
       :open_outline(end) => "the outline has a loose end at ({end.x}, {end.y})"
@@ -50,6 +60,8 @@ pub fn Region.new(boundaries: [Boundary], precision: F64 = 0.0) -> Region fails 
   // These are the only refusals, in the order that they're made.
   claim if not is_sound {
     fails :not_finite(_) or fails :no_length(_) or fails :no_outline
+  } else if boundaries.all(boundary => boundary.is_insulated) {
+    fails :all_insulated
   } else if first_far_curve(pieces_of(boundaries), box) is some(first) {
     fails :far_curve(named) and named == first
   } else if not (0.0 <= precision <= coarsest_precision(box)) {
@@ -68,6 +80,7 @@ pub fn Region.new(boundaries: [Boundary], precision: F64 = 0.0) -> Region fails 
   }
 
   if boundaries.all(boundary => boundary.kind is :curve) { fail :no_outline }
+  if boundaries.all(boundary => boundary.is_insulated) { fail :all_insulated }
 
   pieces = pieces_of(boundaries)
   outline = outline_bounds(pieces)
@@ -83,7 +96,14 @@ pub fn Region.new(boundaries: [Boundary], precision: F64 = 0.0) -> Region fails 
     walls.push(Wall { from, to, boundary: piece.boundary, kind: piece.kind })
   }
 
-  Region { boundary_count: boundaries.size, frame, walls: Walls(walls) }
+  var insulated: Insulated = none, insulation: Insulation? = none
+  if boundaries.any(boundary => boundary.is_insulated) {
+    for edit wall in walls { wall.is_insulated = boundaries[wall.boundary].is_insulated }
+    insulated = Frozen.of(boundaries.map(boundary => boundary.is_insulated))
+    insulation = Insulation(walls)
+  }
+
+  Region { boundary_count: boundaries.size, frame, walls: Walls(walls), insulated, insulation }
 }
 
 spec fn has_finite_length(boundary: Boundary) -> Bool {

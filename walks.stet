@@ -9,7 +9,8 @@ pub type Tolerance = F64 where 0.0 < it < 1.0
 pub data Options {
   // The walks from each point. Four times as many halve the error.
   walks: Count = 10_000,
-  // A walk is abandoned if this many jumps haven't brought it to a boundary.
+  // A walk is abandoned if this many jumps haven't brought it to a fixed boundary. Insulation takes
+  // more of them: 100,000 suits most insulated plates.
   max_steps: Count = 1000,
   // How near a boundary a walk has to come, as a fraction of the longer side of the box around all
   // the boundaries. Keep it well below the smallest gap that matters.
@@ -73,7 +74,7 @@ fn Region.walk_inside(self, point: Point, options: Options) -> Influence {
     @walk_batch(start, size + Int(at < spare), options, edit rng)
   })
 
-  var influence = Influence.empty(@boundary_count)
+  var influence = Influence.empty(@boundary_count, @insulated)
   for at, batch in batches {
     invariant influence.walks == at * size + min(at, spare)
 
@@ -88,6 +89,7 @@ fn Region.walk_batch(self, start: Point, walks: Int, options: Options, edit rng:
 
   claim terminates
   claim result.walks == walks and result.boundary_count == @boundary_count
+  claim identical(result.insulated, @insulated)
 
   // Each walk has the batch's start, tolerance and step limit.
   claim before Region.walk_once(_, from, _, given, _) {
@@ -102,7 +104,7 @@ fn Region.walk_batch(self, start: Point, walks: Int, options: Options, edit rng:
   }
 
   first = @walls.nearest(start)
-  var influence = Influence.empty(@boundary_count)
+  var influence = Influence.empty(@boundary_count, @insulated)
   for _ in 0..walks {
     influence.record(@walk_once(start, first, options, edit rng))
   }
@@ -110,12 +112,30 @@ fn Region.walk_batch(self, start: Point, walks: Int, options: Options, edit rng:
   influence
 }
 
+fn Region.walk_once(self, start: Point, first: Nearest, options: Options, edit rng: Rng) -> Ending {
+  if @insulation is some(insulation) {
+    @walk_on_stars(insulation, start, options, edit rng)
+  } else {
+    @walk_on_spheres(start, first, options, edit rng)
+  }
+}
+
+// How near a fixed wall a walk has to come. A start may be outside by as much as the slack, and a
+// walk that jumped from there could get away.
+fn Region.reach(self, options: Options) -> F64 { max(options.tolerance, 2.0 * @frame.slack) }
+
 // The claims state this apart from the code, so that one slip can't change both.
 spec fn Region.has_arrived(self, nearest: Nearest, options: Options) -> Bool {
   nearest.distance <= options.tolerance or nearest.distance <= 2.0 * @frame.slack
 }
 
-fn Region.walk_once(self, start: Point, first: Nearest, options: Options, edit rng: Rng) -> Ending {
+fn Region.walk_on_spheres(
+  self,
+  start: Point,
+  first: Nearest,
+  options: Options,
+  edit rng: Rng,
+) -> Ending {
   // A walk is only abandoned after all of its jumps, and never makes more.
   claim direction_at.calls.size <= options.max_steps
   claim if result is :abandoned { direction_at.calls.size == options.max_steps }
@@ -137,9 +157,7 @@ fn Region.walk_once(self, start: Point, first: Nearest, options: Options, edit r
   // A hit goes to the owner of the spot that it's near, and not just to the nearest wall.
   claim if result is :hit(boundary) { last Walls.owner returned owner and owner == boundary }
 
-  // A start may be outside by as much as the slack. A walk that jumped from there could get away.
-  reach = max(options.tolerance, 2.0 * @frame.slack)
-
+  reach = @reach(options)
   var position = start, nearest = first
   for _ in 0..options.max_steps {
     invariant if Walls.nearest_after_jump never called {

@@ -8,7 +8,13 @@ import ./boundaries { Kind, Point }
 import ./boxes { Boxes, Ray, Rectangle, Span, lanes }
 
 // A boundary's segment, in the region's own coordinates.
-internal data Wall { from: Point, to: Point, boundary: Size, kind: Kind }
+internal data Wall {
+  from: Point,
+  to: Point,
+  boundary: Size,
+  kind: Kind,
+  is_insulated: Bool = false,
+}
 
 // The nearest wall to a point, by its position among the walls. No other is within `clearance`.
 internal type Nearest { internal readonly distance: F64, wall: Size, clearance: F64 }
@@ -151,6 +157,11 @@ internal inline fn Walls.nearest_after_jump(self, point: Point, before: Nearest)
   }
 
   @nearest(point)
+}
+
+// Returns the spot on the wall that a search from the point found.
+internal fn Walls.spot_of(self, nearest: Nearest, point: Point) -> Point {
+  @all[nearest.wall].spot_nearest(point)
 }
 
 // Visits a node's children, nearest first, until the rest are too far away to matter.

@@ -48,3 +48,18 @@ test "options that make no sense are outside their types" {
   expect Count.of(each(0, -1)) is none
   expect Tolerance.of(each(0.0, -1e-9, 1.0, F64.nan())) is none
 }
+
+test "a refusal that insulation may have caused says so" {
+  expect region_problem([plate().insulated()])
+    == "every boundary is insulated, so nothing fixes the field's value"
+
+  outside = Boundary.curve([point(5.0, 0.0), point(5.0, 3.0)])
+  influence = Region([plate().insulated(), outside]).walk(point(1.0, 1.0), Options { walks: 3 })
+  _ = Values([0.0, 0.0]).estimate(influence) catch problem {
+    expect "{problem}".contains("insulation shuts the point off")
+      and "{problem}".contains("step limit")
+    return
+  }
+
+  expect false
+}

@@ -1,0 +1,65 @@
+// The geometry that a walk needs among insulated walls.
+
+import vectors { vec2 }
+import ./boundaries { Point }
+import ./boxes { Ray }
+import ./corners { Corners }
+import ./walls { Nearest, Wall, Walls, skin }
+
+internal type Insulation {
+  // Every wall that stops a jump, whether it's fixed or insulated.
+  barriers: Walls,
+  // The fixed walls that a walk can hit.
+  internal readonly exposed: Walls,
+  corners: Corners?,
+}
+
+internal fn Insulation.new(walls: [Wall]) -> Insulation {
+  insulated = Walls(walls.filter(wall => wall.is_insulated))
+  Insulation {
+    barriers: Walls(copy walls),
+    exposed: Walls(walls.filter(wall => not wall.is_insulated)),
+    corners: Corners.of(insulated),
+  }
+}
+
+// Where a walk stands. If that's against insulation, `normal` points away from it, and is otherwise
+// zero.
+internal data Footing { position: Point, normal: Point = vec2(0.0, 0.0) }
+
+// A walk has either arrived at a fixed wall, or may jump up to some distance.
+internal type Outlook = arrived(Nearest) | room(F64)
+
+// Jumps shrink toward a corner, and this lets them round it.
+const min_jump = 4.0 * skin
+
+// A walk arrives when the nearest fixed wall is within `reach`, with no insulation in between.
+internal fn Insulation.look(self, footing: Footing, reach: F64) -> Outlook {
+  nearest = @exposed.nearest(footing.position)
+  if nearest.distance <= reach and @is_in_sight(footing.position, nearest) {
+    return :arrived(nearest)
+  }
+
+  room = max(nearest.distance, reach)
+  :room(max(@corners?.distance(footing.position, room) else room, min_jump))
+}
+
+fn Insulation.is_in_sight(self, point: Point, fixed: Nearest) -> Bool {
+  direction = (@exposed.spot_of(fixed, point) - point).normalize() else return true
+  stop = @barriers.first_stop(Ray { from: point, direction }, fixed.distance) else return true
+  not stop.wall.is_insulated
+}
+
+// Goes `room` along a direction, or to the first wall if that's nearer.
+internal fn Insulation.jump(self, footing: Footing, direction: Point, room: F64) -> Footing {
+  // A jump into the wall that the walk stands against would go nowhere.
+  away = if direction.dot(footing.normal) < 0.0 { -direction } else { direction }
+  ray = Ray { from: footing.position, direction: away }
+  stop = @barriers.first_stop(ray, room) else return Footing { position: ray.at(room) }
+  position = ray.at(stop.distance)
+  if stop.wall.is_insulated {
+    Footing { position, normal: stop.normal }
+  } else {
+    Footing { position }
+  }
+}

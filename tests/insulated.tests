@@ -1,0 +1,78 @@
+// Fields among insulated boundaries, whose true values are known.
+
+import math { pi }
+import spherewalk { Boundary, Options, Region, Values, point }
+import ./plates { bar, curve, edge, estimate_at, expect_about, patient, polygon }
+
+test "the field in a bar with insulated sides is a straight line, for any values" {
+  influence = Region(bar()).walk(point(7.5, 5.0), patient())
+  expect influence.abandoned == 0 and influence.shares()[2..] == [0.0, 0.0]
+
+  estimate = Values([100.0, 20.0, 0.0, 0.0]).estimate(influence)
+  expect_about(estimate, 80.0)
+  expect Values([100.0, 20.0, 1e9, -1e9]).estimate(influence) == estimate
+  expect_about(Values([0.0, 40.0, 0.0, 0.0]).estimate(influence), 10.0)
+}
+
+test "a walk goes round an inner corner" {
+  region = Region([
+    edge([(20.0, 0.0), (20.0, 10.0)]),
+    edge([(0.0, 20.0), (10.0, 20.0)]),
+    edge([(0.0, 20.0), (0.0, 0.0), (20.0, 0.0)]).insulated(),
+    edge([(20.0, 10.0), (10.0, 10.0), (10.0, 20.0)]).insulated(),
+  ])
+
+  (spot, truth) = each((point(15.0, 5.0), 84.4), (point(5.0, 5.0), 60.0))
+  expect_about(estimate_at(region, [100.0, 20.0], spot), truth)
+}
+
+test "heat flows round an insulated hole, however many sides it has" {
+  region = Region(bar() + [polygon(point(15.0, 5.0), 3.0, each(64, 10_000)).insulated()])
+  expect_about(estimate_at(region, [100.0, 20.0], point(11.0, 5.0)), 78.3)
+  expect region.walk(point(15.0, 5.0)) fails _
+}
+
+test "a baffle blocks heat from both sides" {
+  region = Region(bar() + [curve([(15.0, 0.0), (15.0, 5.0)]).insulated()])
+  (spot, truth) = each((point(14.0, 1.0), 73.05), (point(16.0, 1.0), 46.95))
+  expect_about(estimate_at(region, [100.0, 20.0], spot), truth)
+}
+
+test "a baffle right across the bar lets nothing by, and may run outside it" {
+  overhang = each(0.0, 5.0, 30_000.0)
+  region = Region(bar() + [curve([(15.0, -overhang), (15.0, 10.0 + overhang)]).insulated()])
+  expect estimate_at(region, [100.0, 20.0], point(14.99, 5.0)).value == 100.0
+  expect estimate_at(region, [100.0, 20.0], point(15.01, 5.0)).value == 20.0
+}
+
+test "a fixed curve behind insulation gets no hits, though it's within the tolerance" {
+  wall = curve([(15.0, 0.0), (15.0, 10.0)]).insulated()
+  region = Region(bar() + [wall, curve([(15.1, 2.0), (15.1, 8.0)])])
+  influence = region.walk(point(14.9, 5.0), Options { ..patient(1000), tolerance: 0.01 })
+  expect influence.hits_on(0) == 1000
+}
+
+test "boundaries that are all insulated are refused, just after those with no outline" {
+  insulated = bar().map(boundary => boundary.insulated())
+  expect Region(insulated) fails :all_insulated
+  expect Region([curve([(0.0, 0.0), (1.0, 0.0)]).insulated()]) fails :no_outline
+
+  // This has a far curve, a bad precision and loose ends too.
+  far = curve([(0.0, 0.0), (1e9, 0.0)]).insulated()
+  expect Region(insulated[1..] + [far], -1.0) fails :all_insulated
+  expect Region(bar() + [far]) fails :far_curve(4)
+}
+
+test "every walk from a point that's shut off is abandoned" {
+  box = curve([(10.0, 3.0), (14.0, 3.0), (14.0, 7.0), (10.0, 7.0), (10.0, 3.0)]).insulated()
+  influence = Region(bar() + [box]).walk(point(12.0, 5.0), Options { walks: 100, max_steps: 1000 })
+  expect influence.abandoned == 100
+  expect Values([100.0, 20.0, 0.0, 0.0, 0.0]).estimate(influence) fails :maybe_shut_off
+}
+
+test "a jump that ends on insulation counts toward the step limit" {
+  // A jump of 7.5 arrives if it ends within 0.3 of the hot end. Over half end on the sides instead.
+  options = Options { walks: 100_000, max_steps: 1, tolerance: 0.01 }
+  influence = Region(bar()).walk(point(7.5, 5.0), options)
+  expect (F64(influence.finished()) / 100_000.0 - (7.2 / 7.5).acos() / pi).abs() <= 0.004
+}
