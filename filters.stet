@@ -84,3 +84,18 @@ internal fn Walls.near(self, point: Point, reach: F64) -> List<Wall> {
 
   near
 }
+
+// Returns the nearest spot on the walls, if that's within `slack` of a point. For a point that's
+// outside the outline, it's always the nearest spot on the outline.
+internal fn Walls.spot_under(self, point: Point, slack: F64) -> Point? {
+  if @count_crossings(@nodes.size - 1, point) % 2 == 1 {
+    nearest = @nearest(point)
+    return if nearest.distance <= slack { @spot_of(nearest, point) } else { none }
+  }
+
+  nearest = try @nearest_where(point, F64.infinity(), (_, slot) => {
+    not @heights[slot.node][slot.lane].is_empty()
+  })
+
+  @spot_of(nearest, point)
+}

@@ -10,6 +10,7 @@ import ./bounds { Bounds }
 import ./boxes { direction_at }
 import ./influence { Ending, Influence, Insulated }
 import ./insulation { Footing, Insulation }
+import ./starts { clear_spot }
 import ./walls { Nearest, Wall, Walls }
 
 pub type Region {

@@ -4,13 +4,8 @@
 
 part of region
 
-fn Region.walk_on_stars(
-  self,
-  insulation: Insulation,
-  start: Point,
-  options: Options,
-  edit rng: Rng,
-) -> Ending {
+fn Region.walk_on_stars(self, start: Point, options: Options, edit rng: Rng) -> Ending {
+  insulation = @insulation else panic("only a region with insulation is walked on stars")
   reach = @reach(options)
   var footing = Footing { position: start }, outlook = insulation.look(footing, reach)
   for _ in 0..options.max_steps {

@@ -103,7 +103,7 @@ fn Region.walk_batch(self, start: Point, walks: Int, options: Options, edit rng:
     result.hits_on(boundary) == Region.walk_once.calls.count(call => call.result == :hit(boundary))
   }
 
-  first = @walls.nearest(start)
+  first = @set_out(start)
   var influence = Influence.empty(@boundary_count, @insulated)
   for _ in 0..walks {
     influence.record(@walk_once(start, first, options, edit rng))
@@ -112,11 +112,28 @@ fn Region.walk_batch(self, start: Point, walks: Int, options: Options, edit rng:
   influence
 }
 
-fn Region.walk_once(self, start: Point, first: Nearest, options: Options, edit rng: Rng) -> Ending {
-  if @insulation is some(insulation) {
-    @walk_on_stars(insulation, start, options, edit rng)
-  } else {
-    @walk_on_spheres(start, first, options, edit rng)
+// What all the walks from a point have in common.
+type Outset = on_spheres(Nearest) | on_stars(Point) | settled(Ending)
+
+fn Region.set_out(self, start: Point) -> Outset {
+  insulation = @insulation else return :on_spheres(@walls.nearest(start))
+  spot = @walls.spot_under(start, @frame.slack) else return :on_stars(start)
+
+  // Where a fixed wall meets an insulated one, the point gets the fixed value.
+  fixed = insulation.exposed.nearest(spot)
+  if fixed.distance <= @frame.slack {
+    return :settled(:hit(insulation.exposed.owner(spot, fixed, @frame.slack, @frame.max_drift)))
+  }
+
+  clear = clear_spot(@walls, spot, start, @frame.slack) else return :settled(:abandoned)
+  :on_stars(clear)
+}
+
+fn Region.walk_once(self, start: Point, first: Outset, options: Options, edit rng: Rng) -> Ending {
+  match first {
+    :on_spheres(nearest) => @walk_on_spheres(start, nearest, options, edit rng)
+    :on_stars(clear) => @walk_on_stars(clear, options, edit rng)
+    :settled(ending) => ending
   }
 }
 

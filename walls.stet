@@ -338,6 +338,18 @@ fn Wall.spot_on_line(self, point: Point) -> Point {
   @from + axis * (point - @from).dot(axis)
 }
 
+// Returns the angles at which the wall crosses a circle.
+internal fn Wall.angles_on_circle(self, center: Point, radius: F64) -> List<F64> {
+  box = Rectangle.of_segment(@from, @to)
+  offset = box.center - center
+  (middle, across) = (box.axis.dot(offset), box.axis.cross(offset))
+  half_chord = (radius * radius - across * across).sqrt()
+  [-half_chord, half_chord]
+    .filter(along => (along - middle).abs() <= box.half.x)
+    .map(along => box.axis * along + vec2(-box.axis.y, box.axis.x) * across)
+    .map(crossing => crossing.y.atan2(crossing.x))
+}
+
 // The ray runs toward greater x. An end that's level with it counts as below it, so a ray through a
 // corner crosses once if the outline passes through there, and twice or never if it turns back.
 fn Wall.crosses_ray_from(self, point: Point) -> Bool {

@@ -39,3 +39,46 @@ pub fn estimate_at(region: Region, numbers: [F64], spot: Point, walks: Int = 10_
 pub fn expect_about(estimate: Estimate, truth: F64) {
   expect (estimate.value - truth).abs() <= estimate.margin
 }
+
+// `fineness` is the precision, in the plate's own units.
+pub table Site | unit: F64 | shift: F64 | fineness: F64 {
+  origin       | 1.0       | 0.0        | 0.0
+  nearby       | 0.1       | -77.7      | 0.0
+  map          | 1.0       | 5e6        | 0.0
+  tiny         | 1e-200    | 100.0      | 0.0
+  huge         | 1e300     | 0.0        | 0.0
+  typed        | 1.0       | 3.0        | 0.02
+  exported     | 1.0       | 0.0        | 0.000002
+}
+
+// Turns and moves a drawing. Where there's a precision, its numbers are rounded to half of that.
+pub data Placing { site: Site, degrees: Int where 0 <= it < 360 }
+
+pub fn Placing.place(self, spot: Point) -> Point {
+  (cos, sin) = (F64(@degrees).to_radians().cos(), F64(@degrees).to_radians().sin())
+  exact =
+    point(spot.x * cos - spot.y * sin + @site.shift, spot.x * sin + spot.y * cos + @site.shift)
+  last_place = @site.fineness / 2.0
+  if last_place == 0.0 {
+    exact * @site.unit
+  } else {
+    exact.map(x => (x / last_place).round() * last_place)
+  }
+}
+
+pub fn Placing.region(self, boundaries: [Boundary]) -> Region {
+  var placed = copy boundaries
+  for edit boundary in placed {
+    for edit segment in boundary.segments {
+      (segment.from, segment.to) = (@place(segment.from), @place(segment.to))
+    }
+  }
+
+  Region(placed, @site.fineness)
+}
+
+// Returns the one boundary that every walk from a spot hits.
+pub fn only_hit(region: Region, spot: Point, walks: Int = 30) -> Int? {
+  influence = region.walk(spot, patient(walks))
+  if influence.hits.keys() is [only] and influence.abandoned == 0 { only } else { none }
+}

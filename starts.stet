@@ -1,0 +1,50 @@
+// Finds where the walks start from a point that's on insulation. They need to be clear of it, and
+// on a side that has plate.
+
+import math { tau }
+import ./boundaries { Point }
+import ./boxes { direction_at }
+import ./walls { Walls }
+
+// Any spot between two walls that touch is nearer than this many slacks to one of them.
+const min_clearance = 0.7
+
+// Returns a clear spot in the plate beside `spot`, which is on a wall. Of several, it's the nearest
+// to `toward`. There's none if the plate has no part there that's wider than the slack.
+internal fn clear_spot(walls: Walls, spot: Point, toward: Point, slack: F64) -> Point? {
+  // The sharper a corner is, the further out it has room.
+  var radius = slack
+  while radius < 2.0 {
+    clear = spots_between(walls, spot, radius).filter(candidate => {
+      walls.nearest(candidate).distance > min_clearance * slack
+        and walls.encloses(candidate, 0.0)
+        and not is_across_gap(walls, spot, candidate, slack)
+    })
+
+    if clear.min_by(candidate => (candidate - toward).length()) is some(nearest) { return nearest }
+    radius *= 1.5
+  }
+
+  none
+}
+
+// Returns the middle of each arc that the walls cut a circle into.
+fn spots_between(walls: Walls, center: Point, radius: F64) -> List<Point> {
+  var angles = walls.near(center, radius).flat_map(wall => wall.angles_on_circle(center, radius))
+  if angles.is_empty() { angles.push(0.0) }
+  angles.sort_by(angle => angle)
+  angles.push(angles[0] + tau)
+  List.filled_by(
+    angles.size - 1,
+    i => center + direction_at((angles[i] + angles[i + 1]) / 2.0) * radius,
+  )
+}
+
+// Whether the way between two spots leaves the plate, as it would to another part of it.
+fn is_across_gap(walls: Walls, from: Point, to: Point, slack: F64) -> Bool {
+  for i in 1..16 {
+    if not walls.encloses(from.mix(to, F64(i) / 16.0), slack) { return true }
+  }
+
+  false
+}
