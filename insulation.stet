@@ -4,6 +4,7 @@ import vectors { vec2 }
 import ./boundaries { Point }
 import ./boxes { Ray }
 import ./corners { Corners }
+import ./seals { seals_for }
 import ./walls { Nearest, Wall, Walls, skin }
 
 internal type Insulation {
@@ -14,12 +15,14 @@ internal type Insulation {
   corners: Corners?,
 }
 
-internal fn Insulation.new(walls: [Wall]) -> Insulation {
-  insulated = Walls(walls.filter(wall => wall.is_insulated))
+internal fn Insulation.new(walls: [Wall], slack: F64) -> Insulation {
+  fixed = walls.filter(wall => not wall.is_insulated)
+  var insulated = walls.filter(wall => wall.is_insulated)
+  insulated += seals_for(Walls(insulated), slack)
   Insulation {
-    barriers: Walls(copy walls),
-    exposed: Walls(walls.filter(wall => not wall.is_insulated)),
-    corners: Corners.of(insulated),
+    barriers: Walls(insulated + fixed),
+    exposed: Walls(fixed),
+    corners: Corners.of(Walls(insulated)),
   }
 }
 

@@ -101,7 +101,7 @@ pub fn Region.new(boundaries: [Boundary], precision: F64 = 0.0) -> Region fails 
   if boundaries.any(boundary => boundary.is_insulated) {
     for edit wall in walls { wall.is_insulated = boundaries[wall.boundary].is_insulated }
     insulated = Frozen.of(boundaries.map(boundary => boundary.is_insulated))
-    insulation = Insulation(walls)
+    insulation = Insulation(walls, frame.slack)
   }
 
   Region { boundary_count: boundaries.size, frame, walls: Walls(walls), insulated, insulation }

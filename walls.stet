@@ -325,7 +325,7 @@ fn Wall.distance_to(self, point: Point) -> F64 {
   (offset - along * (ahead / along.length_squared())).length()
 }
 
-fn Wall.spot_nearest(self, point: Point) -> Point {
+internal fn Wall.spot_nearest(self, point: Point) -> Point {
   along = @to - @from
   if (point - @from).dot(along) <= 0.0 { return @from }
   if (point - @to).dot(along) >= 0.0 { return @to }

@@ -82,3 +82,13 @@ pub fn only_hit(region: Region, spot: Point, walks: Int = 30) -> Int? {
   influence = region.walk(spot, patient(walks))
   if influence.hits.keys() is [only] and influence.abandoned == 0 { only } else { none }
 }
+
+// Cuts each of a boundary's segments into equal parts.
+pub fn chopped(boundary: Boundary, parts: Int) -> Boundary {
+  segments = boundary.segments.flat_map(whole => {
+    cuts = List.filled_by(parts, i => whole.from.mix(whole.to, F64(i) / F64(parts))) + [whole.to]
+    Boundary.outline(cuts).segments
+  })
+
+  Boundary { ..boundary, segments }
+}
