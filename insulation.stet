@@ -4,26 +4,42 @@ import vectors { vec2 }
 import ./boundaries { Point }
 import ./boxes { Ray }
 import ./corners { Corners }
+import ./overlaps { Cut, cut }
 import ./seals { seals_for }
 import ./walls { Nearest, Wall, Walls, skin }
 
 internal type Insulation {
+  // The fixed walls, which give their values to the points that are on them.
+  fixed: Walls,
+  // The stretches of those that a walk can hit.
+  internal readonly exposed: Walls?,
   // Every wall that stops a jump, whether it's fixed or insulated.
   barriers: Walls,
-  // The fixed walls that a walk can hit.
-  internal readonly exposed: Walls,
   corners: Corners?,
 }
 
 internal fn Insulation.new(walls: [Wall], slack: F64) -> Insulation {
   fixed = walls.filter(wall => not wall.is_insulated)
   var insulated = walls.filter(wall => wall.is_insulated)
+
+  // A fixed wall that ends on insulation may poke through it by as much as the slack. So that it
+  // can't be hit from the other side, all of it that's so near acts as insulation.
+  Cut { near, apart: exposed } = cut(fixed, insulated, slack)
+  insulated += near.map(wall => Wall { ..wall, is_insulated: true })
   insulated += seals_for(Walls(insulated), slack)
+
   Insulation {
-    barriers: Walls(insulated + fixed),
-    exposed: Walls(fixed),
+    fixed: Walls(fixed),
+    exposed: Walls.of(exposed),
+    barriers: Walls(insulated + exposed),
     corners: Corners.of(Walls(insulated)),
   }
+}
+
+// Returns the fixed boundary that a spot is on, though it may be on insulation too.
+internal fn Insulation.fixed_at(self, spot: Point, slack: F64, max_drift: F64) -> Size? {
+  nearest = @fixed.nearest(spot)
+  if nearest.distance <= slack { @fixed.owner(spot, nearest, slack, max_drift) } else { none }
 }
 
 // Where a walk stands. If that's against insulation, `normal` points away from it, and is otherwise
@@ -37,9 +53,10 @@ internal type Outlook = arrived(Nearest) | room(F64)
 const min_jump = 4.0 * skin
 
 // A walk arrives when the nearest fixed wall is within `reach`, with no insulation in between.
-internal fn Insulation.look(self, footing: Footing, reach: F64) -> Outlook {
-  nearest = @exposed.nearest(footing.position)
-  if nearest.distance <= reach and @is_in_sight(footing.position, nearest) {
+internal fn Insulation.look(self, exposed: Walls, footing: Footing, reach: F64) -> Outlook {
+  nearest = exposed.nearest(footing.position)
+  if nearest.distance <= reach
+      and @is_in_sight(footing.position, exposed.spot_of(nearest, footing.position)) {
     return :arrived(nearest)
   }
 
@@ -47,9 +64,10 @@ internal fn Insulation.look(self, footing: Footing, reach: F64) -> Outlook {
   :room(max(@corners?.distance(footing.position, room) else room, min_jump))
 }
 
-fn Insulation.is_in_sight(self, point: Point, fixed: Nearest) -> Bool {
-  direction = (@exposed.spot_of(fixed, point) - point).normalize() else return true
-  stop = @barriers.first_stop(Ray { from: point, direction }, fixed.distance) else return true
+fn Insulation.is_in_sight(self, point: Point, spot: Point) -> Bool {
+  direction = (spot - point).normalize() else return true
+  stop =
+    @barriers.first_stop(Ray { from: point, direction }, (spot - point).length()) else return true
   not stop.wall.is_insulated
 }
 

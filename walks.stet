@@ -118,11 +118,8 @@ type Outset = on_spheres(Nearest) | on_stars(Point) | settled(Ending)
 fn Region.set_out(self, start: Point) -> Outset {
   insulation = @insulation else return :on_spheres(@walls.nearest(start))
   spot = @walls.spot_under(start, @frame.slack) else return :on_stars(start)
-
-  // Where a fixed wall meets an insulated one, the point gets the fixed value.
-  fixed = insulation.exposed.nearest(spot)
-  if fixed.distance <= @frame.slack {
-    return :settled(:hit(insulation.exposed.owner(spot, fixed, @frame.slack, @frame.max_drift)))
+  if insulation.fixed_at(spot, @frame.slack, @frame.max_drift) is some(boundary) {
+    return :settled(:hit(boundary))
   }
 
   clear = clear_spot(@walls, spot, start, @frame.slack) else return :settled(:abandoned)

@@ -67,6 +67,11 @@ internal fn Walls.new(take all: List<Wall>) -> Walls {
   walls
 }
 
+// Returns none if there are no walls.
+internal fn Walls.of(take all: List<Wall>) -> Walls? {
+  if all.is_empty() { none } else { Walls(all) }
+}
+
 // Adds the nodes for a range of the walls, which it reorders, and returns the top one's position.
 fn Walls.add_node(edit self, start: Size, end: Size) -> Size {
   require start < end <= @all.size
