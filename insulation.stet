@@ -4,14 +4,14 @@ import vectors { vec2 }
 import ./boundaries { Point }
 import ./boxes { Ray }
 import ./corners { Corners }
-import ./overlaps { Cut, cut }
+import ./overlaps { Cut, cut, uncovered }
 import ./seals { seals_for }
 import ./walls { Nearest, Wall, Walls, skin }
 
 internal type Insulation {
-  // The fixed walls, which give their values to the points that are on them.
-  fixed: Walls,
-  // The stretches of those that a walk can hit.
+  // The fixed stretches that no later insulation lies along. A point on one gets its value.
+  fixed: Walls?,
+  // The fixed stretches that a walk can hit.
   internal readonly exposed: Walls?,
   // Every wall that stops a jump, whether it's fixed or insulated.
   barriers: Walls,
@@ -20,26 +20,31 @@ internal type Insulation {
 
 internal fn Insulation.new(walls: [Wall], slack: F64) -> Insulation {
   fixed = walls.filter(wall => not wall.is_insulated)
-  var insulated = walls.filter(wall => wall.is_insulated)
+  drawn = walls.filter(wall => wall.is_insulated)
+  var insulated = uncovered(drawn, fixed, slack, regained: slack)
 
   // A fixed wall that ends on insulation may poke through it by as much as the slack. So that it
-  // can't be hit from the other side, all of it that's so near acts as insulation.
+  // can't be hit from the other side, all of it that's so near acts as insulation. So does a
+  // stretch that's under later insulation, which keeps the outline closed.
   Cut { near, apart: exposed } = cut(fixed, insulated, slack)
   insulated += near.map(wall => Wall { ..wall, is_insulated: true })
-  insulated += seals_for(Walls(insulated), slack)
+  if Walls.of(insulated) is some(tree) { insulated += seals_for(tree, slack) }
 
   Insulation {
-    fixed: Walls(fixed),
+    // A stretch that stops half a slack short still has the point where the insulation ends, but
+    // doesn't show round a corner.
+    fixed: Walls.of(uncovered(fixed, drawn, slack, regained: slack / 2.0)),
     exposed: Walls.of(exposed),
     barriers: Walls(insulated + exposed),
-    corners: Corners.of(Walls(insulated)),
+    corners: if Walls.of(insulated) is some(tree) { Corners.of(tree) } else { none },
   }
 }
 
 // Returns the fixed boundary that a spot is on, though it may be on insulation too.
 internal fn Insulation.fixed_at(self, spot: Point, slack: F64, max_drift: F64) -> Size? {
-  nearest = @fixed.nearest(spot)
-  if nearest.distance <= slack { @fixed.owner(spot, nearest, slack, max_drift) } else { none }
+  fixed = try @fixed
+  nearest = fixed.nearest(spot)
+  if nearest.distance <= slack { fixed.owner(spot, nearest, slack, max_drift) } else { none }
 }
 
 // Where a walk stands. If that's against insulation, `normal` points away from it, and is otherwise

@@ -1,14 +1,53 @@
 // Cuts walls where fixed and insulated ones come together.
 
 import vectors { vec2 }
+import ./boundaries { key_of }
 import ./boxes { Ray, Rectangle, Span }
 import ./walls { Wall, Walls }
 
 // The stretches of some walls that are near others, and the rest of them.
 internal data Cut { near: List<Wall> = [], apart: List<Wall> = [] }
 
+// Returns the stretches of some walls that no later one of the others lies along. What's near a
+// wall reaches a slack past its ends, so `regained` of that is given back.
+internal fn uncovered(walls: [Wall], others: [Wall], slack: F64, regained: F64) -> List<Wall> {
+  Cut { near: covered, apart: kept } = cut_where(walls, others, slack, (wall, other) => {
+    other.boundary > wall.boundary and runs_along(wall, other, slack)
+  })
+
+  covered_ends = Set.of(covered.flat_map(wall => [key_of(wall.from), key_of(wall.to)]))
+  var borders = List<Wall>()
+  for wall in kept {
+    for end in [wall.from, wall.to] {
+      if covered_ends.has(key_of(end)) { borders.push(Wall { ..wall, from: end, to: end }) }
+    }
+  }
+
+  kept + cut(covered, borders, regained).near
+}
+
+// Whether two walls run the same way, as far as the slack can tell. Those that meet at an angle
+// share only a point, and cutting one there would open the insulation.
+fn runs_along(a: Wall, b: Wall, slack: F64) -> Bool {
+  is_a_longer = (a.to - a.from).length() >= (b.to - b.from).length()
+  (long, short) = if is_a_longer { (a, b) } else { (b, a) }
+  along = long.to - long.from
+  rise = along.cross(short.to - short.from).abs() / along.length()
+
+  // Where they're side by side, the shorter may go from a slack on one side to a slack on the
+  // other. In all it may rise by 8, as two chords of one arc do if each is within a slack of it.
+  start = along.dot(short.from - long.from) / along.length_squared()
+  end = along.dot(short.to - long.from) / along.length_squared()
+  beside = (end.clamp(0.0, 1.0) - start.clamp(0.0, 1.0)).abs()
+  rise * beside <= 2.0 * slack * (end - start).abs() and rise <= 8.0 * slack
+}
+
 // Cuts walls where they come within `reach` of others.
 internal fn cut(walls: [Wall], others: [Wall], reach: F64) -> Cut {
+  cut_where(walls, others, reach, (_, _) => true)
+}
+
+fn cut_where(walls: [Wall], others: [Wall], reach: F64, counts: fn(Wall, Wall) -> Bool) -> Cut {
   if others.is_empty() { return Cut { apart: copy walls } }
 
   tree = Walls(copy others)
@@ -17,7 +56,8 @@ internal fn cut(walls: [Wall], others: [Wall], reach: F64) -> Cut {
     box = Rectangle.of_segment(wall.from, wall.to)
     (ray, length) = (Ray { from: wall.from, direction: box.axis }, 2.0 * box.half.x)
     var spans = List<Span>()
-    tree.trace(ray, length, reach, (_, other_box) => {
+    tree.trace(ray, length, reach, (other, other_box) => {
+      if not counts(wall, other) { return length }
       span = span_near(other_box, ray, reach).within(Span { start: 0.0, end: length })
       if span.start <= span.end { spans.push(span) }
 

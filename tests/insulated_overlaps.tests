@@ -1,0 +1,143 @@
+// The latest boundary owns a shared stretch, whether it's fixed or insulated.
+
+import spherewalk { Boundary, Options, Region, point }
+import ./plates {
+  Placing, bar, chopped, curve, edge, estimate_at, expect_about, only_hit, patient, polygon,
+}
+
+fn rim() -> Boundary {
+  edge([(0.0, 0.0), (30.0, 0.0), (30.0, 10.0), (0.0, 10.0), (0.0, 0.0)])
+}
+
+fn top() -> Boundary { curve([(0.0, 10.0), (30.0, 10.0)]) }
+
+fn heater() -> Boundary { curve([(20.0, 0.0), (25.0, 0.0)]) }
+
+test "a heater along an insulated edge works only if it's listed after the edge" {
+  (spot, truth) = each((point(22.5, 5.0), 50.6), (point(10.0, 0.0), 30.7))
+  expect_about(
+    estimate_at(Region([rim().insulated(), top(), heater()]), [0.0, 20.0, 100.0], spot),
+    truth,
+  )
+  expect estimate_at(Region([heater(), rim().insulated(), top()]), [100.0, 0.0, 20.0], spot).value
+    == 20.0
+}
+
+test "so does one that's turned and typed, given a precision" {
+  region = Region(
+    [
+      edge([(0.0, 0.0), (27.19, 12.68), (22.96, 21.74), (-4.23, 9.06), (0.0, 0.0)]).insulated(),
+      curve([(22.96, 21.74), (-4.23, 9.06)]),
+      curve([(18.13, 8.45), (22.66, 10.57)]),
+    ],
+    0.02,
+  )
+
+  estimate = estimate_at(region, [0.0, 20.0, 100.0], point(18.28, 14.04))
+  expect (estimate.value - 50.6).abs() <= estimate.margin + 0.5
+}
+
+test "insulated curves cover a fixed edge only if they're listed after it" {
+  sides = [curve([(0.0, 0.0), (30.0, 0.0)]).insulated(), top().insulated()]
+  (hot, spot) = (curve([(0.0, 0.0), (0.0, 10.0)]), point(7.5, 5.0))
+  covered = Region([rim(), sides[0], sides[1], hot])
+  expect_about(estimate_at(covered, [20.0, 0.0, 0.0, 100.0], spot), 80.0)
+  expect_about(estimate_at(covered, [20.0, 0.0, 0.0, 100.0], point(7.5, 0.0), walks: 2000), 80.0)
+
+  bare = Region([sides[0], sides[1], rim(), hot])
+  expect_about(estimate_at(bare, [0.0, 0.0, 20.0, 100.0], spot), 29.6)
+}
+
+test "every walk is abandoned if all that's fixed is covered" {
+  region = Region([heater(), rim().insulated()])
+  expect region.walk(point(22.0, each(0.0, 5.0)), patient()).abandoned == 10_000
+}
+
+test "a heater along a baffle heats both sides" (placing: Placing) {
+  wall = curve([(15.0, 0.0), (15.0, 10.0)]).insulated()
+  region = placing.region(bar() + [wall, curve([(15.0, 2.0), (15.0, 8.0)])])
+  influence = region.walk(placing.place(point(each(14.5, 15.5), 5.0)), patient(50))
+  expect influence.hits_on(5) > 30 and influence.abandoned == 0
+}
+
+test "a heater that ends at a baffle's foot heats only its own side" (placing: Placing) {
+  wall = curve([(15.0, 0.0), (15.0, 0.5)]).insulated()
+  rest = curve([(15.0, 0.5), (15.0, 10.0)]).insulated()
+  region =
+    placing.region(bar() + [chopped(wall, each(1, 50)), rest, curve([(15.0, 0.0), (20.0, 0.0)])])
+  expect only_hit(region, placing.place(point(14.9, 0.1)), walks: 20) == 0
+}
+
+// A strip runs between two whole numbers along the bar's bottom edge.
+type Mark = Int where 0 <= it <= 10
+data Strip { from: Mark, to: Mark, is_insulated: Bool }
+
+test "the latest strip has each stretch, however they're turned, moved, typed and cut" (
+  drawn: [Strip; 4],
+  placing: Placing,
+  is_chopped: Bool,
+) {
+  // The edge itself is listed among the strips, and the rest of the outline comes first.
+  strips = [drawn[0], Strip { ..drawn[1], from: 0, to: 10 }, drawn[2], drawn[3]].filter(
+    strip => strip.from != strip.to
+  )
+  edge_at = Int(drawn[0].from != drawn[0].to)
+  var boundaries: List<Boundary> = [edge([(0.0, 0.0), (0.0, 3.0), (10.0, 3.0), (10.0, 0.0)])]
+  for at, strip in strips {
+    ends = [(F64(strip.from), 0.0), (F64(strip.to), 0.0)]
+    whole = Boundary {
+      ..if at == edge_at { edge(ends) } else { curve(ends) },
+      is_insulated: strip.is_insulated,
+    }
+
+    boundaries.push(chopped(whole, if is_chopped { 3 + 20 * at } else { 1 }))
+  }
+
+  // A walk that got out would reach this fence.
+  boundaries.push(curve([(-1.0, -1.0), (11.0, -1.0), (11.0, 4.0), (-1.0, 4.0), (-1.0, -1.0)]))
+  region = placing.region(boundaries)
+
+  // This is the fixed boundary that owns each unit of the edge, if a fixed one does.
+  owners: List<Int?> = List.filled_by(10, x => {
+    latest = strips.find_last_where(
+      strip => min(strip.from, strip.to) <= x < max(strip.from, strip.to)
+    ) else panic("the edge is there")
+    if strips[latest].is_insulated { none } else { latest + 1 }
+  })
+
+  for x, owner in owners {
+    on_edge = region.walk(placing.place(point(F64(x) + 0.5, 0.0)), patient(10))
+    expect on_edge.abandoned == 0 and on_edge.hits_on(boundaries.size - 1) == 0
+
+    // This spot is within the tolerance of the edge, so all its walks arrive just if that's fixed.
+    hasty = Options { walks: 30, max_steps: 1, tolerance: 0.005 }
+    beside = region.walk(placing.place(point(F64(x) + 0.5, 0.04)), hasty)
+    if owner is some(fixed) {
+      expect on_edge.hits_on(fixed) == 10 and beside.hits_on(fixed) == 30
+    } else {
+      expect beside.abandoned > 15
+      expect region.walk(placing.place(point(F64(x) + 0.5, 0.0)), hasty).abandoned > 15
+    }
+
+    // Where a fixed stretch meets an insulated one, the point gets the fixed value.
+    if x > 0 and (owner is none) != (owners[x - 1] is none) {
+      expect only_hit(region, placing.place(point(F64(x), 0.0))) == (owner else owners[x - 1])
+    }
+  }
+}
+
+test "an arc that's drawn twice with different corners belongs to the later one" {
+  // The sides of the coarsest are almost a precision from the circle.
+  (first, second) = each((28, 29), (29, 28), (28, 3000), (3000, 28), (3000, 2999))
+  center = point(15.0, 5.0)
+  insulated = polygon(center, 3.0, first).insulated()
+  fixed = Boundary { ..polygon(center, 3.0, second), kind: :curve }
+  spots = List.filled_by(200, i => center + point(F64(i).cos(), F64(i).sin()) * 3.1)
+  options = Options { walks: 1, max_steps: 1, tolerance: 0.005 }
+
+  heated = Region(bar() + [insulated, fixed], 0.02).walk_all(spots, options)
+  expect heated.all(influence => influence.hits_on(5) == 1)
+
+  covered = Region(bar() + [fixed, insulated], 0.02).walk_all(spots, options)
+  expect covered.all(influence => influence.abandoned == 1)
+}
