@@ -2,7 +2,7 @@
 
 import vectors { vec2 }
 import ./boundaries { Point }
-import ./boxes { Ray }
+import ./boxes { Ray, Rectangle }
 import ./corners { Corners }
 import ./overlaps { Cut, cut, uncovered }
 import ./seals { seals_for }
@@ -51,22 +51,35 @@ internal fn Insulation.fixed_at(self, spot: Point, slack: F64, max_drift: F64) -
 // zero.
 internal data Footing { position: Point, normal: Point = vec2(0.0, 0.0) }
 
+// Whether some of a box isn't behind the wall that the walk stands against. What's behind mustn't
+// shorten the jump, or a walk would crawl along insulation that has a fixed wall just beyond it.
+inline fn Footing.faces(self, box: Rectangle) -> Bool {
+  along = vec2(-@normal.y, @normal.x)
+  @normal.dot(box.center - @position) + box.half_across(along) >= -2.0 * skin
+}
+
 // A walk has either arrived at a fixed wall, or may jump up to some distance.
 internal type Outlook = arrived(Nearest) | room(F64)
 
 // Jumps shrink toward a corner, and this lets them round it.
 const min_jump = 4.0 * skin
 
+// No two spots in the region's own coordinates are this far apart.
+const max_jump = 2.0
+
 // A walk arrives when the nearest fixed wall is within `reach`, with no insulation in between.
 internal fn Insulation.look(self, exposed: Walls, footing: Footing, reach: F64) -> Outlook {
-  nearest = exposed.nearest(footing.position)
-  if nearest.distance <= reach
-      and @is_in_sight(footing.position, exposed.spot_of(nearest, footing.position)) {
-    return :arrived(nearest)
+  position = footing.position
+  var room = max_jump
+  if exposed.nearest_where(position, room, (box, _) => footing.faces(box)) is some(nearest) {
+    if nearest.distance <= reach and @is_in_sight(position, exposed.spot_of(nearest, position)) {
+      return :arrived(nearest)
+    }
+
+    room = max(nearest.distance, reach)
   }
 
-  room = max(nearest.distance, reach)
-  :room(max(@corners?.distance(footing.position, room) else room, min_jump))
+  :room(max(@corners?.distance(position, room) else room, min_jump))
 }
 
 fn Insulation.is_in_sight(self, point: Point, spot: Point) -> Bool {

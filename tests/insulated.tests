@@ -76,3 +76,11 @@ test "a jump that ends on insulation counts toward the step limit" {
   influence = Region(bar()).walk(point(7.5, 5.0), options)
   expect (F64(influence.finished()) / 100_000.0 - (7.2 / 7.5).acos() / pi).abs() <= 0.004
 }
+
+test "a fixed curve just behind an insulated edge has no effect, and doesn't hold walks up" {
+  y = -each(1e-3, 1e-7, 1e-12)
+  region = Region(bar() + [curve([(-1.0, y), (31.0, y)])])
+  influence = region.walk(point(7.5, 5.0), Options { walks: 2000, max_steps: 10_000 })
+  expect influence.abandoned == 0 and influence.hits_on(4) == 0
+  expect (influence.share(0) - 0.75).abs() <= 0.04
+}
