@@ -34,6 +34,9 @@ fn runs_along(a: Wall, b: Wall, slack: F64) -> Bool {
   along = long.to - long.from
   rise = along.cross(short.to - short.from).abs() / along.length()
 
+  // If they part this slowly, they stay within the slack for too much of their length to ignore.
+  if rise <= min((short.to - short.from).length() / 16.0, 100.0 * slack) { return true }
+
   // Where they're side by side, the shorter may go from a slack on one side to a slack on the
   // other. In all it may rise by 8, as two chords of one arc do if each is within a slack of it.
   start = along.dot(short.from - long.from) / along.length_squared()

@@ -141,3 +141,21 @@ test "an arc that's drawn twice with different corners belongs to the later one"
   covered = Region(bar() + [fixed, insulated], 0.02).walk_all(spots, options)
   expect covered.all(influence => influence.abandoned == 1)
 }
+
+test "boundaries that part slowly lie along each other for as far as they're within the precision" {
+  // The curve is within 0.02 of the edge up to x = 6, and the spot is within the tolerance of it.
+  // So all its walks arrive if that's fixed, and otherwise only the few that jump to a fixed
+  // stretch.
+  slanted = curve([(0.0, 0.0), (30.0, -0.1)])
+  (spot, hasty) = (point(4.0, 0.1), Options { walks: 30, max_steps: 1, tolerance: 0.005 })
+  expect Region([slanted.insulated(), rim()], 0.02).walk(spot, hasty).hits_on(1) == 30
+  expect Region([rim().insulated(), slanted], 0.02).walk(spot, hasty).hits_on(1) == 30
+  expect Region([rim(), slanted.insulated()], 0.02).walk(spot, hasty).abandoned > 20
+  expect Region([rim().insulated(), slanted], 0.02).walk(point(8.0, 0.1), hasty).abandoned > 20
+}
+
+test "a fixed curve that meets a baffle at the slightest angle still only shares a point" {
+  wall = curve([(15.0, 0.0), (15.0, 10.0)]).insulated()
+  wire = curve([(15.0, 5.0), (15.0 + each(0.1, 1e-4, 1e-8), 9.0)])
+  expect only_hit(Region(bar() + [wall, wire]), point(14.9, 5.0), walks: 300) == 0
+}
