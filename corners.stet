@@ -17,7 +17,7 @@ internal fn Corners.of(tree: Walls) -> Corners? {
     for end in [wall.from, wall.to] {
       if seen.has(key_of(end)) { continue }
       seen.add(key_of(end))
-      fan = Fan.past(arms_at(end, tree)) else continue
+      fan = fan_at(end, tree) else continue
       points.push(Wall { from: end, to: end, boundary: fans.size, kind: :curve })
       fans.push(fan)
     }
@@ -38,16 +38,19 @@ internal fn Corners.distance(self, point: Point, limit: F64) -> F64 {
   nearest?.distance else limit
 }
 
-// Returns the angles at which walls leave a point. Those whose skins touch there count as joined.
-fn arms_at(point: Point, tree: Walls) -> List<F64> {
+// Returns the lines through a wall's end that have all the walls there on one side, if there are
+// any. Walls whose skins touch count as joined.
+fn fan_at(point: Point, tree: Walls) -> Fan? {
   var arms = List<F64>()
   for wall in tree.near(point, 2.0 * skin) {
-    for (start, end) in [(wall.from, wall.to), (wall.to, wall.from)] {
-      if (end - point).length() > 2.0 * skin { arms.push((end.y - start.y).atan2(end.x - start.x)) }
-    }
+    leaves_forward = (wall.to - point).length() > 2.0 * skin
+    leaves_backward = (wall.from - point).length() > 2.0 * skin
+    if leaves_forward and leaves_backward { return none }
+    arm = if leaves_forward { wall.to - wall.from } else { wall.from - wall.to }
+    if leaves_forward or leaves_backward { arms.push(arm.y.atan2(arm.x)) }
   }
 
-  arms
+  Fan.past(arms)
 }
 
 // The lines whose angles are within `half` of `middle`. A line has no direction, so angles that

@@ -23,7 +23,11 @@ internal fn uncovered(walls: [Wall], others: [Wall], slack: F64, regained: F64) 
     }
   }
 
-  kept + cut(covered, borders, regained).near
+  // A wall that only runs past another's border stays whole.
+  kept
+    + cut_where(covered, borders, regained, (wall, border) => {
+      min((wall.from - border.from).length(), (wall.to - border.from).length()) <= regained
+    }).near
 }
 
 // Whether two walls run the same way, as far as the slack can tell. Those that meet at an angle

@@ -15,8 +15,8 @@ internal fn seals_for(insulated: Walls, slack: F64) -> List<Wall> {
       key = key_of(end.map(x => (x / cell).floor()))
       if sealed.has(key) { continue }
       sealed.add(key)
-      for spot in closest_approaches(insulated.near(end, reach), end) {
-        if (spot - end).length() > skin { seals.push(Wall { ..wall, from: end, to: spot }) }
+      for spot in seal_ends(end, insulated.near(end, reach)) {
+        seals.push(Wall { ..wall, from: end, to: spot })
       }
     }
   }
@@ -24,16 +24,36 @@ internal fn seals_for(insulated: Walls, slack: F64) -> List<Wall> {
   seals
 }
 
-// Returns the spots at which each run of joined walls comes closest to a point.
-fn closest_approaches(walls: [Wall], point: Point) -> List<Point> {
-  // A wall that comes closer than its end does leads on from there, so that end needs no seal.
+// Returns the spots that a point has to be joined to, for it to be joined to all of these walls.
+fn seal_ends(point: Point, walls: [Wall]) -> List<Point> {
+  var gaps = walls.filter(wall => wall.distance_to(point) > skin)
+  if gaps.is_empty() { return [] }
+
+  // A run of joined walls needs only one seal, where it comes closest. That can't be at an end from
+  // which a wall comes closer still.
   var passed = Set<(u64, u64)>()
-  spots = walls.map(wall => wall.spot_nearest(point))
-  for at, wall in walls {
+  for wall in walls {
     for end in [wall.from, wall.to] {
-      if end != spots[at] { passed.add(key_of(end)) }
+      if end != wall.spot_nearest(point) { passed.add(key_of(end)) }
     }
   }
 
-  spots.filter(spot => not passed.has(key_of(spot)))
+  gaps.retain(wall => not passed.has(key_of(wall.spot_nearest(point))))
+
+  // The longest seals go first, since one may cross thousands of walls that lie along each other.
+  gaps.sort_by(wall => -wall.distance_to(point))
+  var ends = List<Point>()
+  for wall in gaps {
+    if not ends.any(end => crosses(point, end, wall)) { ends.push(wall.spot_nearest(point)) }
+  }
+
+  ends
+}
+
+// Whether a seal touches a wall, where it has gone as far toward the wall as the wall's nearest
+// spot.
+fn crosses(from: Point, to: Point, wall: Wall) -> Bool {
+  toward = wall.spot_nearest(from) - from
+  fraction = toward.length_squared() / toward.dot(to - from)
+  wall.distance_to(from.mix(to, if fraction > 0.0 { min(fraction, 1.0) } else { 1.0 })) <= skin
 }

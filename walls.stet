@@ -321,7 +321,7 @@ fn Walls.count_crossings(self, at: Size, point: Point) -> Int {
 
 fn Wall.middle(self) -> Point { (@from + @to) * 0.5 }
 
-fn Wall.distance_to(self, point: Point) -> F64 {
+internal fn Wall.distance_to(self, point: Point) -> F64 {
   along = @to - @from
   offset = point - @from
   ahead = offset.dot(along)

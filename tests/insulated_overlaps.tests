@@ -159,3 +159,14 @@ test "a fixed curve that meets a baffle at the slightest angle still only shares
   wire = curve([(15.0, 5.0), (15.0 + each(0.1, 1e-4, 1e-8), 9.0)])
   expect only_hit(Region(bar() + [wall, wire]), point(14.9, 5.0), walks: 300) == 0
 }
+
+test "a thousand fixed and insulated curves may lie along each other" {
+  // A test has a limited number of steps, which sealing each end to each curve would use up.
+  placing = Placing { site: each(:origin, :typed), degrees: 40 }
+  strips = List.filled_by(1000, i => {
+    ends = [(1.0 + F64(i) / 250.0, 0.0), (20.0 + F64(i * 7 % 1000) / 250.0, 0.0)]
+    Boundary { ..curve(ends), is_insulated: i % 2 == 0 }
+  })
+
+  expect only_hit(placing.region(bar() + strips), placing.place(point(10.0, 0.0))) == 1003
+}
