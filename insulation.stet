@@ -4,7 +4,7 @@ import vectors { vec2 }
 import ./boundaries { Point }
 import ./boxes { Ray, Rectangle }
 import ./corners { Corners }
-import ./overlaps { Cut, cut, uncovered }
+import ./overlaps { Cut, cut, fixed_stretches, insulated_stretches }
 import ./seals { seals_for }
 import ./walls { Nearest, Wall, Walls, skin }
 
@@ -21,7 +21,7 @@ internal type Insulation {
 internal fn Insulation.new(walls: [Wall], slack: F64) -> Insulation {
   fixed = walls.filter(wall => not wall.is_insulated)
   drawn = walls.filter(wall => wall.is_insulated)
-  var insulated = uncovered(drawn, fixed, slack, regained: slack)
+  var insulated = insulated_stretches(drawn, fixed, slack)
 
   // A fixed wall that ends on insulation may poke through it by as much as the slack. So that it
   // can't be hit from the other side, all of it that's so near acts as insulation. So does a
@@ -31,9 +31,7 @@ internal fn Insulation.new(walls: [Wall], slack: F64) -> Insulation {
   if Walls.of(insulated) is some(tree) { insulated += seals_for(tree, slack) }
 
   Insulation {
-    // A stretch that stops half a slack short still has the point where the insulation ends, but
-    // doesn't show round a corner.
-    fixed: Walls.of(uncovered(fixed, drawn, slack, regained: slack / 2.0)),
+    fixed: Walls.of(fixed_stretches(fixed, drawn, slack)),
     exposed: Walls.of(exposed),
     barriers: Walls(insulated + exposed),
     corners: if Walls.of(insulated) is some(tree) { Corners.of(tree) } else { none },

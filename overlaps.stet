@@ -8,9 +8,32 @@ import ./walls { Wall, Walls }
 // The stretches of some walls that are near others, and the rest of them.
 internal data Cut { near: List<Wall> = [], apart: List<Wall> = [] }
 
-// Returns the stretches of some walls that no later one of the others lies along. What's near a
-// wall reaches a slack past its ends, so `regained` of that is given back.
-internal fn uncovered(walls: [Wall], others: [Wall], slack: F64, regained: F64) -> List<Wall> {
+// Returns the insulated stretches that no later fixed wall lies along.
+internal fn insulated_stretches(insulated: [Wall], fixed: [Wall], slack: F64) -> List<Wall> {
+  uncovered(insulated, fixed, slack, slack, (_, _) => true)
+}
+
+// Returns the fixed stretches that no later insulation lies along. Each stops half a slack short of
+// where the insulation ends, so it has the point there. A boundary that's all covered has none.
+internal fn fixed_stretches(fixed: [Wall], insulated: [Wall], slack: F64) -> List<Wall> {
+  uncovered(
+    fixed,
+    insulated,
+    slack,
+    slack / 2.0,
+    (covered, kept) => covered.boundary == kept.boundary,
+  )
+}
+
+// What's near a later wall reaches a slack past its ends. So `regained` of a covered stretch is
+// given back, wherever it `continues` one that's kept.
+fn uncovered(
+  walls: [Wall],
+  others: [Wall],
+  slack: F64,
+  regained: F64,
+  continues: fn(Wall, Wall) -> Bool,
+) -> List<Wall> {
   Cut { near: covered, apart: kept } = cut_where(walls, others, slack, (wall, other) => {
     other.boundary > wall.boundary and runs_along(wall, other, slack)
   })
@@ -26,7 +49,8 @@ internal fn uncovered(walls: [Wall], others: [Wall], slack: F64, regained: F64) 
   // A wall that only runs past another's border stays whole.
   kept
     + cut_where(covered, borders, regained, (wall, border) => {
-      min((wall.from - border.from).length(), (wall.to - border.from).length()) <= regained
+      continues(wall, border)
+        and min((wall.from - border.from).length(), (wall.to - border.from).length()) <= regained
     }).near
 }
 

@@ -170,3 +170,10 @@ test "a thousand fixed and insulated curves may lie along each other" {
 
   expect only_hit(placing.region(bar() + strips), placing.place(point(10.0, 0.0))) == 1003
 }
+
+test "a fixed boundary that's all covered doesn't get the corner where it ends" (placing: Placing) {
+  under = edge([(0.0, 0.0), (30.0, 0.0)])
+  over = curve([(0.0, 0.0), (30.0, 0.0)]).insulated()
+  region = placing.region([bar()[0], bar()[1], under, bar()[3], over])
+  expect only_hit(region, placing.place(point(0.0, 0.0))) == 0
+}
