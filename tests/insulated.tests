@@ -84,3 +84,31 @@ test "a fixed curve just behind an insulated edge has no effect, and doesn't hol
   expect influence.abandoned == 0 and influence.hits_on(4) == 0
   expect (influence.share(0) - 0.75).abs() <= 0.04
 }
+
+// A quarter of a ring, whose arcs are insulated. Its field is in proportion to the angle.
+fn quarter_ring(sides: Int) -> Region {
+  arcs = [1.0, 3.0].map(radius => {
+    Boundary.outline(List.filled_by(sides + 1, i => {
+      angle = pi / 2.0 * F64(i) / F64(sides)
+      point(angle.cos(), angle.sin()) * radius
+    })).insulated()
+  })
+
+  Region([edge([(1.0, 0.0), (3.0, 0.0)]), edge([(0.0, 1.0), (0.0, 3.0)])] + arcs)
+}
+
+test "between insulated arcs, the misses over many seeds are as large as the errors say" {
+  (region, values) = (quarter_ring(500), Values([0.0, 90.0, 1e6, -1e6]))
+  spot = point((20.0).to_radians().cos(), (20.0).to_radians().sin()) * 1.1
+  var squares = 0.0, total = 0.0, outside_margin = 0
+  for seed in 0..200 {
+    estimate = values.estimate(region.walk(spot, Options { ..patient(200), seed }))
+    miss = estimate.value - 20.0
+    (squares, total) = (squares + (miss / estimate.standard_error).powi(2), total + miss)
+    if miss.abs() > estimate.margin { outside_margin += 1 }
+  }
+
+  // The mean of all 40,000 walks has a standard error of 0.19.
+  expect 0.7 < squares / 200.0 < 1.4 and outside_margin <= 10
+  expect (total / 200.0).abs() <= 0.6
+}
