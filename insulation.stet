@@ -67,6 +67,10 @@ const max_jump = 2.0
 
 // A walk arrives when the nearest fixed wall is within `reach`, with no insulation in between.
 internal fn Insulation.look(self, exposed: Walls, footing: Footing, reach: F64) -> Outlook {
+  claim if result is :arrived(nearest) {
+    nearest.distance <= reach and last Insulation.is_in_sight returned true
+  }
+
   position = footing.position
   var room = max_jump
   if exposed.nearest_where(position, room, (box, _) => footing.faces(box)) is some(nearest) {

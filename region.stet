@@ -8,7 +8,7 @@ import random { Rng }
 import ./boundaries { Boundary, Kind, Point, is_finite, key_of }
 import ./bounds { Bounds }
 import ./boxes { direction_at }
-import ./influence { Ending, Influence, Insulated }
+import ./influence { Ending, Influence, Insulated, is_fixed }
 import ./insulation { Footing, Insulation }
 import ./starts { clear_spot }
 import ./walls { Nearest, Wall, Walls }
@@ -53,6 +53,10 @@ RegionProblem is Shown {
 // own units. For numbers that were rounded to two decimals, that's 0.02.
 pub fn Region.new(boundaries: [Boundary], precision: F64 = 0.0) -> Region fails RegionProblem {
   claim if succeeds { result.boundary_count == boundaries.size }
+  claim if succeeds {
+    (every at, boundary in boundaries { is_fixed(result.insulated, at) != boundary.is_insulated })
+      and (result.insulation is none) == boundaries.all(boundary => not boundary.is_insulated)
+  }
 
   spec is_sound = boundaries.any(boundary => boundary.kind is :outline)
     and boundaries.all(boundary => has_finite_length(boundary))

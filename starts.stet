@@ -9,12 +9,16 @@ import ./walls { Walls }
 // Any spot between two walls that touch is nearer than this many slacks to one of them.
 const min_clearance = 0.7
 
+// This many grow from the finest slack until they're around the whole region.
+const max_circles = 84
+
 // Returns a clear spot in the plate beside `spot`, which is on a wall. Of several, it's the nearest
 // to `toward`. There's none if the plate has no part there that's wider than the slack.
 internal fn clear_spot(walls: Walls, spot: Point, toward: Point, slack: F64) -> Point? {
   // The sharper a corner is, the further out it has room.
-  var radius = slack
-  while radius < 2.0 {
+  for circle in 0..max_circles {
+    radius = slack * (1.5).powi(circle)
+    if radius > 2.0 { break }
     clear = spots_between(walls, spot, radius).filter(candidate => {
       walls.nearest(candidate).distance > min_clearance * slack
         and walls.encloses(candidate, 0.0)
@@ -22,7 +26,6 @@ internal fn clear_spot(walls: Walls, spot: Point, toward: Point, slack: F64) -> 
     })
 
     if clear.min_by(candidate => (candidate - toward).length()) is some(nearest) { return nearest }
-    radius *= 1.5
   }
 
   none

@@ -37,6 +37,7 @@ pub fn Region.walk(self, point: Point, options: Options = Options {}) -> Influen
   }
 
   claim if succeeds { result.boundary_count == @boundary_count }
+  claim if succeeds { identical(result.insulated, @insulated) }
 
   if not @contains(point) { fail Outside { point } }
   @walk_inside(point, options)
@@ -65,6 +66,7 @@ pub fn Region.walk_all(self, points: [Point], options: Options = Options {}) -> 
 
 fn Region.walk_inside(self, point: Point, options: Options) -> Influence {
   claim result.walks == options.walks and result.boundary_count == @boundary_count
+  claim identical(result.insulated, @insulated)
 
   (start, seed) = (@frame.local(point), seed_at(point, options.seed))
   count = (options.walks / min_batch_size).clamp(1, max_batches)
@@ -116,6 +118,8 @@ fn Region.walk_batch(self, start: Point, walks: Int, options: Options, edit rng:
 type Outset = on_spheres(Nearest) | on_stars(Point) | settled(Ending)
 
 fn Region.set_out(self, start: Point) -> Outset {
+  claim (result is :on_spheres(_)) == (@insulation is none)
+
   insulation = @insulation else return :on_spheres(@walls.nearest(start))
   spot = @walls.spot_under(start, @frame.slack) else return :on_stars(start)
   if insulation.fixed_at(spot, @frame.slack, @frame.max_drift) is some(boundary) {
@@ -127,6 +131,19 @@ fn Region.set_out(self, start: Point) -> Outset {
 }
 
 fn Region.walk_once(self, start: Point, first: Outset, options: Options, edit rng: Rng) -> Ending {
+  claim before Region.walk_on_spheres(_, from, _, given, _) {
+    identical(from, start) and identical(given, options)
+  }
+
+  claim before Region.walk_on_stars(_, _, given, _) { identical(given, options) }
+  claim if first is :on_spheres(_) {
+    last Region.walk_on_spheres returned ending and ending == result
+  }
+
+  claim if first is :on_stars(_) {
+    last Region.walk_on_stars returned ending and ending == result
+  }
+
   match first {
     :on_spheres(nearest) => @walk_on_spheres(start, nearest, options, edit rng)
     :on_stars(clear) => @walk_on_stars(clear, options, edit rng)
