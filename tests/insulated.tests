@@ -112,3 +112,24 @@ test "between insulated arcs, the misses over many seeds are as large as the err
   expect 0.7 < squares / 200.0 < 1.4 and outside_margin <= 10
   expect (total / 200.0).abs() <= 0.6
 }
+
+test "any coordinates and precision make a region that can be walked, or are refused" (
+  corners: List<(F64, F64)>,
+  insulated: u8,
+  precision: F64,
+) {
+  // Each side is drawn twice, as a part of the outline and then as a curve.
+  sides = List.filled_by(corners.size, i => [corners[i], corners[(i + 1) % corners.size]])
+  var boundaries = sides.map(side => edge(side)) + sides.map(side => curve(side))
+  for at, edit boundary in boundaries { boundary.is_insulated = (insulated >> (at % 8)) & 1 == 1 }
+
+  region = Region(boundaries, precision) catch problem {
+    :bad_precision(coarsest) = problem else return
+    Region(boundaries, each(0.0, coarsest)) catch :open_outline(_) { return }
+  }
+
+  for (x, y) in corners {
+    influence = region.walk(point(x, y), Options { walks: 2, max_steps: 50 })
+    expect influence.hits.all((at, _) => not boundaries[at].is_insulated)
+  }
+}
