@@ -28,12 +28,19 @@ fn needles(count: Int) -> List<Boundary> {
   boundaries
 }
 
+// A circle that's insulated, apart from two opposite quarters.
+fn half_insulated(segments: Int) -> List<Boundary> {
+  var boundaries = flower(segments, 0.0)
+  for at, edit boundary in boundaries { boundary.is_insulated = at * 4 / segments % 2 == 1 }
+  boundaries
+}
+
 fn time(name: Str, boundaries: [Boundary]) {
   points: List<Point> = List.filled_by(100, i => point(F64(i % 10) - 4.5, F64(i / 10) - 4.5) * 0.1)
   started = Clock.monotonic()
   region = Region(boundaries)
   built = Clock.monotonic()
-  influences = region.walk_all(points, Options { walks: 10_000 })
+  influences = region.walk_all(points, Options { walks: 10_000, max_steps: 100_000 })
   walked = Clock.monotonic()
   abandoned = influences.sum(influence => influence.abandoned)
   Console.print(
@@ -50,6 +57,7 @@ fn main() -> u8 {
   for segments in [4, 100, 10_000, 100_000, 1_000_000] {
     if segments > most { break }
     time("circle", flower(segments, 0.0))
+    time("half insulated circle", half_insulated(segments))
     if segments < 100 { continue }
     time("flower", flower(segments, 0.3))
     time("needles", needles(segments - 4))
