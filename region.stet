@@ -10,7 +10,7 @@ import ./bounds { Bounds }
 import ./boxes { direction_at }
 import ./influence { Ending, Influence, Insulated, is_fixed }
 import ./insulation { Footing, Insulation }
-import ./starts { clear_spot }
+import ./starts { clear_spots }
 import ./walls { Nearest, Wall, Walls }
 
 pub type Region {

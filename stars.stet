@@ -37,3 +37,18 @@ fn Region.walk_on_stars(self, start: Point, options: Options, edit rng: Rng) -> 
   :arrived(nearest) = outlook else return :abandoned
   :hit(exposed.owner(footing.position, nearest, @frame.slack, @frame.max_drift))
 }
+
+// Returns the first side from which a trial walk arrives, since one that's shut off has no value.
+// Every batch of a point's walks gets the same answer.
+fn Region.open_side(self, sides: [Point], options: Options) -> Point {
+  require not sides.is_empty()
+
+  if sides.size > 1 {
+    var rng = random.new(0)
+    for side in sides {
+      if @walk_on_stars(side, options, edit rng) is :hit(_) { return side }
+    }
+  }
+
+  sides[0]
+}

@@ -12,9 +12,9 @@ const min_clearance = 0.7
 // This many grow from the finest slack until they're around the whole region.
 const max_circles = 84
 
-// Returns a clear spot in the plate beside `spot`, which is on a wall. Of several, it's the nearest
-// to `toward`. There's none if the plate has no part there that's wider than the slack.
-internal fn clear_spot(walls: Walls, spot: Point, toward: Point, slack: F64) -> Point? {
+// Returns a clear spot in the plate on each side of `spot`, which is on a wall. There are none if
+// the plate has no part there that's wider than the slack.
+internal fn clear_spots(walls: Walls, spot: Point, slack: F64) -> List<Point> {
   // The sharper a corner is, the further out it has room.
   for circle in 0..max_circles {
     radius = slack * (1.5).powi(circle)
@@ -25,10 +25,10 @@ internal fn clear_spot(walls: Walls, spot: Point, toward: Point, slack: F64) -> 
         and not is_across_gap(walls, spot, candidate, slack)
     })
 
-    if clear.min_by(candidate => (candidate - toward).length()) is some(nearest) { return nearest }
+    if not clear.is_empty() { return clear }
   }
 
-  none
+  []
 }
 
 // Returns the middle of each arc that the walls cut a circle into.

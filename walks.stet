@@ -105,7 +105,7 @@ fn Region.walk_batch(self, start: Point, walks: Int, options: Options, edit rng:
     result.hits_on(boundary) == Region.walk_once.calls.count(call => call.result == :hit(boundary))
   }
 
-  first = @set_out(start)
+  first = @set_out(start, options)
   var influence = Influence.empty(@boundary_count, @insulated)
   for _ in 0..walks {
     influence.record(@walk_once(start, first, options, edit rng))
@@ -117,7 +117,7 @@ fn Region.walk_batch(self, start: Point, walks: Int, options: Options, edit rng:
 // What all the walks from a point have in common.
 type Outset = on_spheres(Nearest) | on_stars(Point) | settled(Ending)
 
-fn Region.set_out(self, start: Point) -> Outset {
+fn Region.set_out(self, start: Point, options: Options) -> Outset {
   claim (result is :on_spheres(_)) == (@insulation is none)
 
   insulation = @insulation else return :on_spheres(@walls.nearest(start))
@@ -126,8 +126,8 @@ fn Region.set_out(self, start: Point) -> Outset {
     return :settled(:hit(boundary))
   }
 
-  clear = clear_spot(@walls, spot, start, @frame.slack) else return :settled(:abandoned)
-  :on_stars(clear)
+  sides = clear_spots(@walls, spot, @frame.slack).sorted_by(side => (side - start).length())
+  if sides.is_empty() { :settled(:abandoned) } else { :on_stars(@open_side(sides, options)) }
 }
 
 fn Region.walk_once(self, start: Point, first: Outset, options: Options, edit rng: Rng) -> Ending {

@@ -79,3 +79,12 @@ test "a point on an insulated speck that's thinner than the precision is shut of
   speck = edge([(40.0, 0.0), (41.0, 0.0), (41.0, 0.01), (40.0, 0.0)]).insulated()
   expect Region(bar() + [speck], 0.02).walk(point(40.5, 0.0), patient(10)).abandoned == 10
 }
+
+test "a point on a closed insulated curve gets the value on the side that has one" (
+  placing: Placing,
+) {
+  box = curve([(10.0, 3.0), (14.0, 3.0), (14.0, 7.0), (10.0, 7.0), (10.0, 3.0)]).insulated()
+  spot = placing.place(each(point(10.0, 5.0), point(14.0, 7.0)))
+  expect placing.region(bar() + [box]).walk(spot, Options { walks: 10, max_steps: 5000 }).finished()
+    > 5
+}
