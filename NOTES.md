@@ -24,7 +24,7 @@ None.
 - Distances under 1e-14 of the largest coordinate, but at most 1e-6 of the region's size, count as rounding. A point that near the outline is on it, and ends that near each other are joined. An end with several such neighbors may be joined to any of them. Ends that are left over may be joined across up to three times that distance, depending on where they lie. A tolerance finer than twice that distance acts as twice that distance.
 - A stated precision that's greater than the rounding takes its place in every rule here. Things that are exactly the precision apart count as within it. To make sure of that, it's stretched by the rounding, or by a thousandth of itself if that's less.
 - Crowded loose ends each take the first mate that they find. So an outline may be refused as open, depending on the boundaries' order, though another pairing would have closed it.
-- If A lies along B, and B along C, but A and C are further apart than rounding, each pair follows the rule. Listed in that order, C gets all the hits. Listed as B, A, C, both A and C keep theirs.
+- If A lies along B, and B along C, but A and C are further apart than rounding, each pair follows the rule. Listed in that order, C gets all the hits. Listed as B, A, C, both A and C keep theirs. If some of the three are fixed and some insulated, A may keep its side of the stretch in any order.
 - With a stated precision, a hit stops being passed to later boundaries once it has moved one precision along them. So on a jagged edge of boundaries that are shorter than the precision, it stays within a few precisions of where the walk stopped.
 - A boundary that's smaller than the tolerance isn't refused, and nor is a plate that's too far from the origin for its size.
 - A boundary with no length is refused. A repeated corner, or any other segment with no length, is ignored wherever it is.
@@ -34,7 +34,7 @@ None.
 - Where ends are joined across rounding, both ends and the gap belong to the later boundary.
 - If only one walk finished, the standard error is infinite.
 - The share of a boundary that no walk reached is 0, and so is that of a number that isn't a boundary's.
-- The latest boundary owns a shared stretch, whether it's fixed or insulated. A point where a fixed stretch meets or crosses an insulated one gets the fixed value, whatever their order.
-- Insulation that comes within the rounding or the precision of another boundary is sealed to it, at a corner as well as at an end. A gap that's over three times as wide carries heat.
-- A point on an insulated edge, or just outside it, gets the field's value there. One on an insulated curve gets the value on one of its sides.
-- Every jump counts toward the step limit, also one that ends on insulation. All the walks from a point that's shut off from every fixed stretch are abandoned.
+- A point on an insulated curve gets the side that it's nearer to, unless a trial walk from there is abandoned and one from another side isn't.
+- Insulation that's between one and three times the rounding or the precision from another boundary may be sealed to it or not.
+- A fixed boundary that's wholly covered by insulation still counts toward the range of values, and so toward the margin.
+- With insulation, a walk arrives only if the nearest fixed spot is in sight. So nothing is hit through insulation, however coarse the tolerance.

@@ -34,6 +34,7 @@ the top's share is 0.25
 | `Boundary.outline(points)` | A part of the outline, or of a hole's. Together these parts have to close. |
 | `Boundary.curve(points)` | A curve inside the region, which encloses nothing. It may run outside, up to the limit below. |
 | `Boundary { segments, kind }` | Either kind, from segments in any order. |
+| `boundary.insulated()` | The same boundary, with no heat crossing it. It sets the field `is_insulated`. See [Insulation](#insulation). |
 | `Region(boundaries)` | Checks the boundaries. From here on, each is known by its position in the list. |
 | `Region(boundaries, precision: 0.02)` | The same, for a drawing whose numbers were typed or exported to a few decimals. See [Precision](#precision). |
 | `region.contains(point)` | Says whether a point is inside, or on the outline. |
@@ -46,19 +47,19 @@ the top's share is 0.25
 | Option | Default | Meaning |
 |-|-|-|
 | `walks` | 10,000 | Walks from each point. Four times as many halve the error. |
-| `max_steps` | 1,000 | A walk that hasn't arrived after this many jumps is abandoned. Most need about 30. |
-| `tolerance` | 1e-9 | How near a boundary counts as a hit, as a fraction of the longer side of the box around all the boundaries. |
+| `max_steps` | 1,000 | A walk that hasn't arrived after this many jumps is abandoned. Most need about 30. With insulation, use 100,000. |
+| `tolerance` | 1e-9 | How near a fixed boundary counts as a hit, as a fraction of the longer side of the box around all the boundaries. |
 | `seed` | 0 | The same seed, region and point give the same answer. |
 
 The true value is within `margin` of `value` at least 95 times in 100. Unlike `standard_error`, the margin allows for abandoned walks and for boundaries that no walk happened to hit. Neither covers the tolerance or a stated precision, so keep those far below your narrowest gap and your smallest hole or curve.
 
 A curve may run outside the region, but the tolerance and the rounding grow with the box around all the boundaries, so there's a limit. Take the box around the outline, holes included, and widen it on every side by 1,000 times its longer side. If any part of a curve lies beyond that, the boundaries are refused with `far_curve`, which names the first such curve. Exactly on the limit is allowed, and segments with no length are ignored.
 
-Every boundary has a fixed value. There are no insulated edges or heat sources.
+Every boundary either has a fixed value or is insulated. There are no heat sources.
 
 ## Boundaries that overlap
 
-Where boundaries lie along each other, the shared stretch belongs to the one that's latest in your list. The earlier ones get no hits there, and keep the rest of their length. So to lay a heater along a plate's edge, list it after the plate. This holds for outlines and curves alike, however many overlap, in either direction, and however each is cut into segments. A point on a shared stretch, or exactly where boundaries meet or cross, gets the latest one's value. The order has no effect on which points are inside.
+Where boundaries lie along each other, the shared stretch belongs to the one that's latest in your list. The earlier ones get no hits there, and keep the rest of their length. So to lay a heater along a plate's edge, list it after the plate. This holds for outlines and curves alike, however many overlap, in either direction, and however each is cut into segments. A point on a shared stretch, or exactly where boundaries meet or cross, gets the latest one's value, unless that's [insulated](#insulation). The order has no effect on which points are inside.
 
 Boundaries lie along each other where they're apart only by rounding, or by the precision that you state. Rounding is less than 1e-14 of the largest coordinate of any boundary, ignoring its sign, but never more than 1e-6 of the longer side of the box around them all. On a plate from (0, 0) to (30, 10), it's 3e-13. Any that are further apart stay separate, whatever their order and whatever the `tolerance`, so a curve that's just outside the outline gets no hits.
 
@@ -86,24 +87,85 @@ A plate that's so far out isn't refused, but it needs a precision just as a type
 - A precision is refused with `bad_precision` if it's negative, isn't finite, or is over a hundredth of the longer side of the box around the outline.
 - Details that are finer than the precision are blurred, such as a narrow gap, a small hole or just where a heater ends. The margin doesn't cover that blur, so state no more than your drawing needs.
 
+## Insulation
+
+No heat crosses an insulated boundary, so the field has no slope across it. Use one for a lagged edge, a cut along a line of symmetry, a crack or a baffle. The other boundaries are fixed.
+
+```stet
+import local/spherewalk { Boundary, Options, Region, Values, point }
+
+fn main() {
+  // A bar with a hot end, a cold end and two insulated sides.
+  (a, b, c, d) = (point(0.0, 0.0), point(30.0, 0.0), point(30.0, 10.0), point(0.0, 10.0))
+  bar = Region([
+    Boundary.outline([a, d]),
+    Boundary.outline([b, c]),
+    Boundary.outline([a, b]).insulated(),
+    Boundary.outline([d, c]).insulated(),
+  ])
+
+  influence = bar.walk(point(7.5, 5.0), Options { max_steps: 100_000 })
+  estimate = Values([100.0, 20.0, 0.0, 0.0]).estimate(influence)
+  Console.print("{estimate.value.to_fixed(1)} ± {estimate.margin.to_fixed(1)}, {estimate.abandoned} abandoned")
+}
+```
+```text
+79.9 ± 1.1, 0 abandoned
+```
+
+- **Shapes.** An insulated part of the outline or of a hole encloses and closes as any other does. An insulated curve blocks heat from both sides, and may run outside, up to the same limit.
+- **Values and shares.** An insulated boundary keeps its position in your list. It gets no hits, and its share is 0. Give it any finite number, which has no effect on the estimate, the standard error or the margin.
+- **Overlaps.** The latest boundary owns a shared stretch, whether it's fixed or insulated. So list a heater after the insulated edge that it lies along, or an insulated curve after the fixed edge that it covers. A point where a fixed stretch meets or crosses an insulated one gets the fixed value, whatever their order.
+- **Seals.** Where an end or a corner of insulation is within the rounding or your precision of another boundary, nothing passes between them. A gap that's over three times as wide carries heat, even if it's finer than the `tolerance`. **Even a tiny gap carries a lot**, so state a precision for a typed drawing. A baffle that stops 0.015 short of both sides of this bar still lets through nearly half of its heat.
+- **Points.** Insulation doesn't change which points are inside. A point on an insulated edge gets the field's value there, also if it's outside by no more than the rounding or the precision. A point on an insulated curve gets the value on one of its sides.
+- **Nothing fixed.** If every boundary is insulated, they're refused with `all_insulated`. If insulation shuts a point off from every fixed stretch, all its walks are abandoned, so try a few walks first. In a region with insulation, an estimate whose walks were all abandoned is refused with `maybe_shut_off`, in place of `all_abandoned`. Its reason names both possible causes.
+
+### Steps and time
+
+Every jump counts toward `max_steps`, also one that ends on insulation. **Use a limit of 100,000**, which costs nothing for the walks that don't need it. The default of 1,000 is enough for a plain bar, but abandons a tenth of the walks beside a baffle. The margin covers abandoned walks, so if there are any, it's wider than it need be, and a higher limit narrows it.
+
+These are for 10,000 walks from one point of the bar, on four cores:
+
+| The bar | Time | A limit that's enough |
+|-|-|-|
+| As it is | 0.01 s | 1,000 |
+| With a hole of 64 sides, 10,000 or a million | 0.1, 0.3 or 1.3 s | 10,000 |
+| With a baffle | 0.15 s | 100,000 |
+| With 5 or 10 baffles, from each side in turn | 1 or 8 s | 100,000, or a little more for 10 |
+| 1,000 or 10,000 times as long as it's wide | 0.25 or 2.5 s | 100,000 |
+| With a hole of 10,000 sides, made jagged by typing it to two decimals | 5 s | 100,000 |
+| With a fixed ring 0.001 behind the wall of a hole of 1,000 sides | 30 s | Over 100,000 |
+
+`Region` takes up to 4 seconds for a million insulated segments. Its time grows with the square of how many boundaries share one stretch, and was 7 seconds for 4,000. With insulation, each estimate also looks at every boundary's number.
+
+### What the margin doesn't cover
+
+Insulation adds no error beyond the rounding and your precision, but it blurs a few more details at that scale:
+
+- A fixed boundary acts as insulation wherever it's that near to insulation that it doesn't cover. So a heater on an insulated edge is one precision shorter at each end, and one that's under about two precisions long is lost.
+- A fixed boundary that meets insulation at an angle shares only a point with it. But they may count as lying along each other, for as far as they're within the precision, if they part at under 4° or their segments are only a few precisions long. A later fixed one then heats both sides there.
+- A point on insulation is walked from about one precision inside the plate, or further in a sharp corner. If its part of the plate is nowhere wider than about that, it's shut off.
+- With a coarse `tolerance`, jumps beside insulation that hides a fixed boundary are only right to within that tolerance. They still don't pass through it.
+
 ## Demos
 
     stet run demo/plate.stet                                   # three spots in an L-shaped plate
     stet build demo/colors.stet -o tmp/colors && tmp/colors    # saves two pictures from one set of walks
     stet build bench/main.stet -o tmp/bench && tmp/bench       # times outlines of several sizes
 
-The walks use every core. On four, a million walks took about 1 second with 100 segments, 2 to 5 seconds with 100,000, and 2 to 9 seconds with a million.
+The walks use every core. On four, a million walks took about 1 second with 100 segments, 2 to 5 seconds with 100,000, and 2 to 9 seconds with a million. With half of a circle insulated, they took 2, 7 and 10 seconds.
 
 ## What's proved
 
 - Hits on all boundaries plus abandoned walks are exactly the walks that you asked for.
-- An estimate is never above the highest boundary value or below the lowest, and is never NaN. This holds because the mean is clamped to that range, which rounding could otherwise leave. If the walks all found one value, the estimate is exactly that value. Otherwise, that it's the right mean is only tested.
+- An estimate is never above the highest fixed boundary's value or below the lowest, and is never NaN. This holds because the mean is clamped to that range, which rounding could otherwise leave. If the walks all found one value, the estimate is exactly that value. Otherwise, that it's the right mean is only tested.
 - An estimate is refused just when every walk was abandoned or the number of values is wrong. Otherwise it reports how many walks were abandoned.
 - A boundary's share is its hits divided by the finished walks, or 0 if it has none.
 - A point is refused just when `contains` says that it's outside. That `contains` is right is only tested.
-- Boundaries are refused if a coordinate isn't finite, if one has no length, or if none is an outline. Next, they're refused if a curve is found to be too far out, and then if the precision isn't from 0 to its limit. Otherwise they can only be refused for a loose end. Working out the two limits, and finding far curves and loose ends, are only tested.
-- Every walk ends. It makes at most `max_steps` jumps, and is abandoned only after making them all.
-- A walk is a hit just when its last measured distance from the boundaries is within the tolerance, or within twice the rounding or the precision. That holds at the step limit too. Measuring the distance, the rounding and the precision, and choosing the boundary, are only tested.
+- Boundaries are refused if a coordinate isn't finite, if one has no length, or if none is an outline. Next, they're refused if all are insulated, then if a curve is found to be too far out, and then if the precision isn't from 0 to its limit. Otherwise they can only be refused for a loose end. Working out the two limits, and finding far curves and loose ends, are only tested.
+- Every walk ends. It makes at most `max_steps` jumps, and is abandoned only after making them all. The exceptions are with insulation, where walks are abandoned at once if no fixed stretch is left uncovered, or their point is found to have no plate beside it.
+- With no insulation, a walk is a hit just when its last measured distance from the boundaries is within the tolerance, or within twice the rounding or the precision. That holds at the step limit too. Measuring the distance, the rounding and the precision, and choosing the boundary, are only tested.
+- With insulation, a walk that sets out is only a hit if a fixed boundary was measured to be that near, and was found to be in sight. The measuring, the line of sight, and what a point that's on a boundary gets, are only tested.
 - A point's walks are made in batches. A batch makes each walk with the start and options that it was given, and counts it as what it was, a hit on its boundary or abandoned. Adding a batch to the total keeps those counts. That each batch is given your point and options, and is added just once, is only tested.
 - `walk_all` gives each point just what `walk` would.
 
@@ -122,11 +184,14 @@ The proofs don't rule out a panic. They take Stet's own libraries as right, incl
 - A stated precision takes the rounding's place in each of those, and for the tolerance, at any angle and on several scales. No walk gets out through a joined gap. One that's no greater than the rounding changes nothing.
 - With the precision that this page advises, the latest boundary has each shared stretch, on random drawings that are turned and then rounded to 2 to 9 decimals. On a typed edge of boundaries that are shorter than the precision, a hit stays within four precisions of its spot.
 - The first curve that's past the limit is named, on every side and at the extremes of scale. One that's within it leaves walks ending as they would with its outside part cut off, at the default tolerance.
+- With insulation, estimates match known solutions in a bar, round a corner, a hole and a baffle, through gaps down to 1e-12 of the plate, and between two arcs, where their misses are as large as the errors say.
+- No walk passes through insulation. That's compared with a flood fill on random mazes, and tried on seals, joints and sharp corners, all turned, scaled, moved and typed. The latest of several fixed and insulated boundaries has each shared stretch.
+- An insulated boundary's number has no effect on an estimate or its errors.
 - Segments with no length change nothing.
 - Checking a point on a long straight edge, or in line with it, doesn't search the whole edge. It does look at every segment that runs from below the point's height to above it, as a comb's teeth do.
-- New values give what walking again would, and the example above prints what it shows.
+- New values give what walking again would, and the examples above print what they show.
 - A point gets the same answer on one core or many.
 
 ## What's checked at run time
 
-An option outside its range, such as 0 walks, panics. So would a hit on a boundary that doesn't exist, a rounding that isn't above 0 and at most 1e-6 of the region's size, or an accepted precision of half that size, though only a bug here could cause those.
+An option outside its range, such as 0 walks, panics. So would a hit on a boundary that doesn't exist or is insulated, a rounding that isn't above 0 and at most 1e-6 of the region's size, or an accepted precision of half that size, though only a bug here could cause those.

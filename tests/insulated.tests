@@ -133,3 +133,16 @@ test "any coordinates and precision make a region that can be walked, or are ref
     expect influence.hits.all((at, _) => not boundaries[at].is_insulated)
   }
 }
+
+test "the README's example of insulation gives the numbers that it shows" {
+  (a, b, c, d) = (point(0.0, 0.0), point(30.0, 0.0), point(30.0, 10.0), point(0.0, 10.0))
+  region = Region([
+    Boundary.outline([a, d]),
+    Boundary.outline([b, c]),
+    Boundary.outline([a, b]).insulated(),
+    Boundary.outline([d, c]).insulated(),
+  ])
+
+  estimate = estimate_at(region, [100.0, 20.0, 0.0, 0.0], point(7.5, 5.0))
+  expect "{estimate.value.to_fixed(1)} ± {estimate.margin.to_fixed(1)}" == "79.9 ± 1.1"
+}
