@@ -119,6 +119,7 @@ type Outset = on_spheres(Nearest) | on_stars(Point) | settled(Ending)
 
 fn Region.set_out(self, start: Point, options: Options) -> Outset {
   claim (result is :on_spheres(_)) == (@insulation is none)
+  claim if result is :settled(:abandoned) { last clear_spots returned found and found.is_empty() }
 
   insulation = @insulation else return :on_spheres(@walls.nearest(start))
   spot = @walls.spot_under(start, @frame.slack) else return :on_stars(start)
@@ -140,6 +141,7 @@ fn Region.walk_once(self, start: Point, first: Outset, options: Options, edit rn
     last Region.walk_on_spheres returned ending and ending == result
   }
 
+  claim if first is :settled(ending) { result == ending }
   claim if first is :on_stars(_) {
     last Region.walk_on_stars returned ending and ending == result
   }
