@@ -4,7 +4,7 @@
 None.
 
 ## Rules that must always hold
-1. No walk goes missing or counts twice: hits on all boundaries plus abandoned walks are exactly the walks that I asked for.
+1. No walk goes missing or counts twice: hits on all boundaries plus abandoned walks are exactly the walks that I asked for. Added walks never repeat a result's earlier ones, even with the same seed.
 2. An estimate is never above my highest fixed boundary's value or below my lowest.
 3. A point that's further outside my region than the rounding and my stated precision is refused, and a point inside it never is.
 4. A walk that reaches the step limit is reported, and is never passed off as a hit.
@@ -16,6 +16,8 @@ None.
 10. No walk passes through insulation, at any edge, corner, joint or seal, however the plate is turned or moved.
 11. An insulated boundary gets no hits, and its number has no effect on an estimate or its errors.
 12. A region with no insulation gives the same answers as it did before there was any, as fast.
+13. Adding walks loses none of the earlier counts, leaves the earlier result as it was, and takes about as long as the added walks alone would.
+14. Walks are only added to a result in the region that it came from, and from the same point. On an insulated curve, a result's hits all come from one side.
 
 ## Other rules
 - A boundary has one value, which is the same on both sides. A value that varies is given as many short boundaries.
@@ -38,3 +40,5 @@ None.
 - Insulation that's between one and three times the rounding or the precision from another boundary may be sealed to it or not.
 - A fixed boundary that's wholly covered by insulation still counts toward the range of values, and so toward the margin.
 - With insulation, a walk arrives only if the nearest fixed spot is in sight. So nothing is hit through insulation, however coarse the tolerance.
+- Segments with no length, the sign of a zero and a precision that's no greater than the rounding don't make a region a different one. Any other change does, even listing a boundary's segments in another order or direction.
+- `==` on two results compares their counts and which boundaries are insulated, and not the point or the region that they came from.
