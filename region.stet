@@ -5,6 +5,7 @@ part walks, stars
 import math { tau }
 import parallel
 import random { Rng }
+import splitmix
 import ./boundaries { Boundary, Kind, Point, is_finite, key_of }
 import ./bounds { Bounds }
 import ./boxes { direction_at }
@@ -15,6 +16,7 @@ import ./walls { Nearest, Wall, Walls }
 
 pub type Region {
   pub readonly boundary_count: Size,
+  fingerprint: u64,
   frame: Frame,
   walls: Walls,
   // Both of these are none if every boundary is fixed.
@@ -108,7 +110,31 @@ pub fn Region.new(boundaries: [Boundary], precision: F64 = 0.0) -> Region fails 
     insulation = Insulation(walls, frame.slack)
   }
 
-  Region { boundary_count: boundaries.size, frame, walls: Walls(walls), insulated, insulation }
+  Region {
+    boundary_count: boundaries.size,
+    fingerprint: fingerprint_of(pieces, insulated, frame.slack),
+    frame,
+    walls: Walls(walls),
+    insulated,
+    insulation,
+  }
+}
+
+// Hashes all that a region is made from, so that telling two apart doesn't take time by their size.
+// It takes the pieces and not the walls, which can be the same after a plate is moved or scaled.
+fn fingerprint_of(pieces: [Piece], insulated: Insulated, slack: F64) -> u64 {
+  var hash = splitmix.mix(slack.bits())
+  for piece in pieces {
+    role = Int(piece.kind is :curve) * 2 + Int(is_fixed(insulated, piece.boundary))
+    (from, to) = (key_of(piece.from), key_of(piece.to))
+
+    // Each piece is mixed by itself first, so that the processor can work on several at once.
+    var mixed = u64(piece.boundary * 4 + role)
+    for word in [from.0, from.1, to.0, to.1] { mixed = splitmix.mix(mixed) ^ word }
+    hash = splitmix.mix(hash +% splitmix.mix(mixed))
+  }
+
+  hash
 }
 
 spec fn has_finite_length(boundary: Boundary) -> Bool {

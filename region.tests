@@ -223,3 +223,51 @@ test "an open outline is refused even if a curve closes it, and whichever is lis
   (cup, lid) = (Boundary.outline(corners), Boundary.curve([corners[0], corners[3]]))
   expect Region(each([cup, lid], [lid, cup])) fails :open_outline(_)
 }
+
+// A square with two curves in it. Most changes to them leave the frame as it was.
+fn wired() -> List<Boundary> {
+  square() + [
+    Boundary.curve([at(0.2, 0.2), at(0.3, 0.4), at(0.5, 0.5)]),
+    Boundary.curve([at(0.6, 0.6), at(0.8, 0.7), at(0.7, 0.8), at(0.6, 0.6)]),
+  ]
+}
+
+test "a region that's made again has the same fingerprint, whatever is ignored in its drawing" {
+  var padded = wired()
+  padded[0].segments[0].from = at(-0.0, -0.0)
+  padded[4].segments.insert(1, Segment { from: at(7.0, 7.0), to: at(7.0, 7.0) })
+  precision = each(0.0, 0.001)
+  expect Region(each(wired(), padded), precision).fingerprint
+    == Region(wired(), precision).fingerprint
+}
+
+test "the least change to any coordinate changes the fingerprint" {
+  var changed = wired()
+  edit segment = changed[each(4, 5)].segments[each(0, 1)]
+  edit end = if each(true, false) { segment.from } else { segment.to }
+  edit coordinate = if each(true, false) { end.x } else { end.y }
+  coordinate = coordinate.nextafter(1.0)
+  expect Region(changed).fingerprint != Region(wired()).fingerprint
+}
+
+test "so does any other change to a region" {
+  var swapped = wired(), regrouped = wired(), holed = wired()
+  swapped.swap(4, 5)
+  regrouped[4].segments.push(regrouped[5].segments.remove(0))
+  holed[5].kind = :outline
+
+  var drawings: List<List<Boundary>> = [wired(), swapped, regrouped, holed]
+  for boundary in 0..6 {
+    var lagged = wired()
+    lagged[boundary].is_insulated = true
+    drawings.push(lagged)
+  }
+
+  // The last two of these have the first one's walls, in their own coordinates.
+  drawings += [square(-1.0, 1.0), square(-2.0, 2.0), square(-2.0, 0.0)]
+  fingerprints = drawings.flat_map(drawing => {
+    [0.0, 0.001, 0.002].map(precision => Region(drawing, precision).fingerprint)
+  })
+
+  expect Set.of(fingerprints).size == fingerprints.size
+}
