@@ -41,4 +41,3 @@ None.
 - A fixed boundary that's wholly covered by insulation still counts toward the range of values, and so toward the margin.
 - With insulation, a walk arrives only if the nearest fixed spot is in sight. So nothing is hit through insulation, however coarse the tolerance.
 - Segments with no length, the sign of a zero and a precision that's no greater than the rounding don't make a region a different one. Any other change does, even listing a boundary's segments in another order or direction.
-- `==` on two results compares their counts and which boundaries are insulated, and not the point or the region that they came from.

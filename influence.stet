@@ -1,9 +1,13 @@
 // Counts where the walks from one point ended.
 
+import ./boundaries { Point }
+
 // A boundary is known by its position in the list that the region was made from.
 pub type Influence {
   pub readonly boundary_count: Size,
   internal readonly insulated: Insulated = none,
+  // This is none for a batch, which is only a part of a result.
+  internal readonly origin: Origin? = none,
   pub readonly walks: Int = 0,
   // Boundaries that no walk reached are left out, since there may be far more of them than walks.
   pub readonly hits: Map<Int, Int> = Map(),
@@ -15,6 +19,10 @@ pub type Influence {
   claim every boundary, count in @hits { 0 <= boundary < @boundary_count and count > 0 }
   claim every boundary, _ in @hits { is_fixed(@insulated, boundary) }
 
+// Where a result's walks were made, so that more can be added. The point is in the user's
+// coordinates.
+internal data Origin { fingerprint: u64, point: Point }
+
 // Whether each boundary is insulated, or none if they're all fixed. A region's points share it.
 internal type Insulated = Frozen<List<Bool>>?
 
@@ -24,8 +32,12 @@ internal fn is_fixed(insulated: Insulated, boundary: Int) -> Bool {
 
 internal type Ending = hit(Int) | abandoned
 
-internal fn Influence.empty(boundary_count: Size, insulated: Insulated = none) -> Influence {
-  Influence { boundary_count, insulated }
+internal fn Influence.empty(
+  boundary_count: Size,
+  insulated: Insulated = none,
+  origin: Origin? = none,
+) -> Influence {
+  Influence { boundary_count, insulated, origin }
 }
 
 // Counts one more walk.
@@ -51,7 +63,7 @@ internal fn Influence.record(edit self, ending: Ending) {
 // Counts some further walks from the same point.
 internal fn Influence.add(edit self, other: Influence) {
   require other.boundary_count == @boundary_count
-  proved require identical(other.insulated, @insulated)
+  require other.hits.all((boundary, _) => is_fixed(@insulated, boundary))
 
   claim @walks == old @walks + other.walks and @boundary_count == old @boundary_count
   claim identical(@insulated, old @insulated)

@@ -9,7 +9,7 @@ import splitmix
 import ./boundaries { Boundary, Kind, Point, is_finite, key_of }
 import ./bounds { Bounds }
 import ./boxes { direction_at }
-import ./influence { Ending, Influence, Insulated, is_fixed }
+import ./influence { Ending, Influence, Insulated, Origin, is_fixed }
 import ./insulation { Footing, Insulation }
 import ./starts { clear_spots }
 import ./walls { Nearest, Wall, Walls }

@@ -21,6 +21,7 @@ pub type Options = region.Options
 pub type Count = region.Count
 pub type Tolerance = region.Tolerance
 pub type Outside = region.Outside
+pub type OtherRegion = region.OtherRegion
 pub type Influence = influence.Influence
 
 pub type Values = values.Values

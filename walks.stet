@@ -7,7 +7,7 @@ pub type Count = Int where it >= 1
 pub type Tolerance = F64 where 0.0 < it < 1.0
 
 pub data Options {
-  // The walks from each point. Four times as many halve the error.
+  // The walks to make from each point, or to add. Four times as many halve the error.
   walks: Count = 10_000,
   // A walk is abandoned if this many jumps haven't brought it to a fixed boundary. Insulation takes
   // more of them: 100,000 suits most insulated plates.
@@ -22,6 +22,14 @@ pub data Outside { point: Point }
 
 Outside is Shown {
   fn text(self) -> Text { "({@point.x}, {@point.y}) is outside the region" }
+}
+
+pub data OtherRegion {}
+
+OtherRegion is Shown {
+  fn text(self) -> Text {
+    "the earlier result came from a different region: the boundaries, their order and the precision have to be the same"
+  }
 }
 
 // A point's walks are split into batches for the cores to share. The split depends only on the
@@ -64,7 +72,21 @@ pub fn Region.walk_all(self, points: [Point], options: Options = Options {}) -> 
   parallel.map(points, point => @walk_inside(point, options))
 }
 
-fn Region.walk_inside(self, point: Point, options: Options) -> Influence {
+// Makes `options.walks` more walks from an earlier result's point, and returns the counts of them
+// all. They're new walks whatever the seed is. The earlier result has to come from this region, or
+// from one that was made in the same way.
+pub fn Region.walk_more(self, take earlier: Influence, options: Options = Options {}) -> Influence
+    fails OtherRegion {
+  origin = earlier.origin else fail OtherRegion {}
+  if origin.fingerprint != @fingerprint { fail OtherRegion {} }
+
+  var influence = earlier
+  influence.add(@walk_inside(origin.point, options, influence.walks))
+  influence
+}
+
+// `made` is how many walks the point has had already.
+fn Region.walk_inside(self, point: Point, options: Options, made: Int = 0) -> Influence {
   claim result.walks == options.walks and result.boundary_count == @boundary_count
   claim identical(result.insulated, @insulated)
 
@@ -72,11 +94,14 @@ fn Region.walk_inside(self, point: Point, options: Options) -> Influence {
   count = (options.walks / min_batch_size).clamp(1, max_batches)
   (size, spare) = (options.walks / count, options.walks % count)
   batches = parallel.filled_by(count, at => {
-    var rng = random.stream(seed, at)
+    // Every batch has a walk, so the earlier ones all took streams below `made`. Taking one again
+    // would count the same walks twice, and narrow the margin with nothing learned.
+    var rng = random.stream(seed, made + at)
     @walk_batch(start, size + Int(at < spare), options, edit rng)
   })
 
-  var influence = Influence.empty(@boundary_count, @insulated)
+  var influence =
+    Influence.empty(@boundary_count, @insulated, Origin { fingerprint: @fingerprint, point })
   for at, batch in batches {
     invariant influence.walks == at * size + min(at, spare)
 

@@ -52,7 +52,9 @@ test "a curve's part outside is refused, or leaves the inside as it was" (x: F64
   clipped = Region([square(), wire_to(point(1.0, 0.5))])
   for seed in 0..100 {
     (start, options) = (point(0.5, 0.5), Options { walks: 1, seed })
-    expect region.walk(start, options) == clipped.walk(start, options)
+    (whole, cut) = (region.walk(start, options), clipped.walk(start, options))
+    expect whole.boundary_count == cut.boundary_count and whole.walks == cut.walks
+    expect whole.hits == cut.hits and whole.abandoned == cut.abandoned
   }
 }
 

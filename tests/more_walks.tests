@@ -1,0 +1,101 @@
+// Adding walks to an earlier result.
+
+import spherewalk { Boundary, Influence, Options, OtherRegion, Region, Values, point }
+import ./plates { bar, edge, expect_about }
+
+// The top is the first boundary, and the other three sides are the second.
+fn square(corner: F64 = 1.0) -> List<Boundary> {
+  [edge([(1.0, 1.0), (0.0, 1.0)]), edge([(0.0, 1.0), (0.0, 0.0), (corner, 0.0), (1.0, 1.0)])]
+}
+
+fn from_center() -> Influence { Region(square()).walk(point(0.5, 0.5), Options { seed: 1 }) }
+
+test "added walks narrow the errors, and leave the earlier result as it was" {
+  (values, earlier) = (Values([100.0, 20.0]), from_center())
+  before = values.estimate(earlier)
+  more = Region(square()).walk_more(earlier, Options { walks: 30_000, seed: 2 })
+  expect more.walks == 40_000 and more.abandoned == 0
+  expect more.hits_on(0) >= earlier.hits_on(0) and more.hits_on(1) >= earlier.hits_on(1)
+
+  estimate = values.estimate(more)
+  expect_about(estimate, 40.0)
+  expect 0.17 <= estimate.standard_error <= 0.18 and 0.52 <= estimate.margin <= 0.55
+  expect_about(Values([300.0, 20.0]).estimate(more), 90.0)
+  expect earlier.walks == 10_000 and values.estimate(earlier) == before
+}
+
+test "one of a list's results gets more walks from its own point" {
+  region = Region(square())
+  results = region.walk_all([point(0.5, 0.5), point(0.5, 0.75)], Options { seed: 1 })
+  more = region.walk_more(results[1], Options { seed: 2 })
+  expect more.walks == 20_000 and more.abandoned == 0
+  expect_about(Values([100.0, 20.0]).estimate(more), 63.24)
+}
+
+test "abandoned walks stay abandoned, and the added ones have their own step limit" {
+  (region, values) = (Region(square()), Values([100.0, 20.0]))
+  earlier = region.walk(point(0.5, 0.5), Options { walks: 100, max_steps: 1 })
+  expect earlier.abandoned == 100
+  expect values.estimate(earlier) fails :all_abandoned
+
+  more = region.walk_more(earlier, Options { walks: 900, seed: 1, max_steps: 1000 })
+  expect more.walks == 1000 and more.abandoned == 100 and more.finished() == 900
+  estimate = values.estimate(more)
+  expect_about(estimate, 40.0)
+  expect 9.5 <= estimate.margin <= 11.5
+}
+
+test "the added walks have their own tolerance" {
+  // With this tolerance, a walk from there has arrived before it jumps.
+  (region, coarse) = (Region(square()), Options { walks: 20, max_steps: 1, tolerance: 0.2 })
+  earlier = region.walk(point(0.5, 0.9), coarse)
+  more = region.walk_more(earlier, Options { walks: 7, max_steps: 1 })
+  expect more.hits_on(0) == 20 and more.abandoned == 7
+  expect region.walk_more(more, coarse).hits_on(0) == 40
+}
+
+test "walks that are added on a boundary all hit it" {
+  region = Region(square())
+  earlier = region.walk(point(0.5, 1.0), Options { walks: 10, seed: 1 })
+  more = region.walk_more(earlier, Options { walks: 5, seed: 2 })
+  expect more.hits_on(0) == 15 and more.abandoned == 0
+  expect Values([100.0, 20.0]).estimate(more).value == 100.0
+}
+
+test "walks can be added again and again, among insulation" {
+  (region, options) = (Region(bar()), Options { walks: 5000, max_steps: 100_000 })
+  first = region.walk(point(7.5, 5.0), Options { ..options, seed: 1 })
+  second = region.walk_more(first, Options { ..options, seed: 2 })
+  third = region.walk_more(second, Options { ..options, walks: 1, seed: 3 })
+  expect third.walks == 10_001 and third.abandoned == 0
+  expect third.share(2) == 0.0 and third.share(3) == 0.0
+
+  estimate = Values([100.0, 20.0, 0.0, 0.0]).estimate(third)
+  expect_about(estimate, 80.0)
+  expect estimate == Values([100.0, 20.0, -1e9, 1e9]).estimate(third)
+}
+
+test "a result from a different region is refused" {
+  (top, rest) = (square()[0], square()[1])
+  other = each(
+    Region(bar()),
+    Region(square(corner: 1.1)),
+    Region([top, rest.insulated()]),
+    Region([rest, top]),
+    Region(square(), precision: 0.001),
+  )
+
+  _ = other.walk_more(from_center(), Options { walks: 100, seed: 2 }) catch problem {
+    expect "{problem}".starts_with("the earlier result came from a different region")
+    return
+  }
+
+  expect false
+}
+
+test "a region that's made again is the same region, and a new result remembers it too" {
+  more = Region(square()).walk_more(from_center(), Options { walks: 100, seed: 2 })
+  expect more.walks == 10_100 and more.abandoned == 0
+  expect Region(square()).walk_more(more).walks == 20_100
+  expect Region(square(corner: 1.1)).walk_more(more) fails OtherRegion {}
+}
