@@ -7,7 +7,7 @@ pub type Influence {
   pub readonly boundary_count: Size,
   internal readonly insulated: Insulated = none,
   // This is none for a batch, which is only a part of a result.
-  internal readonly origin: Origin? = none,
+  internal origin: Origin? = none,
   pub readonly walks: Int = 0,
   // Boundaries that no walk reached are left out, since there may be far more of them than walks.
   pub readonly hits: Map<Int, Int> = Map(),
@@ -19,9 +19,15 @@ pub type Influence {
   claim every boundary, count in @hits { 0 <= boundary < @boundary_count and count > 0 }
   claim every boundary, _ in @hits { is_fixed(@insulated, boundary) }
 
-// Where a result's walks were made, so that more can be added. The point is in the user's
-// coordinates.
-internal data Origin { fingerprint: u64, point: Point }
+// Where a result's walks were made, so that more can be added.
+internal data Origin {
+  fingerprint: u64,
+  // This is in the user's coordinates.
+  point: Point,
+  // Where walks among insulation set out, in the region's own coordinates. For a point on an
+  // insulated curve, that's beside it, on one of its sides.
+  side: Point?,
+}
 
 // Whether each boundary is insulated, or none if they're all fixed. A region's points share it.
 internal type Insulated = Frozen<List<Bool>>?

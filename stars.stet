@@ -39,7 +39,6 @@ fn Region.walk_on_stars(self, start: Point, options: Options, edit rng: Rng) -> 
 }
 
 // Returns the first side from which a trial walk arrives, since one that's shut off has no value.
-// Every batch of a point's walks gets the same answer.
 fn Region.open_side(self, sides: [Point], options: Options) -> Point {
   require not sides.is_empty()
 

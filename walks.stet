@@ -80,28 +80,41 @@ pub fn Region.walk_more(self, take earlier: Influence, options: Options = Option
   origin = earlier.origin else fail OtherRegion {}
   if origin.fingerprint != @fingerprint { fail OtherRegion {} }
 
+  // Other options could choose another side of an insulated curve, which has another value. But if
+  // no walk has arrived, there's nothing to mix, and the earlier side may be shut off.
+  kept_side = if earlier.finished() > 0 { origin.side } else { none }
+  added = @walk_inside(origin.point, options, earlier.walks, kept_side)
+
   var influence = earlier
-  influence.add(@walk_inside(origin.point, options, influence.walks))
+  influence.add(added)
+  influence.origin = added.origin
   influence
 }
 
 // `made` is how many walks the point has had already.
-fn Region.walk_inside(self, point: Point, options: Options, made: Int = 0) -> Influence {
+fn Region.walk_inside(
+  self,
+  point: Point,
+  options: Options,
+  made: Int = 0,
+  kept_side: Point? = none,
+) -> Influence {
   claim result.walks == options.walks and result.boundary_count == @boundary_count
   claim identical(result.insulated, @insulated)
 
   (start, seed) = (@frame.local(point), seed_at(point, options.seed))
+  first: Outset = if kept_side is some(side) { :on_stars(side) } else { @set_out(start, options) }
   count = (options.walks / min_batch_size).clamp(1, max_batches)
   (size, spare) = (options.walks / count, options.walks % count)
   batches = parallel.filled_by(count, at => {
     // Every batch has a walk, so the earlier ones all took streams below `made`. Taking one again
     // would count the same walks twice, and narrow the margin with nothing learned.
     var rng = random.stream(seed, made + at)
-    @walk_batch(start, size + Int(at < spare), options, edit rng)
+    @walk_batch(start, first, size + Int(at < spare), options, edit rng)
   })
 
-  var influence =
-    Influence.empty(@boundary_count, @insulated, Origin { fingerprint: @fingerprint, point })
+  origin = Origin { fingerprint: @fingerprint, point, side: first.side() }
+  var influence = Influence.empty(@boundary_count, @insulated, origin)
   for at, batch in batches {
     invariant influence.walks == at * size + min(at, spare)
 
@@ -111,7 +124,14 @@ fn Region.walk_inside(self, point: Point, options: Options, made: Int = 0) -> In
   influence
 }
 
-fn Region.walk_batch(self, start: Point, walks: Int, options: Options, edit rng: Rng) -> Influence {
+fn Region.walk_batch(
+  self,
+  start: Point,
+  first: Outset,
+  walks: Int,
+  options: Options,
+  edit rng: Rng,
+) -> Influence {
   require walks >= 0
 
   claim terminates
@@ -119,8 +139,8 @@ fn Region.walk_batch(self, start: Point, walks: Int, options: Options, edit rng:
   claim identical(result.insulated, @insulated)
 
   // Each walk has the batch's start, tolerance and step limit.
-  claim before Region.walk_once(_, from, _, given, _) {
-    identical(from, start) and identical(given, options)
+  claim before Region.walk_once(_, from, outset, given, _) {
+    identical(from, start) and identical(outset, first) and identical(given, options)
   }
 
   // Each walk is really made, and is counted as what it was.
@@ -130,7 +150,6 @@ fn Region.walk_batch(self, start: Point, walks: Int, options: Options, edit rng:
     result.hits_on(boundary) == Region.walk_once.calls.count(call => call.result == :hit(boundary))
   }
 
-  first = @set_out(start, options)
   var influence = Influence.empty(@boundary_count, @insulated)
   for _ in 0..walks {
     influence.record(@walk_once(start, first, options, edit rng))
@@ -141,6 +160,10 @@ fn Region.walk_batch(self, start: Point, walks: Int, options: Options, edit rng:
 
 // What all the walks from a point have in common.
 type Outset = on_spheres(Nearest) | on_stars(Point) | settled(Ending)
+
+fn Outset.side(self) -> Point? {
+  if self is :on_stars(side) { side } else { none }
+}
 
 fn Region.set_out(self, start: Point, options: Options) -> Outset {
   claim (result is :on_spheres(_)) == (@insulation is none)

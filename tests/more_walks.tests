@@ -1,7 +1,7 @@
 // Adding walks to an earlier result.
 
 import spherewalk { Boundary, Influence, Options, OtherRegion, Region, Values, point }
-import ./plates { bar, edge, expect_about }
+import ./plates { bar, curve, edge, expect_about, patient }
 
 // The top is the first boundary, and the other three sides are the second.
 fn square(corner: F64 = 1.0) -> List<Boundary> {
@@ -98,4 +98,32 @@ test "a region that's made again is the same region, and a new result remembers 
   expect more.walks == 10_100 and more.abandoned == 0
   expect Region(square()).walk_more(more).walks == 20_100
   expect Region(square(corner: 1.1)).walk_more(more) fails OtherRegion {}
+}
+
+test "a point on an insulated curve keeps its side, whatever the step limits are" {
+  // The wall parts the two ends, so all the walks from one side of it hit the same end.
+  x = each(2.0, 15.0, 28.0)
+  region = Region(bar() + [curve([(x, 0.0), (x, 10.0)]).insulated()])
+  for max_steps in 1..60 {
+    (hasty, slow) = (Options { walks: 10, max_steps }, patient(10))
+    for (first, second) in [(hasty, slow), (slow, hasty)] {
+      more = region.walk_more(region.walk(point(x, 5.0), first), second)
+      expect more.hits.size == 1
+      expect region.walk_more(more, first).hits.size == 1
+    }
+  }
+}
+
+test "but it isn't held to a side that's shut off, if its walks were all abandoned" {
+  box = curve([(10.0, 3.0), (14.0, 3.0), (14.0, 7.0), (10.0, 7.0), (10.0, 3.0)]).insulated()
+  region = Region(bar() + [box], 0.02)
+  earlier = region.walk(point(10.01, 5.0), Options { walks: 10, max_steps: 1 })
+  expect earlier.abandoned == 10
+
+  more = region.walk_more(earlier, Options { walks: 10, max_steps: 5000 })
+  expect more.finished() == 10
+
+  // One jump is too few for a trial walk to tell the sides apart, but the side is settled by now.
+  hasty = Options { walks: 200, max_steps: 1, tolerance: 0.3 }
+  expect region.walk_more(more, hasty).finished() > 10
 }
