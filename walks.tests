@@ -187,3 +187,43 @@ test "every walk ends where the plain version's does" (seed: Int) {
     expect influence.hits_on(boundary) == endings.count(ending => ending == boundary)
   }
 }
+
+// Some walks that are made together. Over 511 take two batches.
+data Round {
+  walks: Int where 1 <= it <= 600,
+  max_steps: Int where 1 <= it <= 6,
+  seed: Int where 0 <= it <= 1,
+  is_coarse: Bool,
+}
+
+test "every added walk ends where the plain version's does" (rounds: [Round; 3]) {
+  boundaries = sides_of([at(10.0, 0.0), at(40.0, 1.0), at(21.0, 25.0)])
+  (region, start) = (Region(boundaries), at(20.0, 7.0))
+  var endings = List<Int?>(), latest: Influence? = none
+  for round in rounds {
+    Round { walks, max_steps, seed, is_coarse } = round
+    tolerance = if is_coarse { 0.05 } else { 0.002 }
+    (made, batches) = (endings.size, 1 + Int(walks > 511))
+    for batch in 0..batches {
+      var rng = random.stream(seed_at(start, seed), made + batch)
+      for _ in batch..walks by batches {
+        endings.push(plain_walk(boundaries, start, 30.0 * tolerance, max_steps, edit rng))
+      }
+    }
+
+    options = Options { walks, max_steps, tolerance, seed }
+    influence = if latest is some(earlier) {
+      region.walk_more(earlier, options)
+    } else {
+      region.walk(start, options)
+    }
+
+    expect influence.walks == endings.size
+    expect influence.abandoned == endings.count(ending => ending is none)
+    for boundary in 0..boundaries.size {
+      expect influence.hits_on(boundary) == endings.count(ending => ending == boundary)
+    }
+
+    latest = influence
+  }
+}

@@ -127,3 +127,30 @@ test "but it isn't held to a side that's shut off, if its walks were all abandon
   hasty = Options { walks: 200, max_steps: 1, tolerance: 0.3 }
   expect region.walk_more(more, hasty).finished() > 10
 }
+
+test "the same addition gives the same answer, and another seed has other luck" {
+  (region, earlier) = (Region(square()), from_center())
+  more = region.walk_more(earlier, Options { seed: 2 })
+  expect more == region.walk_more(earlier, Options { seed: 2 })
+  expect more.hits != region.walk_more(earlier, Options { seed: 3 }).hits
+}
+
+test "if walks are added until the margin is narrow, the misses are as large as the errors say" {
+  (region, values) = (Region(square()), Values([100.0, 20.0]))
+  var squares = 0.0, outside_margin = 0
+  for seed in 0..200 {
+    options = Options { walks: 20, tolerance: 1e-4, seed }
+    var influence = region.walk(point(0.5, 0.5), options)
+    while values.estimate(influence).margin > 10.0 {
+      influence = region.walk_more(influence, options)
+    }
+
+    estimate = values.estimate(influence)
+    miss = estimate.value - 40.0
+    squares += (miss / estimate.standard_error).powi(2)
+    if miss.abs() > estimate.margin { outside_margin += 1 }
+  }
+
+  expect 0.7 < squares / 200.0 < 1.4
+  expect outside_margin <= 10
+}

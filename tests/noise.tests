@@ -62,3 +62,16 @@ test "the errors at different points are independent, along any line" {
   expect_unrelated(shares[..200], shares[1..])
   expect_unrelated(shares[..100], shares[101..].reversed())
 }
+
+test "added walks don't repeat the earlier ones, though they have the same seed" {
+  (walks, rounds) = each((1, 2000), (300, 10), (1000, 4), (10_000, 2), (20_000, 3))
+  (region, options) = (dial(1000), Options { walks, max_steps: 1, tolerance: 1e-4 })
+  var influence = region.walk(point(0.0, 0.0), options)
+  for _ in 1..rounds { influence = region.walk_more(influence, options) }
+  expect influence.finished() == walks * rounds
+
+  mean = F64(walks * rounds) / 1000.0
+  expect_usual_scatter(
+    List.filled_by(1000, side => (F64(influence.hits_on(side)) - mean).powi(2) / mean)
+  )
+}
