@@ -72,7 +72,7 @@ internal fn Influence.add(edit self, other: Influence) {
   require other.hits.all((boundary, _) => is_fixed(@insulated, boundary))
 
   claim @walks == old @walks + other.walks and @boundary_count == old @boundary_count
-  claim identical(@insulated, old @insulated)
+  claim identical(@insulated, old @insulated) and identical(@origin, old @origin)
   claim @abandoned == old @abandoned + other.abandoned
   claim every boundary: Int {
     @hits_on(boundary) == (old self).hits_on(boundary) + other.hits_on(boundary)

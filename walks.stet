@@ -46,6 +46,7 @@ pub fn Region.walk(self, point: Point, options: Options = Options {}) -> Influen
 
   claim if succeeds { result.boundary_count == @boundary_count }
   claim if succeeds { identical(result.insulated, @insulated) }
+  claim if succeeds { @is_origin_of(result, point) }
 
   if not @contains(point) { fail Outside { point } }
   @walk_inside(point, options)
@@ -77,6 +78,41 @@ pub fn Region.walk_all(self, points: [Point], options: Options = Options {}) -> 
 // from one that was made in the same way.
 pub fn Region.walk_more(self, take earlier: Influence, options: Options = Options {}) -> Influence
     fails OtherRegion {
+  spec previous = old earlier
+
+  claim fails == not (previous.origin is some(from) and from.fingerprint == @fingerprint)
+  claim if succeeds {
+    result.walks == previous.walks + options.walks
+      and result.hits.values().sum() + result.abandoned == result.walks
+  }
+
+  // No earlier count is lost.
+  claim if succeeds {
+    result.abandoned >= previous.abandoned
+      and every boundary: Int { result.hits_on(boundary) >= previous.hits_on(boundary) }
+  }
+
+  // The new counts are the earlier ones plus those of the walks that were made.
+  claim if succeeds {
+    last Region.walk_inside returned made
+      and result.abandoned == previous.abandoned + made.abandoned
+      and every boundary: Int {
+        result.hits_on(boundary) == previous.hits_on(boundary) + made.hits_on(boundary)
+      }
+  }
+
+  claim before Region.walk_inside(_, point, given, _, _) {
+    @is_origin_of(previous, point) and identical(given, options)
+  }
+
+  // The new result can be used just as the earlier one could.
+  claim if succeeds {
+    previous.origin is some(from)
+      and @is_origin_of(result, from.point)
+      and result.boundary_count == previous.boundary_count
+      and identical(result.insulated, previous.insulated)
+  }
+
   origin = earlier.origin else fail OtherRegion {}
   if origin.fingerprint != @fingerprint { fail OtherRegion {} }
 
@@ -91,6 +127,12 @@ pub fn Region.walk_more(self, take earlier: Influence, options: Options = Option
   influence
 }
 
+spec fn Region.is_origin_of(self, influence: Influence, point: Point) -> Bool {
+  influence.origin is some(origin)
+    and origin.fingerprint == @fingerprint
+    and identical(origin.point, point)
+}
+
 // `made` is how many walks the point has had already.
 fn Region.walk_inside(
   self,
@@ -100,7 +142,7 @@ fn Region.walk_inside(
   kept_side: Point? = none,
 ) -> Influence {
   claim result.walks == options.walks and result.boundary_count == @boundary_count
-  claim identical(result.insulated, @insulated)
+  claim identical(result.insulated, @insulated) and @is_origin_of(result, point)
 
   (start, seed) = (@frame.local(point), seed_at(point, options.seed))
   first: Outset = if kept_side is some(side) { :on_stars(side) } else { @set_out(start, options) }
