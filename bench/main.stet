@@ -46,6 +46,22 @@ fn time(name: Str, boundaries: [Boundary]) {
   Console.print(
     "{name}, {boundaries.size} segments: built in {(built - started).ms()} ms, a million walks in {(walked - built).ms()} ms, {abandoned} abandoned"
   )
+
+  time_adding(region, points[0])
+}
+
+// Adds to a result that has hits on many boundaries, and compares that with walking afresh.
+fn time_adding(region: Region, spot: Point) {
+  earlier = region.walk(spot, Options { walks: 200_000, max_steps: 100_000 })
+  options = Options { max_steps: 100_000 }
+  started = Clock.monotonic()
+  alone = region.walk(spot, options)
+  walked = Clock.monotonic()
+  more = region.walk_more(earlier, options)
+  added = Clock.monotonic()
+  Console.print(
+    "  {alone.walks} walks alone in {(walked - started).ms()} ms, and taking {earlier.walks} to {more.walks} in {(added - walked).ms()} ms"
+  )
 }
 
 fn main() -> u8 {

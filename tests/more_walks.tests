@@ -1,7 +1,7 @@
 // Adding walks to an earlier result.
 
 import spherewalk { Boundary, Influence, Options, OtherRegion, Region, Values, point }
-import ./plates { bar, curve, edge, expect_about, patient }
+import ./plates { bar, curve, edge, expect_about, patient, polygon }
 
 // The top is the first boundary, and the other three sides are the second.
 fn square(corner: F64 = 1.0) -> List<Boundary> {
@@ -153,4 +153,16 @@ test "if walks are added until the margin is narrow, the misses are as large as 
 
   expect 0.7 < squares / 200.0 < 1.4
   expect outside_margin <= 10
+}
+
+test "adding a walk doesn't look at every boundary, or at every earlier count" {
+  // A test has a limited number of steps, which either of those would use up.
+  count = 50_000
+  var sides =
+    polygon(point(0.0, 0.0), 1.0, count).segments.map(side => Boundary { segments: [side] })
+  sides[0].is_insulated = each(false, true)
+  (region, one) = (Region(sides), Options { walks: 1, tolerance: 0.01 })
+  var influence = region.walk(point(0.5, 0.0), one)
+  for _ in 1..20_000 { influence = region.walk_more(influence, one) }
+  expect influence.finished() == 20_000 and influence.hits.size > 10_000
 }
