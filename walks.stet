@@ -208,6 +208,7 @@ fn Outset.side(self) -> Point? {
 }
 
 fn Region.set_out(self, start: Point, options: Options) -> Outset {
+  claim terminates
   claim (result is :on_spheres(_)) == (@insulation is none)
   claim if result is :settled(:abandoned) { last clear_spots returned found and found.is_empty() }
 
