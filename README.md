@@ -40,13 +40,14 @@ the top's share is 0.25
 | `region.contains(point)` | Says whether a point is inside, or on the outline. |
 | `region.walk(point, options)` | Returns an `Influence`, or fails with `Outside`. |
 | `region.walk_all(points, options)` | The same for many points. If one is outside, it walks from none. |
+| `region.walk_more(influence, options)` | Returns a new `Influence` with more walks from the same point, or fails with `OtherRegion`. See [Adding walks](#adding-walks). |
 | `influence.share(boundary)`, `shares()` | A boundary's fraction of the finished walks. The counts are `hits`, `abandoned` and `walks`. |
 | `Values(numbers)` | One finite number for each boundary. For colors, make one for each channel. |
 | `values.estimate(influence)` | Returns `value`, `standard_error`, `margin`, `finished` and `abandoned`. It fails if every walk was abandoned. |
 
 | Option | Default | Meaning |
 |-|-|-|
-| `walks` | 10,000 | Walks from each point. Four times as many halve the error. |
+| `walks` | 10,000 | Walks to make from each point, or to add. Four times as many halve the error. |
 | `max_steps` | 1,000 | A walk that hasn't arrived after this many jumps is abandoned. Most need about 30. With insulation, use 100,000. |
 | `tolerance` | 1e-9 | How near a fixed boundary counts as a hit, as a fraction of the longer side of the box around all the boundaries. |
 | `seed` | 0 | The same seed, region and point give the same answer. |
@@ -56,6 +57,38 @@ The true value is within `margin` of `value` at least 95 times in 100. Unlike `s
 A curve may run outside the region, but the tolerance and the rounding grow with the box around all the boundaries, so there's a limit. Take the box around the outline, holes included, and widen it on every side by 1,000 times its longer side. If any part of a curve lies beyond that, the boundaries are refused with `far_curve`, which names the first such curve. Exactly on the limit is allowed, and segments with no length are ignored.
 
 Every boundary either has a fixed value or is insulated. There are no heat sources.
+
+## Adding walks
+
+If a margin is too wide, add walks to the result that you have:
+
+```stet
+import local/spherewalk { Boundary, Options, Region, Values, point }
+
+fn main() {
+  (a, b, c, d) = (point(0.0, 1.0), point(0.0, 0.0), point(1.0, 0.0), point(1.0, 1.0))
+  plate = Region([Boundary.outline([d, a]), Boundary.outline([a, b, c, d])])
+  values = Values([100.0, 20.0])
+
+  rough = plate.walk(point(0.5, 0.5))
+  finer = plate.walk_more(rough, Options { walks: 30_000 })
+  for influence in [rough, finer] {
+    estimate = values.estimate(influence)
+    Console.print("{influence.walks} walks: {estimate.value.to_fixed(1)} ± {estimate.margin.to_fixed(1)}")
+  }
+}
+```
+```text
+10000 walks: 40.0 ± 1.1
+40000 walks: 39.9 ± 0.5
+```
+
+- **Options.** `walks` is how many to add. `max_steps` and `tolerance` apply to the added walks only, and have their usual defaults, so give the higher limit again if there's insulation.
+- **Counts.** The new result has the earlier counts plus the added ones, and works like any other. Abandoned walks stay abandoned, and the margin still covers them. The earlier result is unchanged.
+- **Seeds.** You needn't change the seed, since added walks never repeat that result's earlier ones. The same calls give the same answer, but not the one that a single call for all the walks would.
+- **Sides.** A point on an insulated curve keeps its side, once any of its walks has finished.
+- **Regions.** A result from a different region is refused with `OtherRegion`. One that's made again from the same boundaries, in the same order and with the same precision, is the same region. They're compared by a 64-bit hash, so there's about one chance in 10^19 that a different one passes by accident.
+- **Time.** It takes as long as the added walks would alone. If you go on using the earlier result, its counts are copied too, which takes about a millisecond for a million boundaries that were hit.
 
 ## Boundaries that overlap
 
@@ -168,6 +201,7 @@ The walks use every core. On four, a million walks took about 1 second with 100 
 - With insulation, a walk that sets out is only a hit if a fixed boundary was measured to be that near, and was found to be in sight. The measuring, the line of sight, and what a point that's on a boundary gets, are only tested.
 - A point's walks are made in batches. A batch makes each walk with the start and options that it was given, and counts it as what it was, a hit on its boundary or abandoned. Adding a batch to the total keeps those counts. That each batch is given your point and options, and is added just once, is only tested.
 - `walk_all` gives each point just what `walk` would.
+- Adding walks loses no earlier count. The new result has the earlier counts plus those of as many walks as you asked for, and the same point and region. It's refused just when the two regions' hashes differ. That the hash tells regions apart is only tested.
 
 The proofs don't rule out a panic. They take Stet's own libraries as right, including that work on many cores gives what it would on one.
 
@@ -187,6 +221,7 @@ The proofs don't rule out a panic. They take Stet's own libraries as right, incl
 - With insulation, estimates match known solutions in a bar, round a corner, a hole and a baffle, through gaps down to 1e-12 of the plate, and between two arcs, where their misses are as large as the errors say.
 - No walk passes through insulation. That's compared with a flood fill on random mazes, and tried on seals, joints and sharp corners, all turned, scaled, moved and typed. The latest of several fixed and insulated boundaries has each shared stretch.
 - An insulated boundary's number has no effect on an estimate or its errors.
+- Added walks end where a plain version's do. They don't repeat earlier ones with the same seed, or change sides on an insulated curve, and adding them doesn't look at every boundary or earlier count. The errors stay honest in a square where walks are added until the margin is narrow enough.
 - Segments with no length change nothing.
 - Checking a point on a long straight edge, or in line with it, doesn't search the whole edge. It does look at every segment that runs from below the point's height to above it, as a comb's teeth do.
 - New values give what walking again would, and the examples above print what they show.
@@ -194,4 +229,4 @@ The proofs don't rule out a panic. They take Stet's own libraries as right, incl
 
 ## What's checked at run time
 
-An option outside its range, such as 0 walks, panics. So would a hit on a boundary that doesn't exist or is insulated, a rounding that isn't above 0 and at most 1e-6 of the region's size, or an accepted precision of half that size, though only a bug here could cause those.
+An option outside its range, such as 0 walks, panics. So would a hit on a boundary that doesn't exist or is insulated, a rounding that isn't above 0 and at most 1e-6 of the region's size, or an accepted precision of half that size, though only a bug here could cause those, or adding walks in a different region that has the same hash.

@@ -166,3 +166,12 @@ test "adding a walk doesn't look at every boundary, or at every earlier count" {
   for _ in 1..20_000 { influence = region.walk_more(influence, one) }
   expect influence.finished() == 20_000 and influence.hits.size > 10_000
 }
+
+test "the README's example of adding walks gives the numbers that it shows" {
+  plate = Region(square())
+  rough = plate.walk(point(0.5, 0.5))
+  finer = plate.walk_more(rough, Options { walks: 30_000 })
+  (influence, shown) = each((rough, "10000: 40.0 ± 1.1"), (finer, "40000: 39.9 ± 0.5"))
+  estimate = Values([100.0, 20.0]).estimate(influence)
+  expect "{influence.walks}: {estimate.value.to_fixed(1)} ± {estimate.margin.to_fixed(1)}" == shown
+}
