@@ -221,7 +221,7 @@ The proofs don't rule out a panic. They take Stet's own libraries as right, incl
 - With insulation, estimates match known solutions in a bar, round a corner, a hole and a baffle, through gaps down to 1e-12 of the plate, and between two arcs, where their misses are as large as the errors say.
 - No walk passes through insulation. That's compared with a flood fill on random mazes, and tried on seals, joints and sharp corners, all turned, scaled, moved and typed. The latest of several fixed and insulated boundaries has each shared stretch.
 - An insulated boundary's number has no effect on an estimate or its errors.
-- Added walks end where a plain version's do. They don't repeat earlier ones with the same seed, or change sides on an insulated curve, and adding them doesn't look at every boundary or earlier count. The errors stay honest in a square where walks are added until the margin is narrow enough.
+- Added walks end where a plain version's do. They don't repeat earlier ones with the same seed, or change sides on an insulated curve. Adding one to a large result, among 200,000 boundaries, is timed against making it alone. The errors stay honest in a square where walks are added until the margin is narrow enough.
 - Segments with no length change nothing.
 - Checking a point on a long straight edge, or in line with it, doesn't search the whole edge. It does look at every segment that runs from below the point's height to above it, as a comb's teeth do.
 - New values give what walking again would, and the examples above print what they show.

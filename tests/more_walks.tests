@@ -155,8 +155,7 @@ test "if walks are added until the margin is narrow, the misses are as large as 
   expect outside_margin <= 10
 }
 
-test "adding a walk doesn't look at every boundary, or at every earlier count" {
-  // A test has a limited number of steps, which either of those would use up.
+test "walks can be added one at a time, among many boundaries" {
   count = 50_000
   var sides =
     polygon(point(0.0, 0.0), 1.0, count).segments.map(side => Boundary { segments: [side] })
