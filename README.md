@@ -190,18 +190,20 @@ The walks use every core. On four, a million walks took about 1 second with 100 
 
 ## What's proved
 
+The proofs cover the counting, the refusals and when a walk stops. **All the geometry is only tested:** which points are inside, where a walk starts and jumps, how far it is from a boundary, what insulation hides, covers or shuts off, and which boundary gets a hit. So are the sizes of the rounding and the limits, and the search for far curves and loose ends. The rules below take those answers as given.
+
 - Hits on all boundaries plus abandoned walks are exactly the walks that you asked for.
-- An estimate is never above the highest fixed boundary's value or below the lowest, and is never NaN. This holds because the mean is clamped to that range, which rounding could otherwise leave. If the walks all found one value, the estimate is exactly that value. Otherwise, that it's the right mean is only tested.
+- An estimate is never above the highest fixed boundary's value or below the lowest, and is never NaN. This holds because the mean is clamped to that range, which rounding could otherwise leave. If the walks all found one value, the estimate is exactly that value. Otherwise, that it's the right mean is only tested, as are the standard error and the margin.
 - An estimate is refused just when every walk was abandoned or the number of values is wrong. Otherwise it reports how many walks were abandoned.
 - A boundary's share is its hits divided by the finished walks, or 0 if it has none.
-- A point is refused just when `contains` says that it's outside. That `contains` is right is only tested.
-- Boundaries are refused if a coordinate isn't finite, if one has no length, or if none is an outline. Next, they're refused if all are insulated, then if a curve is found to be too far out, and then if the precision isn't from 0 to its limit. Otherwise they can only be refused for a loose end. Working out the two limits, and finding far curves and loose ends, are only tested.
-- Every walk ends. It makes at most `max_steps` jumps, and is abandoned only after making them all. The exceptions are with insulation, where walks are abandoned at once if no fixed stretch is left uncovered, or their point is found to have no plate beside it.
-- With no insulation, a walk is a hit just when its last measured distance from the boundaries is within the tolerance, or within twice the rounding or the precision. That holds at the step limit too. Measuring the distance, the rounding and the precision, and choosing the boundary, are only tested.
-- With insulation, a walk that sets out is only a hit if a fixed boundary was measured to be that near, and was found to be in sight. The measuring, the line of sight, and what a point that's on a boundary gets, are only tested.
-- A point's walks are made in batches. A batch makes each walk with the start and options that it was given, and counts it as what it was, a hit on its boundary or abandoned. Adding a batch to the total keeps those counts. That each batch is given your point and options, and is added just once, is only tested.
+- A point is refused just when `contains` says that it's outside.
+- Boundaries are refused if a coordinate isn't finite, if one has no length, or if none is an outline. Next, they're refused if all are insulated, then if a curve is too far out, and then if the precision isn't from 0 to its limit. Otherwise they can only be refused for a loose end.
+- Every walk ends. It makes at most `max_steps` jumps, and is abandoned only after making them all. With insulation there are two exceptions: walks are abandoned at once if insulation covers everything that's fixed, or if their point has no plate beside it.
+- With no insulation, a walk is a hit just when it ends near enough to a boundary, even on its last allowed jump. Near enough is within the tolerance, or within twice the rounding or the precision.
+- With insulation, a walk is a hit only if it ends that near a fixed boundary, with no insulation in between. What a point that's on a boundary gets is only tested.
+- Walks are made in batches, and a batch counts each walk as what it was: a hit on its boundary, or abandoned. Adding a batch to the total keeps those counts. That each batch uses your point and options, and is added just once, is only tested.
 - `walk_all` gives each point just what `walk` would.
-- Adding walks loses no earlier count. The new result has the earlier counts plus those of as many walks as you asked for, and the same point and region. It's refused just when the two regions' hashes differ. That the hash tells regions apart is only tested.
+- Adding walks loses no earlier count. The new result has the earlier counts plus those of as many walks as you asked for, and remembers the same point and region. It's refused just when the two regions' hashes differ. That the hash tells regions apart is only tested, as is that the added walks are new ones, from the same side of an insulated curve.
 
 The proofs don't rule out a panic. They take Stet's own libraries as right, including that work on many cores gives what it would on one.
 
