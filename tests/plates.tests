@@ -67,14 +67,16 @@ pub fn Placing.place(self, spot: Point) -> Point {
 }
 
 pub fn Placing.region(self, boundaries: [Boundary]) -> Region {
-  var placed = copy boundaries
-  for edit boundary in placed {
-    for edit segment in boundary.segments {
-      (segment.from, segment.to) = (@place(segment.from), @place(segment.to))
-    }
+  Region(boundaries.map(boundary => moved(boundary, spot => @place(spot))), @site.fineness)
+}
+
+// Moves each end of each segment by itself.
+pub fn moved(take boundary: Boundary, move: fn(Point) -> Point) -> Boundary {
+  for edit segment in boundary.segments {
+    (segment.from, segment.to) = (move(segment.from), move(segment.to))
   }
 
-  Region(placed, @site.fineness)
+  boundary
 }
 
 // Returns the one boundary that every walk from a spot hits.

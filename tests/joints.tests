@@ -1,0 +1,24 @@
+// Corners that miss each other by rounding act as equal ones do.
+
+import spherewalk { Boundary, Region, point }
+import ./plates { bar, curve, estimate_at, expect_about, moved, patient, polygon }
+
+test "lagging that's exported to 15 digits covers its pipe, and heat flows round it" {
+  set_time_limit(120s)
+  pipe = polygon(point(115.0, 105.0), 4.0, 360)
+  lagging = moved(pipe, corner => corner.map(x => x.to_fixed(12).to_float() else panic("a number")))
+  plate = bar().map(boundary => moved(boundary, corner => corner + point(100.0, 100.0)))
+  region =
+    Region(plate + [pipe, Boundary { ..lagging, kind: :curve }.insulated()], each(0.0, 0.002))
+  expect_about(estimate_at(region, [100.0, 20.0, 0.0, 0.0, 60.0], point(109.0, 105.0)), 86.7)
+  expect region.walk(point(109.0, 105.0), patient(1000)).share(4) == 0.0
+}
+
+test "heat flows round a bent baffle whose halves cross at their ends" {
+  set_time_limit(120s)
+  left = curve([(5.0, 0.0), (15.0000000000001, 5.00000000000005)])
+  right = curve([(14.9999999999999, 5.00000000000005), (25.0, 0.0)])
+  baffle = Boundary { ..left, segments: left.segments + right.segments }.insulated()
+  estimate = estimate_at(Region(bar() + [baffle]), [100.0, 20.0], point(7.0, 8.0), walks: 100_000)
+  expect_about(estimate, 84.2)
+}
