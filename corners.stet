@@ -41,33 +41,36 @@ internal fn Corners.distance(self, point: Point, limit: F64) -> F64 {
 // Returns the lines through a wall's end that have all the walls there on one side, if there are
 // any. Walls whose skins touch count as joined.
 fn fan_at(point: Point, tree: Walls) -> Fan? {
-  var arms = List<F64>()
+  var arms = List<F64>(), miss = 0.0
   for wall in tree.near(point, 2.0 * skin) {
-    leaves_forward = (wall.to - point).length() > 2.0 * skin
-    leaves_backward = (wall.from - point).length() > 2.0 * skin
-    if leaves_forward and leaves_backward { return none }
-    arm = if leaves_forward { wall.to - wall.from } else { wall.from - wall.to }
-    if leaves_forward or leaves_backward { arms.push(arm.y.atan2(arm.x)) }
+    miss = max(miss, wall.distance_to(point))
+
+    // An arm points at a wall's end, and not along the wall. So where walls only nearly meet, the
+    // end that sticks out furthest has the line, and two ends can't each leave it to the other.
+    for arm in [wall.from - point, wall.to - point] {
+      if arm.length() > 2.0 * skin { arms.push(arm.y.atan2(arm.x)) }
+    }
   }
 
-  Fan.past(arms)
+  Fan.past(arms, miss)
 }
 
 // The lines whose angles are within `half` of `middle`. A line has no direction, so angles that
-// differ by a half turn are the same.
-data Fan { middle: F64, half: F64 }
+// differ by a half turn are the same. They may pass the corner by as much as it misses its walls,
+// or a walk that stood against one of those would look underneath it.
+data Fan { middle: F64, half: F64, miss: F64 }
 
 // This is more than an angle is rounded by.
 const angle_rounding = 4e-15
 
 // Returns the lines through a corner that have all of its arms on one side, if there are any.
-fn Fan.past(take arms: List<F64>) -> Fan? {
+fn Fan.past(take arms: List<F64>, miss: F64) -> Fan? {
   arms.sort_by(arm => arm)
   arms.push((try arms.first()) + tau)
   for i in 1..arms.size {
     spare = arms[i] - arms[i - 1] - pi
     if spare > angle_rounding {
-      return Fan { middle: arms[i - 1] + spare / 2.0, half: spare / 2.0 + angle_rounding }
+      return Fan { middle: arms[i - 1] + spare / 2.0, half: spare / 2.0 + angle_rounding, miss }
     }
   }
 
@@ -78,25 +81,29 @@ fn Fan.joined(self, other: Fan) -> Fan {
   apart = other.middle - @middle
   offset = apart - (apart / pi).round() * pi
   (low, high) = (min(-@half, offset - other.half), max(@half, offset + other.half))
-  Fan { middle: @middle + (low + high) / 2.0, half: (high - low) / 2.0 + angle_rounding }
+  Fan {
+    middle: @middle + (low + high) / 2.0,
+    half: (high - low) / 2.0 + angle_rounding,
+    miss: max(@miss, other.miss),
+  }
 }
 
 // The directions of a fan's first and last lines. They're zero if it has every line.
-data Sights { first: Point, last: Point }
+data Sights { first: Point, last: Point, miss: F64 }
 
 fn Fan.sights(self) -> Sights {
   if @half >= pi / 2.0 {
-    return Sights { first: vec2(0.0, 0.0), last: vec2(0.0, 0.0) }
+    return Sights { first: vec2(0.0, 0.0), last: vec2(0.0, 0.0), miss: @miss }
   }
 
-  Sights { first: direction_at(@middle - @half), last: direction_at(@middle + @half) }
+  Sights { first: direction_at(@middle - @half), last: direction_at(@middle + @half), miss: @miss }
 }
 
 // Whether one of the fan's lines may pass through both the point and the box.
 inline fn Sights.may_reach(self, box: Rectangle, point: Point) -> Bool {
   offset = box.center - point
   (first, last) = (@first.cross(offset), @last.cross(offset))
-  (first_width, last_width) = (box.half_across(@first), box.half_across(@last))
+  (first_width, last_width) = (box.half_across(@first) + @miss, box.half_across(@last) + @miss)
   is_left = first > first_width and last > last_width
   is_right = first < -first_width and last < -last_width
   not (is_left or is_right)

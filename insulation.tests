@@ -27,7 +27,9 @@ data Drawing {
 fn Drawing.insulation(self, miss: F64) -> Insulation {
   var rng = random.new(@seed)
   roughness = if @is_rough { 0.9 } else { 0.0 }
-  path = circle(0.3, @corners).map(corner => corner * (1.0 - roughness * rng.float()))
+
+  // Along a longer wall, an angle's rounding would decide whether the corner at its end counts.
+  path = circle(0.1, @corners).map(corner => corner * (1.0 - roughness * rng.float()))
 
   // Jumps need something fixed to aim for.
   var walls: List<Wall> = [
@@ -70,7 +72,7 @@ test "a jump is no longer among corners that miss by rounding than among equal o
   missed = drawing.insulation(drawing.slack.width * F64(drawing.tenths) / 10.0)
   var rng = random.new(drawing.seed)
   for _ in 0..300 {
-    position = at(rng.float() - 0.5, rng.float() - 0.5) * 0.8
+    position = at(rng.float() - 0.5, rng.float() - 0.5) * 0.3
     direction = direction_at(tau * rng.float())
     truth = equal.rooms(position, direction)
 
