@@ -1,6 +1,7 @@
 // Corners that miss each other by rounding act as equal ones do.
 
-import spherewalk { Boundary, Region, point }
+import math { pi, tau }
+import spherewalk { Boundary, Options, Region, Segment, Values, point }
 import ./plates { bar, curve, estimate_at, expect_about, moved, patient, polygon }
 
 test "lagging that's exported to 15 digits covers its pipe, and heat flows round it" {
@@ -21,4 +22,20 @@ test "heat flows round a bent baffle whose halves cross at their ends" {
   baffle = Boundary { ..left, segments: left.segments + right.segments }.insulated()
   estimate = estimate_at(Region(bar() + [baffle]), [100.0, 20.0], point(7.0, 8.0), walks: 100_000)
   expect_about(estimate, 84.2)
+}
+
+test "a hole whose sides are each worked out by themselves takes no more steps for it" {
+  set_time_limit(120s)
+  segments = List.filled_by(10_000, i => {
+    angle = tau * (F64(i) + 0.5) / 10_000.0
+    middle = point(5015.0, 5005.0) + point(angle.cos(), angle.sin()) * (4.0 * (pi / 10_000.0).cos())
+    half = point(-angle.sin(), angle.cos()) * (4.0 * (pi / 10_000.0).sin())
+    Segment { from: middle - half, to: middle + half }
+  })
+
+  plate = bar().map(boundary => moved(boundary, corner => corner + point(5000.0, 5000.0)))
+  region = Region(plate + [Boundary { segments }.insulated()])
+  influence = region.walk(point(5009.0, 5005.0), Options { max_steps: 10_000 })
+  expect influence.abandoned == 0
+  expect_about(Values([100.0, 20.0, 0.0, 0.0, 0.0]).estimate(influence), 86.7)
 }
