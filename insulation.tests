@@ -80,3 +80,14 @@ test "a jump is no longer among corners that miss by rounding than among equal o
     for i, room in missed.rooms(position, direction) { expect room <= truth[i] + 1e-6 }
   }
 }
+
+// Against a wall, a miss may shorten one jump. In the open, it would hold a walk up for thousands.
+test "nor is one in the open any shorter" (drawing: Drawing) {
+  equal = drawing.insulation(0.0)
+  missed = drawing.insulation(drawing.slack.width * F64(drawing.tenths) / 10.0)
+  var rng = random.new(drawing.seed)
+  for _ in 0..300 {
+    (position, up) = (at(rng.float() - 0.5, rng.float() - 0.5) * 0.3, at(0.0, 1.0))
+    expect missed.rooms(position, up)[0] >= equal.rooms(position, up)[0] - 1e-6
+  }
+}

@@ -1,7 +1,8 @@
 // Corners that miss each other by rounding act as equal ones do.
 
 import math { pi, tau }
-import spherewalk { Boundary, Options, Region, Segment, Values, point }
+import random
+import spherewalk { Boundary, Kind, Options, Region, Segment, Values, point }
 import ./plates { bar, curve, estimate_at, expect_about, moved, patient, polygon }
 
 test "lagging that's exported to 15 digits covers its pipe, and heat flows round it" {
@@ -38,4 +39,39 @@ test "a hole whose sides are each worked out by themselves takes no more steps f
   influence = region.walk(point(5009.0, 5005.0), Options { max_steps: 10_000 })
   expect influence.abandoned == 0
   expect_about(Values([100.0, 20.0, 0.0, 0.0, 0.0]).estimate(influence), 86.7)
+}
+
+// The precision may be finer than the hole's sides, or longer than several of them.
+table Fineness | precision: F64 {
+  exact        | 0.0
+  exported     | 0.000002
+  typed        | 0.02
+  rough        | 0.2
+}
+
+test "walks round a hole need no more steps if its ends miss, with any precision" (
+  fineness: Fineness,
+  kind: Kind,
+  is_far: Bool,
+  seed: u8,
+) {
+  set_time_limit(120s)
+  origin = point(1.0, 1.0) * if is_far { 5e6 } else { 100.0 }
+  plate = bar().map(boundary => moved(boundary, corner => corner + origin))
+  hole = Boundary { ..polygon(origin + point(15.0, 5.0), 4.0, 2000), kind }.insulated()
+
+  // Two ends miss by up to 0.85 of the rounding.
+  var rng = random.new(seed)
+  shaken =
+    moved(hole, end => end + point(rng.float() - 0.5, rng.float() - 0.5) * (origin.x * 6e-15))
+
+  // Many of the walks need more steps than this, so it shows if they need more still.
+  options = Options { walks: 400, max_steps: 200 }
+  [equal, missed] = [hole, shaken].map(boundary => {
+    Region(plate + [boundary], fineness.precision)
+      .walk(origin + point(10.9, 5.0), options)
+      .finished()
+  }) else panic("there are two")
+
+  expect equal >= 200 and missed >= equal * 3 / 4
 }
