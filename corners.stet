@@ -5,22 +5,36 @@ import math { pi, tau }
 import vectors { vec2 }
 import ./boundaries { Point, key_of }
 import ./boxes { Rectangle, direction_at }
-import ./walls { Wall, Walls, skin }
+import ./walls { Wall, Walls }
 
 // Each corner is kept as a wall with no length, whose `boundary` is the position of its fan.
 internal type Corners { points: Walls, sights: List<List<Sights>> }
 
+// A wall's end. Walls that come within `reach` of it count as meeting there. Otherwise each miss
+// would be a step with sharp corners, which would hold up every walk nearby.
+data Joint { point: Point, reach: F64 }
+
+// Beyond the rounding, a miss only counts as none if it's this small beside its wall's length. A
+// larger one gives the insulation a shape, which the field follows.
+const max_relative_miss = 0.001
+
 // Returns none if the walls have no such corner from any side.
-internal fn Corners.of(tree: Walls) -> Corners? {
-  var seen = Set<(u64, u64)>(), points = List<Wall>(), fans = List<Fan>()
+internal fn Corners.of(tree: Walls, rounding: F64, slack: F64) -> Corners? {
+  var joints = Map<(u64, u64), Joint>()
   for wall in tree.all {
+    // A seal between two ends that miss by rounding may itself end further than that from a third.
+    reach = max(2.0 * rounding, min(slack, (wall.to - wall.from).length() * max_relative_miss))
     for end in [wall.from, wall.to] {
-      if seen.has(key_of(end)) { continue }
-      seen.add(key_of(end))
-      fan = fan_at(end, tree) else continue
-      points.push(Wall { from: end, to: end, boundary: fans.size, kind: :curve })
-      fans.push(fan)
+      edit joint = joints.get_or_insert(key_of(end), Joint { point: end, reach })
+      joint.reach = max(joint.reach, reach)
     }
+  }
+
+  var points = List<Wall>(), fans = List<Fan>()
+  for _, joint in joints {
+    fan = joint.fan(tree) else continue
+    points.push(Wall { from: joint.point, to: joint.point, boundary: fans.size, kind: :curve })
+    fans.push(fan)
   }
 
   if points.is_empty() { return none }
@@ -38,17 +52,16 @@ internal fn Corners.distance(self, point: Point, limit: F64) -> F64 {
   nearest?.distance else limit
 }
 
-// Returns the lines through a wall's end that have all the walls there on one side, if there are
-// any. Walls whose skins touch count as joined.
-fn fan_at(point: Point, tree: Walls) -> Fan? {
+// Returns the lines through the joint that have all of its walls on one side, if there are any.
+fn Joint.fan(self, tree: Walls) -> Fan? {
   var arms = List<F64>(), miss = 0.0
-  for wall in tree.near(point, 2.0 * skin) {
-    miss = max(miss, wall.distance_to(point))
+  for wall in tree.near(@point, @reach) {
+    miss = max(miss, wall.distance_to(@point))
 
     // An arm points at a wall's end, and not along the wall. So where walls only nearly meet, the
     // end that sticks out furthest has the line, and two ends can't each leave it to the other.
-    for arm in [wall.from - point, wall.to - point] {
-      if arm.length() > 2.0 * skin { arms.push(arm.y.atan2(arm.x)) }
+    for arm in [wall.from - @point, wall.to - @point] {
+      if arm.length() > @reach { arms.push(arm.y.atan2(arm.x)) }
     }
   }
 

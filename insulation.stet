@@ -18,7 +18,7 @@ internal type Insulation {
   corners: Corners?,
 }
 
-internal fn Insulation.new(walls: [Wall], slack: F64) -> Insulation {
+internal fn Insulation.new(walls: [Wall], rounding: F64, slack: F64) -> Insulation {
   fixed = walls.filter(wall => not wall.is_insulated)
   drawn = walls.filter(wall => wall.is_insulated)
   var insulated = insulated_stretches(drawn, fixed, slack)
@@ -34,7 +34,11 @@ internal fn Insulation.new(walls: [Wall], slack: F64) -> Insulation {
     fixed: Walls.of(fixed_stretches(fixed, drawn, slack)),
     exposed: Walls.of(exposed),
     barriers: Walls(insulated + exposed),
-    corners: if Walls.of(insulated) is some(tree) { Corners.of(tree) } else { none },
+    corners: if Walls.of(insulated) is some(tree) {
+      Corners.of(tree, rounding, slack)
+    } else {
+      none
+    },
   }
 }
 

@@ -89,7 +89,7 @@ pub fn Region.new(boundaries: [Boundary], precision: F64 = 0.0) -> Region fails 
   if boundaries.all(boundary => boundary.kind is :curve) { fail :no_outline }
   if boundaries.all(boundary => boundary.is_insulated) { fail :all_insulated }
 
-  pieces = pieces_of(boundaries)
+  var pieces = pieces_of(boundaries)
   outline = outline_bounds(pieces)
   if first_far_curve(pieces, outline) is some(at) { fail :far_curve(at) }
 
@@ -97,22 +97,27 @@ pub fn Region.new(boundaries: [Boundary], precision: F64 = 0.0) -> Region fails 
   if not (0.0 <= precision <= coarsest) { fail :bad_precision(coarsest) }
 
   frame = Frame.around(pieces, precision)
-  var walls = bridge_gaps(loose_ends(pieces), frame)
+  var insulated: Insulated = none, insulation: Insulation? = none
+  if boundaries.any(boundary => boundary.is_insulated) {
+    insulated = Frozen.of(boundaries.map(boundary => boundary.is_insulated))
+  }
+
+  fingerprint = fingerprint_of(pieces, insulated, frame.slack)
+  if insulated is not none { weld(edit pieces, frame) }
+  var walls = bridge_gaps(loose_ends(pieces, piece => piece.kind is :outline), frame)
   for piece in pieces {
     (from, to) = (frame.local(piece.from), frame.local(piece.to))
     walls.push(Wall { from, to, boundary: piece.boundary, kind: piece.kind })
   }
 
-  var insulated: Insulated = none, insulation: Insulation? = none
-  if boundaries.any(boundary => boundary.is_insulated) {
+  if insulated is not none {
     for edit wall in walls { wall.is_insulated = boundaries[wall.boundary].is_insulated }
-    insulated = Frozen.of(boundaries.map(boundary => boundary.is_insulated))
-    insulation = Insulation(walls, frame.slack)
+    insulation = Insulation(walls, frame.rounding, frame.slack)
   }
 
   Region {
     boundary_count: boundaries.size,
-    fingerprint: fingerprint_of(pieces, insulated, frame.slack),
+    fingerprint,
     frame,
     walls: Walls(walls),
     insulated,
@@ -203,11 +208,11 @@ fn coarsest_precision(outline: Bounds) -> F64 {
 
 data End { point: Point, boundary: Size }
 
-// Returns the points at which an odd number of the outline's segments end.
-fn loose_ends(pieces: [Piece]) -> List<End> {
+// Returns the points at which an odd number of the counted segments end.
+fn loose_ends(pieces: [Piece], is_counted: fn(Piece) -> Bool) -> List<End> {
   var loose = Map<(u64, u64), End>()
   for piece in pieces {
-    if piece.kind is :curve { continue }
+    if not is_counted(piece) { continue }
     for end in [piece.from, piece.to] {
       key = key_of(end)
       if loose.swap_remove(key) is none {
@@ -219,49 +224,74 @@ fn loose_ends(pieces: [Piece]) -> List<End> {
   loose.values()
 }
 
+// Makes ends equal if they miss by rounding, where segments are about as short as the precision.
+// Each of those would be bridged or sealed to all the others around it, in a thicket of walls.
+fn weld(edit pieces: [Piece], frame: Frame) {
+  crowded = loose_ends(pieces, piece => {
+    (frame.local(piece.to) - frame.local(piece.from)).length() <= 2.0 * frame.slack
+  })
+
+  // An end moves no further than the precision is stretched to allow for rounding.
+  reach = stretch_of(frame.slack, frame.rounding)
+  pairs = pair_up(crowded, frame, reach, reach).pairs
+  mates = Map.of(pairs, ((end, mate)) => (key_of(end.point), mate.point))
+  for edit piece in pieces {
+    piece.from = mates.get(key_of(piece.from)) else piece.from
+    piece.to = mates.get(key_of(piece.to)) else piece.to
+  }
+}
+
 // Returns walls that join the ends that miss each other only by the slack, as a circle's do when
 // it's drawn from 0 to tau. Any other loose end is refused, since walks would leak out through the
 // gap.
 fn bridge_gaps(ends: [End], frame: Frame) -> List<Wall> fails RegionProblem {
   // The nearest ends go first, or one could lose its mate to an end of another joint.
-  var bridges = List<Wall>()
-  further = join_ends(ends, frame, frame.slack, edit bridges)
-  loose = join_ends(further, frame, 3.0 * frame.slack, edit bridges)
-  if loose.first() is some(end) { fail :open_outline(end.point) }
-  bridges
+  near = pair_up(ends, frame, frame.slack, frame.slack)
+  further = pair_up(near.left, frame, frame.slack, 3.0 * frame.slack)
+  if further.left.first() is some(end) { fail :open_outline(end.point) }
+
+  // A bridge is where two boundaries meet, so it belongs to the later one.
+  (near.pairs + further.pairs).map(((end, mate)) => Wall {
+    from: frame.local(end.point),
+    to: frame.local(mate.point),
+    boundary: max(end.boundary, mate.boundary),
+    kind: :outline,
+  })
 }
 
-// Bridges pairs of ends that are within `reach`, and returns the ends that are left. A bridge is
-// where two boundaries meet, so it belongs to the later one.
-fn join_ends(ends: [End], frame: Frame, reach: F64, edit bridges: List<Wall>) -> List<End> {
-  var waiting = EndGrid()
+data Pairing { pairs: List<(End, End)>, left: List<End> }
+
+// Pairs ends that are within `reach`, in cells of a grid that touch. A cell is `width` wide.
+fn pair_up(ends: [End], frame: Frame, width: F64, reach: F64) -> Pairing {
+  var waiting = EndGrid(), pairs = List<(End, End)>()
   for end in ends {
-    from = frame.local(end.point)
-    if take_mate(edit waiting, from, frame, reach) is some(mate) {
-      bridges.push(Wall {
-        from,
-        to: frame.local(mate.point),
-        boundary: max(end.boundary, mate.boundary),
-        kind: :outline,
-      })
+    spot = frame.local(end.point)
+    cell = (cell_of(spot.x, width), cell_of(spot.y, width))
+    found =
+      take_mate(edit waiting, cell, other => (frame.local(other.point) - spot).length() <= reach)
+    if found is some(mate) {
+      pairs.push((end, mate))
     } else {
-      waiting.get_or_insert((frame.cell_of(from.x), frame.cell_of(from.y)), []).push(end)
+      waiting.get_or_insert(cell, []).push(end)
     }
   }
 
-  waiting.values().flat_map(cell => cell)
+  Pairing { pairs, left: waiting.values().flat_map(cell => cell) }
 }
 
-// An end waits in a grid, whose cells are as wide as the slack, until another lands beside it.
+// An end waits in a grid until another lands beside it.
 type EndGrid = Map<(Int, Int), List<End>>
 
-// Removes an end that's within `reach` of a spot, from the spot's cell or one that touches it.
-fn take_mate(edit waiting: EndGrid, spot: Point, frame: Frame, reach: F64) -> End? {
-  (x, y) = (frame.cell_of(spot.x), frame.cell_of(spot.y))
+fn cell_of(coordinate: F64, width: F64) -> Int {
+  (coordinate / width).floor().to_int() else panic("a boundary lies within its frame")
+}
+
+// Removes an end that's near enough, from a cell or one that touches it.
+fn take_mate(edit waiting: EndGrid, center: (Int, Int), is_near: fn(End) -> Bool) -> End? {
   for i in 0..9 {
-    cell = (x + i % 3 - 1, y + i / 3 - 1)
+    cell = (center.0 + i % 3 - 1, center.1 + i / 3 - 1)
     edit ends = waiting.get(cell) else continue
-    at = ends.find_where(end => (frame.local(end.point) - spot).length() <= reach) else continue
+    at = ends.find_where(is_near) else continue
     mate = ends.swap_remove(at)
     if ends.is_empty() { _ = waiting.swap_remove(cell) }
     return mate
@@ -278,6 +308,7 @@ data Frame {
   // The longer side is `size` times `parts`, since it may be too large for one F64.
   size: F64,
   parts: F64,
+  rounding: Rounding,
   // Things that are this near, in the frame's units, count as touching. It's the rounding in the
   // user's coordinates, or their stated precision if that's greater.
   slack: F64 where 0.0 < it < 0.5,
@@ -302,18 +333,14 @@ fn Frame.around(pieces: [Piece], precision: F64) -> Frame {
   center = low + (high / parts - low / parts) * (parts / 2.0)
   slack = slack_for(precision / size / parts, rounding)
   max_drift = if slack > rounding { slack } else { F64.infinity() }
-  Frame { center, size, parts, slack, max_drift }
+  Frame { center, size, parts, rounding, slack, max_drift }
 }
 
 fn slack_for(precision: F64, rounding: Rounding) -> F64 {
-  if precision <= rounding { return rounding }
-
-  // Typed numbers are often exactly the precision apart, and an F64's rounding mustn't part them.
-  precision + min(rounding, precision / 1000.0)
+  if precision <= rounding { rounding } else { precision + stretch_of(precision, rounding) }
 }
+
+// Typed numbers are often exactly the precision apart, and an F64's rounding mustn't part them.
+fn stretch_of(precision: F64, rounding: Rounding) -> F64 { min(rounding, precision / 1000.0) }
 
 fn Frame.local(self, point: Point) -> Point { (point - @center) / @size / @parts }
-
-fn Frame.cell_of(self, coordinate: F64) -> Int {
-  (coordinate / @slack).floor().to_int() else panic("a boundary lies within its frame")
-}

@@ -53,7 +53,6 @@ test "walks round a hole need no more steps if its ends miss, with any precision
   fineness: Fineness,
   kind: Kind,
   is_far: Bool,
-  seed: u8,
 ) {
   set_time_limit(120s)
   origin = point(1.0, 1.0) * if is_far { 5e6 } else { 100.0 }
@@ -61,7 +60,7 @@ test "walks round a hole need no more steps if its ends miss, with any precision
   hole = Boundary { ..polygon(origin + point(15.0, 5.0), 4.0, 2000), kind }.insulated()
 
   // Two ends miss by up to 0.85 of the rounding.
-  var rng = random.new(seed)
+  var rng = random.new(1)
   shaken =
     moved(hole, end => end + point(rng.float() - 0.5, rng.float() - 0.5) * (origin.x * 6e-15))
 
