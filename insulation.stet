@@ -18,10 +18,9 @@ internal type Insulation {
   corners: Corners?,
 }
 
-internal fn Insulation.new(walls: [Wall], rounding: F64, slack: F64) -> Insulation {
-  fixed = walls.filter(wall => not wall.is_insulated)
-  drawn = walls.filter(wall => wall.is_insulated)
-  var insulated = insulated_stretches(drawn, fixed, slack)
+internal fn Insulation.new(drawing: Walls, rounding: F64, slack: F64) -> Insulation {
+  fixed = drawing.all.filter(wall => not wall.is_insulated)
+  var insulated = insulated_stretches(drawing, slack)
 
   // A fixed wall that ends on insulation may poke through it by as much as the slack. So that it
   // can't be hit from the other side, all of it that's so near acts as insulation. So does a
@@ -31,7 +30,7 @@ internal fn Insulation.new(walls: [Wall], rounding: F64, slack: F64) -> Insulati
   if Walls.of(insulated) is some(tree) { insulated += seals_for(tree, slack) }
 
   Insulation {
-    fixed: Walls.of(fixed_stretches(fixed, drawn, slack)),
+    fixed: Walls.of(fixed_stretches(drawing, slack)),
     exposed: Walls.of(exposed),
     barriers: Walls(insulated + exposed),
     corners: if Walls.of(insulated) is some(tree) {

@@ -47,7 +47,7 @@ fn Drawing.insulation(self, miss: F64) -> Insulation {
     }
   }
 
-  Insulation(walls, @slack.width, @slack.width)
+  Insulation(Walls(walls), @slack.width, @slack.width)
 }
 
 // Any two spots that this gives for one corner are within `miss` of each other.

@@ -1,24 +1,25 @@
 // Cuts walls where fixed and insulated ones come together.
 
 import vectors { vec2 }
-import ./boundaries { key_of }
+import ./boundaries { Point, key_of }
 import ./boxes { Ray, Rectangle, Span }
+import ./trails { Mark, max_meeting_marks, trail_from }
 import ./walls { Wall, Walls }
 
 // The stretches of some walls that are near others, and the rest of them.
 internal data Cut { near: List<Wall> = [], apart: List<Wall> = [] }
 
 // Returns the insulated stretches that no later fixed wall lies along.
-internal fn insulated_stretches(insulated: [Wall], fixed: [Wall], slack: F64) -> List<Wall> {
-  uncovered(insulated, fixed, slack, slack, (_, _) => true)
+internal fn insulated_stretches(drawing: Walls, slack: F64) -> List<Wall> {
+  uncovered(drawing, is_insulated: true, slack, slack, (_, _) => true)
 }
 
 // Returns the fixed stretches that no later insulation lies along. Each stops half a slack short of
 // where the insulation ends, so it has the point there. A boundary that's all covered has none.
-internal fn fixed_stretches(fixed: [Wall], insulated: [Wall], slack: F64) -> List<Wall> {
+internal fn fixed_stretches(drawing: Walls, slack: F64) -> List<Wall> {
   uncovered(
-    fixed,
-    insulated,
+    drawing,
+    is_insulated: false,
     slack,
     slack / 2.0,
     (covered, kept) => covered.boundary == kept.boundary,
@@ -28,14 +29,16 @@ internal fn fixed_stretches(fixed: [Wall], insulated: [Wall], slack: F64) -> Lis
 // What's near a later wall reaches a slack past its ends. So `regained` of a covered stretch is
 // given back, wherever it `continues` one that's kept.
 fn uncovered(
-  walls: [Wall],
-  others: [Wall],
+  drawing: Walls,
+  is_insulated: Bool,
   slack: F64,
   regained: F64,
   continues: fn(Wall, Wall) -> Bool,
 ) -> List<Wall> {
+  walls = drawing.all.filter(wall => wall.is_insulated == is_insulated)
+  others = drawing.all.filter(wall => wall.is_insulated != is_insulated)
   Cut { near: covered, apart: kept } = cut_where(walls, others, slack, (wall, other) => {
-    other.boundary > wall.boundary and runs_along(wall, other, slack)
+    other.boundary > wall.boundary and runs_along(wall, other, drawing, slack)
   })
 
   covered_ends = Set.of(covered.flat_map(wall => [key_of(wall.from), key_of(wall.to)]))
@@ -54,9 +57,12 @@ fn uncovered(
     }).near
 }
 
+// A wall that's no longer than this many slacks has no direction to speak of.
+const max_speck = 4.0
+
 // Whether two walls run the same way, as far as the slack can tell. Those that meet at an angle
 // share only a point, and cutting one there would open the insulation.
-fn runs_along(a: Wall, b: Wall, slack: F64) -> Bool {
+fn runs_along(a: Wall, b: Wall, drawing: Walls, slack: F64) -> Bool {
   is_a_longer = (a.to - a.from).length() >= (b.to - b.from).length()
   (long, short) = if is_a_longer { (a, b) } else { (b, a) }
   along = long.to - long.from
@@ -70,7 +76,40 @@ fn runs_along(a: Wall, b: Wall, slack: F64) -> Bool {
   start = along.dot(short.from - long.from) / along.length_squared()
   end = along.dot(short.to - long.from) / along.length_squared()
   beside = (end.clamp(0.0, 1.0) - start.clamp(0.0, 1.0)).abs()
-  rise * beside <= 2.0 * slack * (end - start).abs() and rise <= 8.0 * slack
+  if not (rise * beside <= 2.0 * slack * (end - start).abs() and rise <= 8.0 * slack) {
+    return false
+  }
+
+  // But so may two pieces of straight boundaries that meet, which only their neighbors can show.
+  (short.to - short.from).length() <= max_speck * slack or not soon_part(a, b, drawing, slack)
+}
+
+// Whether the boundaries that two walls are pieces of each go on to leave the other, after no
+// longer than they would if they met at an angle.
+fn soon_part(a: Wall, b: Wall, drawing: Walls, slack: F64) -> Bool {
+  box = Rectangle.of_segment(a.from, a.to)
+  ray = Ray { from: a.from, direction: box.axis }
+  span = span_near(Rectangle.of_segment(b.from, b.to), ray, slack)
+    .within(Span { start: 0.0, end: 2.0 * box.half.x })
+  if not (span.start <= span.end) { return true }
+
+  meeting = ray.at((span.start + span.end) / 2.0)
+  (first, second) =
+    (trail_past(a, b, meeting, drawing, slack), trail_past(b, a, meeting, drawing, slack))
+  soon_leaves(first, second, slack) and soon_leaves(second, first, slack)
+}
+
+// Follows the walls that `other` would cover, or be covered by, just as it would `wall`.
+fn trail_past(wall: Wall, other: Wall, meeting: Point, drawing: Walls, slack: F64) -> List<Mark> {
+  trail_from(Mark { spot: wall.spot_nearest(meeting), wall }, drawing, slack, next => {
+    next.is_insulated == wall.is_insulated
+      and (next.boundary > other.boundary) == (wall.boundary > other.boundary)
+  })
+}
+
+fn soon_leaves(trail: [Mark], other: [Mark], slack: F64) -> Bool {
+  shared = trail.count(mark => other.any(near => near.is_beside(mark.spot, slack)))
+  shared <= max_meeting_marks and shared < trail.size
 }
 
 // Cuts walls where they come within `reach` of others.

@@ -97,7 +97,7 @@ pub fn Region.new(boundaries: [Boundary], precision: F64 = 0.0) -> Region fails 
   if not (0.0 <= precision <= coarsest) { fail :bad_precision(coarsest) }
 
   frame = Frame.around(pieces, precision)
-  var insulated: Insulated = none, insulation: Insulation? = none
+  var insulated: Insulated = none
   if boundaries.any(boundary => boundary.is_insulated) {
     insulated = Frozen.of(boundaries.map(boundary => boundary.is_insulated))
   }
@@ -110,19 +110,12 @@ pub fn Region.new(boundaries: [Boundary], precision: F64 = 0.0) -> Region fails 
     walls.push(Wall { from, to, boundary: piece.boundary, kind: piece.kind })
   }
 
-  if insulated is not none {
-    for edit wall in walls { wall.is_insulated = boundaries[wall.boundary].is_insulated }
-    insulation = Insulation(walls, frame.rounding, frame.slack)
-  }
+  for edit wall in walls { wall.is_insulated = boundaries[wall.boundary].is_insulated }
+  tree = Walls(walls)
+  var insulation: Insulation? = none
+  if insulated is not none { insulation = Insulation(tree, frame.rounding, frame.slack) }
 
-  Region {
-    boundary_count: boundaries.size,
-    fingerprint,
-    frame,
-    walls: Walls(walls),
-    insulated,
-    insulation,
-  }
+  Region { boundary_count: boundaries.size, fingerprint, frame, walls: tree, insulated, insulation }
 }
 
 // Hashes all that a region is made from, so that telling two apart doesn't take time by their size.
