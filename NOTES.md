@@ -18,6 +18,7 @@ None.
 12. A region with no insulation gives the same answers as it did before there was any, as fast.
 13. Adding walks loses none of the earlier counts, leaves the earlier result as it was, and takes about as long as the added walks alone would.
 14. Walks are only added to a result in the region that it came from, and from the same point. On an insulated curve, a result's hits all come from one side.
+15. A point that's within the precision of an insulated curve gets the side that it's nearer to. It gets another only if that one is outside the plate, or hardly any walk from there arrives. One that's on the curve to within rounding may get either.
 
 ## Other rules
 - A boundary has one value, which is the same on both sides. A value that varies is given as many short boundaries.
@@ -36,7 +37,7 @@ None.
 - Where ends are joined across rounding, both ends and the gap belong to the later boundary.
 - If only one walk finished, the standard error is infinite.
 - The share of a boundary that no walk reached is 0, and so is that of a number that isn't a boundary's.
-- A point on an insulated curve gets the side that it's nearer to, unless a trial walk from there is abandoned and one from another side isn't.
+- A point that's within the precision of both a fixed stretch and insulation gets the fixed value. But if the fixed stretch ends on the insulation's other side, that only holds within the precision of its end.
 - Insulation that's between one and three times the rounding or the precision from another boundary may be sealed to it or not.
 - A fixed boundary that's wholly covered by insulation still counts toward the range of values, and so toward the margin.
 - With insulation, a walk arrives only if the nearest fixed spot is in sight. So nothing is hit through insulation, however coarse the tolerance.

@@ -6,6 +6,7 @@ import ./boxes { Ray, Rectangle }
 import ./corners { Corners }
 import ./overlaps { Cut, cut, fixed_stretches, insulated_stretches }
 import ./seals { seals_for }
+import ./trails { Mark, trail_from }
 import ./walls { Nearest, Wall, Walls, skin }
 
 internal type Insulation {
@@ -48,6 +49,21 @@ internal fn Insulation.fixed_at(self, spot: Point, slack: F64, max_drift: F64) -
   if nearest.distance <= slack { fixed.owner(spot, nearest, slack, max_drift) } else { none }
 }
 
+// Whether the fixed stretch that's nearest to a point is behind insulation, and ends on it from
+// that side. It may stay within the slack for a long way, but the point is only on it at its end.
+internal fn Insulation.hides_wire(self, point: Point, slack: F64) -> Bool {
+  fixed = @fixed else return false
+  nearest = fixed.nearest(point)
+  (spot, wire) = (fixed.spot_of(nearest, point), fixed.wall_of(nearest))
+  stop = @barriers.stop_between(point, spot) else return false
+  if not stop.wall.is_insulated or stop.wall.boundary == wire.boundary { return false }
+
+  trail = trail_from(Mark { spot, wall: wire }, fixed, slack, _ => true)
+  end = trail.max_by(mark => mark.spot.dot(stop.normal)) else panic("a trail has its first mark")
+  (end.spot - stop.wall.spot_nearest(point)).dot(stop.normal) <= slack
+    and (end.spot - point).length() > slack
+}
+
 // Where a walk stands. If that's against insulation, `normal` points away from it, and is otherwise
 // zero.
 internal data Footing { position: Point, normal: Point = vec2(0.0, 0.0) }
@@ -88,9 +104,7 @@ internal fn Insulation.look(self, exposed: Walls, footing: Footing, reach: F64) 
 }
 
 fn Insulation.is_in_sight(self, point: Point, spot: Point) -> Bool {
-  direction = (spot - point).normalize() else return true
-  stop =
-    @barriers.first_stop(Ray { from: point, direction }, (spot - point).length()) else return true
+  stop = @barriers.stop_between(point, spot) else return true
   not stop.wall.is_insulated
 }
 

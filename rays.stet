@@ -23,6 +23,11 @@ internal fn Walls.first_stop(self, ray: Ray, length: F64) -> Stop? {
   first
 }
 
+// Returns where the way from one spot to another first meets a wall's skin, if it does.
+internal fn Walls.stop_between(self, from: Point, to: Point) -> Stop? {
+  @first_stop(Ray { from, direction: try (to - from).normalize() }, (to - from).length())
+}
+
 inline fn stop_at(wall: Wall, box: Rectangle, ray: Ray) -> Stop? {
   seen = box.view(ray)
   half = box.half + vec2(skin, skin)

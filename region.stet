@@ -11,7 +11,7 @@ import ./bounds { Bounds }
 import ./boxes { direction_at }
 import ./influence { Ending, Influence, Insulated, Origin, is_fixed }
 import ./insulation { Footing, Insulation }
-import ./starts { clear_spots }
+import ./starts { clear_spots, put_own_side_first }
 import ./walls { Nearest, Wall, Walls }
 
 pub type Region {

@@ -38,16 +38,32 @@ fn Region.walk_on_stars(self, start: Point, options: Options, edit rng: Rng) -> 
   :hit(exposed.owner(footing.position, nearest, @frame.slack, @frame.max_drift))
 }
 
-// Returns the first side from which a trial walk arrives, since one that's shut off has no value.
-fn Region.open_side(self, sides: [Point], options: Options) -> Point {
+// Returns the first side, unless it seems to be shut off and another doesn't. If it's the point's
+// own, that takes far more trial walks to show.
+fn Region.open_side(self, sides: [Point], is_first_own: Bool, options: Options) -> Point {
   require not sides.is_empty()
 
-  if sides.size > 1 {
-    var rng = random.new(0)
-    for side in sides {
-      if @walk_on_stars(side, options, edit rng) is :hit(_) { return side }
-    }
-  }
+  first = sides[0]
+  var rng = random.new(0)
+  if sides.size == 1 or @walk_on_stars(first, options, edit rng) is :hit(_) { return first }
+  other = sides[1..].first_where(side => @any_arrives(side, 1, options)) else return first
 
-  sides[0]
+  // A side that's shut off takes every step of every trial, so a higher limit gets fewer of them.
+  each_batch = (64_000 / options.max_steps).clamp(16, 64)
+  if is_first_own and @any_arrives(first, each_batch, options) { first } else { other }
+}
+
+const trial_batches = 8
+
+fn Region.any_arrives(self, side: Point, each_batch: Int, options: Options) -> Bool {
+  arrivals = parallel.filled_by(trial_batches, at => {
+    var rng = random.stream(0, at)
+    for _ in 0..each_batch {
+      if @walk_on_stars(side, options, edit rng) is :hit(_) { return true }
+    }
+
+    false
+  })
+
+  arrivals.has(true)
 }

@@ -12,6 +12,10 @@ const min_clearance = 0.7
 // This many grow from the finest slack until they're around the whole region.
 const max_circles = 84
 
+// This many strides, each of which gains this many slacks of room, gain the whole clearance.
+const max_strides = 12
+const min_gain = 1.0 / 16.0
+
 // Returns a clear spot in the plate on each side of `spot`, which is on a wall. There are none if
 // the plate has no part there that's wider than the slack.
 internal fn clear_spots(walls: Walls, spot: Point, slack: F64) -> List<Point> {
@@ -29,6 +33,36 @@ internal fn clear_spots(walls: Walls, spot: Point, slack: F64) -> List<Point> {
   }
 
   []
+}
+
+// The nearest clear spot may be across a wall, and in a sharp corner all of them may be.
+internal fn put_own_side_first(edit sides: List<Point>, walls: Walls, point: Point, slack: F64) {
+  if sides.find_where(side => walls.stop_between(point, side) is none) is some(at) {
+    sides.swap(0, at)
+  } else if way_out(walls, point, slack) is some(own) {
+    sides.insert(0, own)
+  }
+}
+
+// Goes from a point to a clear spot, through no wall. Each stride has to gain as much room as one
+// does in a corner of nearly 4°, or it could run far along between walls that lie along each other.
+fn way_out(walls: Walls, point: Point, slack: F64) -> Point? {
+  var spot = point
+  for _ in 0..max_strides {
+    in_sight =
+      spots_between(walls, spot, 2.0 * slack).filter(next => walls.stop_between(spot, next) is none)
+    next = try in_sight.max_by(next => walls.nearest(next).distance)
+    room = walls.nearest(next).distance
+    if room > min_clearance * slack { return next }
+    if room < walls.nearest(spot).distance + min_gain * slack {
+      // This is the middle of a channel, which is a side of its own if its walls don't touch.
+      return if room > slack / 2.0 { next } else { none }
+    }
+
+    spot = next
+  }
+
+  none
 }
 
 // Returns the middle of each arc that the walls cut a circle into.

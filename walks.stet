@@ -214,12 +214,18 @@ fn Region.set_out(self, start: Point, options: Options) -> Outset {
 
   insulation = @insulation else return :on_spheres(@walls.nearest(start))
   spot = @walls.spot_under(start, @frame.slack) else return :on_stars(start)
-  if insulation.fixed_at(spot, @frame.slack, @frame.max_drift) is some(boundary) {
+
+  // A point that's in the plate, and off the walls by more than rounding, has a side of its own.
+  has_side = (spot - start).length() > @frame.rounding and @walls.encloses(start, 0.0)
+  if insulation.fixed_at(spot, @frame.slack, @frame.max_drift) is some(boundary)
+      and not (has_side and insulation.hides_wire(start, @frame.slack)) {
     return :settled(:hit(boundary))
   }
 
-  sides = clear_spots(@walls, spot, @frame.slack).sorted_by(side => (side - start).length())
-  if sides.is_empty() { :settled(:abandoned) } else { :on_stars(@open_side(sides, options)) }
+  var sides = clear_spots(@walls, spot, @frame.slack).sorted_by(side => (side - start).length())
+  if sides.is_empty() { return :settled(:abandoned) }
+  if has_side { put_own_side_first(edit sides, @walls, start, @frame.slack) }
+  :on_stars(@open_side(sides, has_side, options))
 }
 
 fn Region.walk_once(self, start: Point, first: Outset, options: Options, edit rng: Rng) -> Ending {

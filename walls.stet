@@ -169,6 +169,8 @@ internal fn Walls.spot_of(self, nearest: Nearest, point: Point) -> Point {
   @all[nearest.wall].spot_nearest(point)
 }
 
+internal fn Walls.wall_of(self, nearest: Nearest) -> Wall { @all[nearest.wall] }
+
 // Visits a node's children, nearest first, until the rest are too far away to matter.
 simd fn Walls.search(self, at: Size, point: Point, edit found: Found) {
   claim terminates

@@ -75,3 +75,16 @@ test "a point on the face that's behind a wire isn't on the wire, unless it's at
     expect only_hit(region, point(x, 5.2 - F64(i) / 100.0), walks: 3) == 1
   }
 }
+
+test "a point in a channel that's barely wider than the precision stays in it" {
+  (width, x) = (each(0.025, 0.032, 0.05), each(15.001, 15.011))
+  wall = curve([(15.0, 0.0), (15.0, 10.0)]).insulated()
+  wire = curve([(15.0 + width, 1.0), (15.0 + width, 9.0)])
+  expect only_hit(Region(bar() + [wall, wire], 0.02), point(x, 5.0)) == 5
+}
+
+test "a point between two curves that lie along each other gets the side that it's nearer to" {
+  walls = [15.0, 15.018].map(x => curve([(x, 0.0), (x, 10.0)]).insulated())
+  (x, end) = each((15.002, 0), (15.016, 1))
+  expect only_hit(Region(bar() + walls, 0.02), point(x, 5.0)) == end
+}
