@@ -87,3 +87,12 @@ test "a plate that's 1e12 from the origin keeps its heater, given a precision" {
   region = Region([closed(corners().map(far_out)), curve], 0.001)
   expect_about(heated(region, far_out(point(22.5, 1.25))), 74.93)
 }
+
+test "a point that's just outside the edge doesn't get the value of a curve that's further out" {
+  (plate, outside) = (closed(corners()), Boundary.curve([point(10.0, -0.03), point(20.0, -0.03)]))
+  (boundaries, values, curve) =
+    each(([plate, outside], [20.0, 100.0], 1), ([outside, plate], [100.0, 20.0], 0))
+  influence = Region(boundaries, 0.02).walk(point(15.0, each(-0.016, -0.019)))
+  expect influence.hits_on(curve) == 0 and influence.abandoned == 0
+  expect Values(values).estimate(influence).value == 20.0
+}
