@@ -1,0 +1,55 @@
+// A curve that's further outside the plate than the rounding or the precision gets no hits.
+
+import spherewalk { Boundary, Options, Region, point }
+import ./plates { Placing, curve, edge, moved }
+
+type Plate = all_fixed | with_baffle | insulated_edge
+
+// Distances are in hundredths of the precision, or of the rounding if there's none.
+data Scene {
+  plate: Plate,
+  is_in_hole: Bool,
+  has_precision: Bool,
+  is_curve_first: Bool,
+  curve_out: Int where 110 <= it <= 300,
+  turn: Int where 0 <= it < 360,
+}
+
+test "a curve that's outside gets no hits from any point that's accepted" (scene: Scene) {
+  rim = edge([(0.0, 0.0), (0.0, 10.0), (30.0, 10.0), (30.0, 0.0)])
+  var boundaries: List<Boundary> = [rim, edge([(0.0, 0.0), (30.0, 0.0)])]
+  boundaries[1].is_insulated = scene.plate is :insulated_edge
+  if scene.plate is :with_baffle { boundaries.push(curve([(1.0, 4.0), (1.0, 5.0)]).insulated()) }
+
+  // These make the plate an island, in the hole of a larger one.
+  if scene.is_in_hole {
+    for d in [1.0, 2.0] {
+      boundaries.push(edge([
+        (-d, -d),
+        (30.0 + d, -d),
+        (30.0 + d, 10.0 + d),
+        (-d, 10.0 + d),
+        (-d, -d),
+      ]))
+    }
+  }
+
+  // The plate is so far from the origin that a turn hardly changes its rounding of 1e-8.
+  placing = Placing { site: :origin, degrees: scene.turn }
+  (precision, unit) = if scene.has_precision { (0.02, 0.0002) } else { (0.0, 1e-10) }
+  y = -unit * F64(scene.curve_out)
+  at = if scene.is_curve_first { 0 } else { boundaries.size }
+  boundaries.insert(at, curve([(-0.5, y), (20.0, y)]))
+  placed = boundaries.map(boundary => moved(boundary, end => placing.place(end) + point(1e6, 0.0)))
+  region = Region(placed, precision)
+
+  for x in [-50.0 * unit, 0.0, 15.0, 20.0] {
+    for out in -300..=100 by 20 {
+      spot = placing.place(point(x, -unit * F64(out))) + point(1e6, 0.0)
+      influence = region.walk(spot, Options { walks: 2 }) catch _ { continue }
+      expect influence.hits_on(at) == 0
+    }
+  }
+
+  expect region.contains(placing.place(point(15.0, -80.0 * unit)) + point(1e6, 0.0))
+}
