@@ -212,11 +212,11 @@ fn Region.set_out(self, start: Point, options: Options) -> Outset {
   claim (result is :on_spheres(_)) == (@insulation is none)
   claim if result is :settled(:abandoned) { last clear_spots returned found and found.is_empty() }
 
-  insulation = @insulation else return :on_spheres(@walls.nearest(start))
+  insulation = @insulation else return :on_spheres(@walls.nearest_from_plate(start, @frame.slack))
   spot = @walls.spot_under(start, @frame.slack) else return :on_stars(start)
 
   // A point that's in the plate, and off the walls by more than rounding, has a side of its own.
-  has_side = (spot - start).length() > @frame.rounding and @walls.encloses(start, 0.0)
+  has_side = (spot - start).length() > @frame.rounding and @walls.surrounds(start)
   if insulation.fixed_at(spot, @frame.slack, @frame.max_drift) is some(boundary)
       and not (has_side and insulation.hides_wire(start, @frame.slack)) {
     return :settled(:hit(boundary))

@@ -272,11 +272,14 @@ inline fn is_out_of_reach(squared_distance: F64, slack: F64) -> Bool {
   squared_distance.sqrt() > slack + min(slack, box_rounding)
 }
 
-// Whether the point is within `slack` of the outline, or a ray from it crosses the outline an odd
-// number of times.
+// Whether the outline surrounds the point, or is within `slack` of it.
 internal fn Walls.encloses(self, point: Point, slack: F64) -> Bool {
-  root = @nodes.size - 1
-  @touches_outline(root, point, slack) or @count_crossings(root, point) % 2 == 1
+  @touches_outline(@nodes.size - 1, point, slack) or @surrounds(point)
+}
+
+// Whether a ray from the point crosses the outline an odd number of times.
+internal fn Walls.surrounds(self, point: Point) -> Bool {
+  @count_crossings(@nodes.size - 1, point) % 2 == 1
 }
 
 // Whether a wall of the outline, under a node, is within `slack` of the point.
