@@ -151,7 +151,7 @@ fn main() {
 - **Overlaps.** The latest boundary owns a shared stretch, whether it's fixed or insulated. So list a heater after the insulated edge that it lies along, or an insulated curve after the fixed edge that it covers. A point where a fixed stretch meets or crosses an insulated one gets the fixed value, whatever their order.
 - **Seals.** Where an end or a corner of insulation is within the rounding or your precision of another boundary, nothing passes between them. A gap that's over three times as wide carries heat, even if it's finer than the `tolerance`. **Even a tiny gap carries a lot**, so state a precision for a typed drawing. A baffle that stops 0.015 short of both sides of this bar still lets through nearly half of its heat.
 - **Points.** Insulation doesn't change which points are inside. A point on an insulated edge gets the field's value there, also if it's outside by no more than the rounding or the precision.
-- **Faces.** A point that's within the precision of an insulated curve gets the value on the side that it's nearer to, and one that's on it to within rounding gets either side's. Another side is used only if the nearer is outside the plate, or none of its trial walks arrives. There are 512 of those at the default step limit and at least 128 at any, so a side is all but sure to be kept if 1 walk in 50 arrives at the default limit, or 1 in 15 at any. The space between two curves that are within the precision of each other counts as shut off. A point whose nearer side is shut off takes about a second longer at a limit of 100,000.
+- **Faces.** A point that's within the precision of an insulated curve gets the value on the side that it's nearer to, and one that's on it to within rounding gets either side's. Another side is used only if the nearer is outside the plate, or none of its trial walks arrives. There are 500 of those at the default step limit and at least 64 at any. So a side is kept 99 times in 100 if even 1 walk in 100 arrives at the default limit, or 7 in 100 at any. The space between two curves that are within the precision of each other counts as shut off. A point whose nearer side is shut off takes about 2.5 seconds longer at a limit of 100,000.
 - **Nothing fixed.** If every boundary is insulated, they're refused with `all_insulated`. If insulation shuts a point off from every fixed stretch, all its walks are abandoned, so try a few walks first. In a region with insulation, an estimate whose walks were all abandoned is refused with `maybe_shut_off`, in place of `all_abandoned`. Its reason names both possible causes.
 
 ### Steps and time

@@ -45,25 +45,31 @@ fn Region.open_side(self, sides: [Point], is_first_own: Bool, options: Options) 
 
   first = sides[0]
   var rng = random.new(0)
-  if sides.size == 1 or @walk_on_stars(first, options, edit rng) is :hit(_) { return first }
-  other = sides[1..].first_where(side => @any_arrives(side, 1, options)) else return first
+  if sides.size == 1 or @any_arrives(first, 1, options, edit rng) { return first }
+  for other in sides[1..] {
+    if not @any_arrives(other, other_side_trials, options, edit rng) { continue }
 
-  // A side that's shut off takes every step of every trial, so a higher limit gets fewer of them.
-  each_batch = (64_000 / options.max_steps).clamp(16, 64)
-  if is_first_own and @any_arrives(first, each_batch, options) { first } else { other }
+    // A side that's shut off takes every step of every trial, so a higher limit gets fewer of them.
+    trials = (own_side_steps / options.max_steps).clamp(min_own_side_trials, max_own_side_trials)
+    return if is_first_own and @any_arrives(first, trials, options, edit rng) {
+      first
+    } else {
+      other
+    }
+  }
+
+  first
 }
 
-const trial_batches = 8
+const other_side_trials = 4
+const min_own_side_trials = 64
+const max_own_side_trials = 500
+const own_side_steps = 1_000_000
 
-fn Region.any_arrives(self, side: Point, each_batch: Int, options: Options) -> Bool {
-  arrivals = parallel.filled_by(trial_batches, at => {
-    var rng = random.stream(0, at)
-    for _ in 0..each_batch {
-      if @walk_on_stars(side, options, edit rng) is :hit(_) { return true }
-    }
+fn Region.any_arrives(self, side: Point, trials: Int, options: Options, edit rng: Rng) -> Bool {
+  for _ in 0..trials {
+    if @walk_on_stars(side, options, edit rng) is :hit(_) { return true }
+  }
 
-    false
-  })
-
-  arrivals.has(true)
+  false
 }
