@@ -69,7 +69,7 @@ internal fn Influence.record(edit self, ending: Ending) {
 // Counts some further walks from the same point.
 internal fn Influence.add(edit self, other: Influence) {
   require other.boundary_count == @boundary_count
-  require other.hits.all((boundary, _) => is_fixed(@insulated, boundary))
+  proved require identical(other.insulated, @insulated)
 
   claim @walks == old @walks + other.walks and @boundary_count == old @boundary_count
   claim identical(@insulated, old @insulated) and identical(@origin, old @origin)
@@ -95,6 +95,16 @@ internal fn Influence.add(edit self, other: Influence) {
 
     @hits.get_or_insert(entry.key, 0) += entry.value
   }
+}
+
+// Takes on another result's list of insulated boundaries, so that it can be added to that result.
+// Comparing the lists would take time by the region's size, so this only checks the hits.
+internal fn Influence.take_insulation_of(edit self, other: Influence) {
+  require @hits.all((boundary, _) => is_fixed(other.insulated, boundary))
+
+  claim identical(self, Influence { ..old self, insulated: other.insulated })
+
+  @insulated = other.insulated
 }
 
 // Returns how many walks reached a boundary.

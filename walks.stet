@@ -119,7 +119,11 @@ pub fn Region.walk_more(self, take earlier: Influence, options: Options = Option
   // Other options could choose another side of an insulated curve, which has another value. But if
   // no walk has arrived, there's nothing to mix, and the earlier side may be shut off.
   kept_side = if earlier.finished() > 0 { origin.side } else { none }
-  added = @walk_inside(origin.point, options, earlier.walks, kept_side)
+  var added = @walk_inside(origin.point, options, earlier.walks, kept_side)
+
+  // Equal fingerprints don't prove that the same boundaries are insulated.
+  // allow(slow-guard): it only looks at the boundaries that the added walks hit.
+  added.take_insulation_of(earlier)
 
   var influence = earlier
   influence.add(added)
