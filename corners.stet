@@ -8,7 +8,7 @@ import ./boxes { Rectangle, direction_at }
 import ./walls { Wall, Walls }
 
 // Each corner is kept as a wall with no length, whose `boundary` is the position of its fan.
-internal type Corners { points: Walls, sights: List<List<Sights>> }
+internal type Corners { points: Walls, sights: List<List<Sights>>, misses: List<F64> }
 
 // A wall's end. Walls that come within `reach` of it count as meeting there. Otherwise each miss
 // would be a step with sharp corners, which would hold up every walk nearby.
@@ -40,16 +40,21 @@ internal fn Corners.of(tree: Walls, rounding: F64, slack: F64) -> Corners? {
   if points.is_empty() { return none }
   corners = Walls(points)
   joined = corners.summaries(corner => fans[corner.boundary], (a, b) => a.joined(b))
-  Corners { points: corners, sights: joined.map(node => node.map(fan => fan.sights())) }
+  Corners {
+    points: corners,
+    sights: joined.map(node => node.map(fan => fan.sights())),
+    misses: fans.map(fan => fan.miss),
+  }
 }
 
 // Returns the distance to the nearest such corner, or `limit` if that's less.
 internal fn Corners.distance(self, point: Point, limit: F64) -> F64 {
   nearest = @points.nearest_where(point, limit, (box, slot) => {
     @sights[slot.node][slot.lane].may_reach(box, point)
-  })
+  }) else return limit
 
-  nearest?.distance else limit
+  // A corner is only as sharp as its walls meet, so jumps needn't shrink any further to round it.
+  min(max(nearest.distance, @misses[@points.wall_of(nearest).boundary]), limit)
 }
 
 // Returns the lines through the joint that have all of its walls on one side, if there are any.
