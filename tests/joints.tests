@@ -12,8 +12,9 @@ test "lagging that's exported to 15 digits covers its pipe, and heat flows round
   plate = bar().map(boundary => moved(boundary, corner => corner + point(100.0, 100.0)))
   region =
     Region(plate + [pipe, Boundary { ..lagging, kind: :curve }.insulated()], each(0.0, 0.002))
-  expect_about(estimate_at(region, [100.0, 20.0, 0.0, 0.0, 60.0], point(109.0, 105.0)), 86.7)
-  expect region.walk(point(109.0, 105.0), patient(1000)).share(4) == 0.0
+  influence = region.walk(point(109.0, 105.0), patient(100_000))
+  expect influence.abandoned == 0 and influence.share(4) == 0.0
+  expect_about(Values([100.0, 20.0, 0.0, 0.0, 60.0, 0.0]).estimate(influence), 86.7)
 }
 
 test "heat flows round a bent baffle whose halves cross at their ends" {
