@@ -53,3 +53,32 @@ test "a curve that's outside gets no hits from any point that's accepted" (scene
 
   expect region.contains(placing.place(point(15.0, -80.0 * unit)) + point(1e6, 0.0))
 }
+
+// A hit beside a corner goes to the later side. That side's line runs on, out of the plate.
+fn past_a_corner(rise: F64, has_baffle: Bool) -> Region {
+  floor = edge([(0.0, 0.0), (30.0, 0.0)])
+  rest = edge([(30.0, 0.0), (35.0, rise), (0.0, 5.0), (0.0, 0.0)])
+  baffle = curve([(1.0, 3.0), (1.0, 4.0)]).insulated()
+  outside = curve([(10.0, -0.022), (40.0, -0.022)])
+  Region([floor, rest, outside, baffle].first_items(3 + Int(has_baffle)), 0.02)
+}
+
+test "nor is a hit passed to it round a corner of the outline" {
+  (rise, has_baffle) = (each(2.0, 5.0, 12.0), each(false, true))
+  region = past_a_corner(rise, has_baffle)
+  for x in 0..20 {
+    for y in -10..=if has_baffle { 30 } else { 0 } {
+      influence = region.walk(point(29.97 + F64(x) / 500.0, F64(y) / 500.0), Options {
+        walks: 2,
+      }) catch _ {
+        continue
+      }
+
+      expect influence.hits_on(2) == 0
+    }
+  }
+}
+
+test "except from strictly inside a plate with no insulation, whose answers may not change" {
+  expect past_a_corner(5.0, has_baffle: false).walk(point(29.985, 0.001)).share(2) == 1.0
+}
