@@ -1,7 +1,9 @@
 # Notes
 
 ## Open questions about the spec
-None.
+A curve that's further outside than the rounding or the precision should get no hits. Two other rules clash with that, for a curve that's listed late and is within a few precisions of the plate. They're kept. Should they be?
+- By rule 8, it takes over the stretch of an earlier curve that it lies along, even if that one lies along the outline.
+- By rule 12, with no insulation, it still takes hits from points that are strictly inside, where a walk stops within a precision of a blunt corner between two boundaries.
 
 ## Rules that must always hold
 1. No walk goes missing or counts twice: hits on all boundaries plus abandoned walks are exactly the walks that I asked for. Added walks never repeat a result's earlier ones, even with the same seed.

@@ -46,7 +46,11 @@ internal fn Insulation.new(drawing: Walls, rounding: F64, slack: F64) -> Insulat
 internal fn Insulation.fixed_at(self, spot: Point, slack: F64, max_drift: F64) -> Size? {
   fixed = try @fixed
   nearest = fixed.nearest(spot)
-  if nearest.distance <= slack { fixed.owner(spot, nearest, slack, max_drift) } else { none }
+  if nearest.distance <= slack {
+    fixed.owner(spot, nearest, slack, max_drift, () => false)
+  } else {
+    none
+  }
 }
 
 // Whether the fixed stretch that's nearest to a point is behind insulation, and ends on it from

@@ -306,7 +306,10 @@ fn Region.walk_on_spheres(
   }
 
   if nearest.distance <= reach {
-    :hit(@walls.owner(position, nearest, @frame.slack, @frame.max_drift))
+    // With no insulation, a point that's strictly inside has to keep its answer (NOTES.md).
+    :hit(@walls.owner(position, nearest, @frame.slack, @frame.max_drift, () => {
+      @walls.strictly_surrounds(start, @frame.rounding)
+    }))
   } else {
     :abandoned
   }

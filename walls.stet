@@ -212,7 +212,14 @@ inline fn lane_of_least(values: [F64; lanes]) -> Int {
 
 // Returns the boundary that owns the nearest spot on the walls, which is the latest one within
 // `slack` of that spot. A hit isn't passed on from wall to wall once it's `max_drift` along them.
-internal fn Walls.owner(self, point: Point, nearest: Nearest, slack: F64, max_drift: F64) -> Size {
+internal fn Walls.owner(
+  self,
+  point: Point,
+  nearest: Nearest,
+  slack: F64,
+  max_drift: F64,
+  may_leave_plate: fn() -> Bool,
+) -> Size {
   claim terminates
 
   var wall = @all[nearest.wall]
@@ -229,6 +236,12 @@ internal fn Walls.owner(self, point: Point, nearest: Nearest, slack: F64, max_dr
     var latest = wall
     @find_latest(@nodes.size - 1, spot, slack, edit latest)
     if latest.boundary <= wall.boundary { return wall.boundary }
+
+    // Past the end of an outline's wall, the spot may be out of the plate, and by a curve that is.
+    is_astray = wall.kind is :outline
+      and latest.kind is :curve
+      and latest.distance_to(wall.spot_nearest(spot)) > slack
+    if is_astray and not may_leave_plate() { return wall.boundary }
 
     // The spot only moves across, or it could creep from end to end along a row of tiny walls.
     (wall, spot) = (latest, latest.spot_on_line(spot))
@@ -275,6 +288,11 @@ inline fn is_out_of_reach(squared_distance: F64, slack: F64) -> Bool {
 // Whether the outline surrounds the point, or is within `slack` of it.
 internal fn Walls.encloses(self, point: Point, slack: F64) -> Bool {
   @touches_outline(@nodes.size - 1, point, slack) or @surrounds(point)
+}
+
+// Whether the outline surrounds the point, and is nowhere within `rounding` of it.
+internal fn Walls.strictly_surrounds(self, point: Point, rounding: F64) -> Bool {
+  not @touches_outline(@nodes.size - 1, point, rounding) and @surrounds(point)
 }
 
 // Whether a ray from the point crosses the outline an odd number of times.
