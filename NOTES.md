@@ -17,10 +17,12 @@ A curve that's further outside than the rounding or the precision should get no 
 9. No walk leaks out through a gap whose ends were joined.
 10. No walk passes through insulation, at any edge, corner, joint or seal, however the plate is turned or moved.
 11. An insulated boundary gets no hits, and its number has no effect on an estimate or its errors.
-12. A region with no insulation gives the same answers as it did before there was any, as fast.
+12. With no insulation, a point that's strictly inside gets the same answer as it did before there was any, as fast.
 13. Adding walks loses none of the earlier counts, leaves the earlier result as it was, and takes about as long as the added walks alone would.
 14. Walks are only added to a result in the region that it came from, and from the same point. On an insulated curve, a result's hits all come from one side.
 15. A point that's within the precision of an insulated curve gets the side that it's nearer to. It gets another only if that one is outside the plate, or hardly any walk from there arrives. One that's on the curve to within rounding may get either.
+16. Corners that miss by rounding, and how a straight baffle is cut into segments, change an answer by no more than chance does, except as README.md says. Such corners take about the time and the steps that equal ones do.
+17. A curve that's further outside my region than the rounding and my stated precision gets no hits, from any point that's accepted, except as the open question says.
 
 ## Other rules
 - A boundary has one value, which is the same on both sides. A value that varies is given as many short boundaries.
@@ -28,12 +30,12 @@ A curve that's further outside than the rounding or the precision should get no 
 - Where outlines nest or cross, a point is inside if an odd number of them surround it.
 - Distances under 1e-14 of the largest coordinate, but at most 1e-6 of the region's size, count as rounding. A point that near the outline is on it, and ends that near each other are joined. An end with several such neighbors may be joined to any of them. Ends that are left over may be joined across up to three times that distance, depending on where they lie. A tolerance finer than twice that distance acts as twice that distance.
 - A stated precision that's greater than the rounding takes its place in every rule here. Things that are exactly the precision apart count as within it. To make sure of that, it's stretched by the rounding, or by a thousandth of itself if that's less.
-- Crowded loose ends each take the first mate that they find. So an outline may be refused as open, depending on the boundaries' order, though another pairing would have closed it.
+- Crowded loose ends each take the first mate that they find. So an outline may be refused as open, depending on the boundaries' order, though another pairing would have closed it. With insulation, crowded ends that miss only by rounding are paired first.
 - If A lies along B, and B along C, but A and C are further apart than rounding, each pair follows the rule. Listed in that order, C gets all the hits. Listed as B, A, C, both A and C keep theirs. If some of the three are fixed and some insulated, A may keep its side of the stretch in any order.
 - With a stated precision, a hit stops being passed to later boundaries once it has moved one precision along them. So on a jagged edge of boundaries that are shorter than the precision, it stays within a few precisions of where the walk stopped.
 - A boundary that's smaller than the tolerance isn't refused, and nor is a plate that's too far from the origin for its size.
 - A boundary with no length is refused. A repeated corner, or any other segment with no length, is ignored wherever it is.
-- A curve may cross the outline. Its part outside has no effect, except on the tolerance and the rounding, which are measured over all the boundaries.
+- A curve may cross the outline. Its part outside has no effect, except on the tolerance and the rounding, which are measured over all the boundaries, and on the margin, since a fixed curve's value counts toward the range of values even if it's wholly outside.
 - Refusals come in this order: a coordinate that isn't finite or a boundary with no length, no outline, nothing fixed, a curve that's too far out, a bad precision, and a loose end.
 - A walk counts for the boundary that owns the spot nearest to where it stopped. If separate spots are equally near, either may take the hit.
 - Where ends are joined across rounding, both ends and the gap belong to the later boundary.

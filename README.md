@@ -52,7 +52,7 @@ the top's share is 0.25
 | `tolerance` | 1e-9 | How near a fixed boundary counts as a hit, as a fraction of the longer side of the box around all the boundaries. |
 | `seed` | 0 | The same seed, region and point give the same answer. |
 
-The true value is within `margin` of `value` at least 95 times in 100. Unlike `standard_error`, the margin allows for abandoned walks and for boundaries that no walk happened to hit. Neither covers the tolerance or a stated precision, so keep those far below your narrowest gap and your smallest hole or curve.
+The true value is within `margin` of `value` at least 95 times in 100. Unlike `standard_error`, the margin allows for abandoned walks and for boundaries that no walk happened to hit. Neither covers the tolerance or a stated precision, so keep those far below your narrowest gap and your smallest hole or curve. The margin grows with the range of all the fixed values, so even a curve that's wholly outside the plate can widen it.
 
 A curve may run outside the region, but the tolerance and the rounding grow with the box around all the boundaries, so there's a limit. Take the box around the outline, holes included, and widen it on every side by 1,000 times its longer side. If any part of a curve lies beyond that, the boundaries are refused with `far_curve`, which names the first such curve. Exactly on the limit is allowed, and segments with no length are ignored.
 
@@ -83,7 +83,7 @@ fn main() {
 40000 walks: 39.9 ± 0.5
 ```
 
-- **Options.** `walks` is how many to add. `max_steps` and `tolerance` apply to the added walks only, and have their usual defaults, so give the higher limit again if there's insulation.
+- **Options.** `walks` is how many to add. `max_steps` and `tolerance` apply to the added walks only, and have their usual defaults, so give the higher limit again if there's insulation. The new result can't tell the two sets apart, so it keeps the error of a coarser tolerance, and a lower limit can widen its margin.
 - **Counts.** The new result has the earlier counts plus the added ones, and works like any other. Abandoned walks stay abandoned, and the margin still covers them. The earlier result is unchanged.
 - **Seeds.** You needn't change the seed, since added walks never repeat that result's earlier ones. The same calls give the same answer, but not the one that a single call for all the walks would.
 - **Sides.** A point on an insulated curve keeps its side, once any of its walks has finished.
@@ -94,7 +94,7 @@ fn main() {
 
 Where boundaries lie along each other, the shared stretch belongs to the one that's latest in your list. The earlier ones get no hits there, and keep the rest of their length. So to lay a heater along a plate's edge, list it after the plate. This holds for outlines and curves alike, however many overlap, in either direction, and however each is cut into segments. A point on a shared stretch, or exactly where boundaries meet or cross, gets the latest one's value, unless that's [insulated](#insulation). The order has no effect on which points are inside.
 
-Boundaries lie along each other where they're apart only by rounding, or by the precision that you state. Rounding is less than 1e-14 of the largest coordinate of any boundary, ignoring its sign, but never more than 1e-6 of the longer side of the box around them all. On a plate from (0, 0) to (30, 10), it's 3e-13. Any that are further apart stay separate, whatever their order and whatever the `tolerance`, so a curve that's just outside the outline gets no hits.
+Boundaries lie along each other where they're apart only by rounding, or by the precision that you state. Rounding is less than 1e-14 of the largest coordinate of any boundary, ignoring its sign, but never more than 1e-6 of the longer side of the box around them all. On a plate from (0, 0) to (30, 10), it's 3e-13. Any that are further apart stay separate, whatever their order and whatever the `tolerance`, so a curve that's just outside the outline gets no hits, even from a point that's outside too and nearer to it. The exceptions are a curve that lies along an earlier one that does get hits, and, with no insulation, walks from inside that stop within the precision of a blunt corner between two boundaries.
 
 ### Precision
 
@@ -117,8 +117,8 @@ A plate that's so far out isn't refused, but it needs a precision just as a type
 
 - Where the precision is greater than the rounding, it takes the rounding's place, and the cap of 1e-6 doesn't apply. Boundaries that near lie along each other, an outline's ends that near are joined, and a point that near the outline is on it. A `tolerance` that's finer than twice the precision acts as twice the precision.
 - The default is 0, which has no effect.
-- A precision is refused with `bad_precision` if it's negative, isn't finite, or is over a hundredth of the longer side of the box around the outline.
-- Details that are finer than the precision are blurred, such as a narrow gap, a small hole or just where a heater ends. The margin doesn't cover that blur, so state no more than your drawing needs.
+- A precision is refused with `bad_precision` if it's negative, isn't finite, or is over a hundredth of the longer side of the box around the outline. Exactly a hundredth may be refused too, since that side's length is rounded.
+- Details that are finer than the precision are blurred, such as a narrow gap, a small hole or just where a heater ends. The margin doesn't cover that blur, so state no more than your drawing needs. It can reach far: where two fixed boundaries meet on insulation, a precision of 0.02 moved an answer by 3% of the range of values 70 precisions away, and by nearly 1% at 350.
 
 ## Insulation
 
@@ -149,10 +149,11 @@ fn main() {
 - **Shapes.** An insulated part of the outline or of a hole encloses and closes as any other does. An insulated curve blocks heat from both sides, and may run outside, up to the same limit.
 - **Values and shares.** An insulated boundary keeps its position in your list. It gets no hits, and its share is 0. Give it any finite number, which has no effect on the estimate, the standard error or the margin.
 - **Overlaps.** The latest boundary owns a shared stretch, whether it's fixed or insulated. So list a heater after the insulated edge that it lies along, or an insulated curve after the fixed edge that it covers. A point where a fixed stretch meets or crosses an insulated one gets the fixed value, whatever their order.
+- **Corners.** Corners that miss each other by rounding give the field that equal ones do, in about the same time and steps. So you may work out each segment by itself, or export a pipe and its lagging separately. Those that miss by up to your precision are sealed too, but make the insulation jagged if they miss by over a thousandth of a segment's length.
 - **Seals.** Where an end or a corner of insulation is within the rounding or your precision of another boundary, nothing passes between them. A gap that's over three times as wide carries heat, even if it's finer than the `tolerance`. **Even a tiny gap carries a lot**, so state a precision for a typed drawing. A baffle that stops 0.015 short of both sides of this bar still lets through nearly half of its heat.
 - **Points.** Insulation doesn't change which points are inside. A point on an insulated edge gets the field's value there, also if it's outside by no more than the rounding or the precision.
-- **Faces.** A point that's within the precision of an insulated curve gets the value on the side that it's nearer to, and one that's on it to within rounding gets either side's. Another side is used only if the nearer is outside the plate, or none of its trial walks arrives. There are 500 of those at the default step limit and at least 64 at any. So a side is kept 99 times in 100 if even 1 walk in 100 arrives at the default limit, or 7 in 100 at any. The space between two curves that are within the precision of each other counts as shut off. A point whose nearer side is shut off takes about 2.5 seconds longer at a limit of 100,000.
-- **Nothing fixed.** If every boundary is insulated, they're refused with `all_insulated`. If insulation shuts a point off from every fixed stretch, all its walks are abandoned, so try a few walks first. In a region with insulation, an estimate whose walks were all abandoned is refused with `maybe_shut_off`, in place of `all_abandoned`. Its reason names both possible causes.
+- **Faces.** A point that's within the precision of an insulated curve gets the value on the side that it's nearer to, and one that's on it to within rounding gets either side's. Another side is used only if the nearer is outside the plate, or none of its trial walks arrives. There are 500 of those at the default step limit and at least 64 at any. So a side is kept 99 times in 100 if even 1 walk in 100 arrives at the default limit, or 7 in 100 at any. The space between two curves that lie along each other counts as shut off. Finding that a nearer side is shut off takes about 2 seconds at a limit of 100,000.
+- **Nothing fixed.** If every boundary is insulated, they're refused with `all_insulated`. If insulation shuts a point off from every fixed stretch, all its walks are abandoned, so try a few walks first: 10,000 take about two minutes at a limit of 100,000. In a region with insulation, an estimate whose walks were all abandoned is refused with `maybe_shut_off`, in place of `all_abandoned`. Its reason names both possible causes.
 
 ### Steps and time
 
@@ -170,14 +171,16 @@ These are for 10,000 walks from one point of the bar, on four cores:
 | With a hole of 10,000 sides, made jagged by typing it to two decimals | 5 s | 100,000 |
 | With a fixed ring 0.001 behind the wall of a hole of 1,000 sides | 30 s | Over 100,000 |
 
-`Region` takes up to 4 seconds for a million insulated segments. Its time grows with the square of how many boundaries share one stretch, and was 7 seconds for 4,000. With insulation, each estimate also looks at every boundary's number.
+Jagged insulation can be far slower than that: a disc of 100,000 sides that was typed to three decimals took 45 seconds, and abandoned 4 walks in 100 at a limit of 100,000. The exact center of a finely drawn disc with insulation is slow too, at 38 seconds for a million sides, against 0.1 from a point just beside it.
+
+`Region` takes up to 4 seconds for a million insulated segments. Its time grows with the square of how many boundaries share one stretch, and was 7 seconds for 4,000. It also grows with how often wires cross baffles, and was 21 seconds for 1,000 across 1,000. With insulation, each estimate also looks at every boundary's number, so with 100,000 boundaries and few walks, estimating can take longer than walking.
 
 ### What the margin doesn't cover
 
 Insulation adds no error beyond the rounding and your precision, but it blurs a few more details at that scale:
 
 - A fixed boundary acts as insulation wherever it's that near to insulation that it doesn't cover. So a heater on an insulated edge is one precision shorter at each end, and one that's under about two precisions long is lost.
-- A fixed boundary that meets insulation at an angle shares only a point with it. But they may count as lying along each other, for as far as they're within the precision, if they part at under 4° or their segments are only a few precisions long. A later fixed one then heats both sides there.
+- A fixed boundary that meets insulation at an angle shares only a point with it, however they're cut into segments. But they may count as lying along each other, for as far as they're within the precision, if they part at under 4° or the segments of either are only a few precisions long (four or less). A later fixed one then heats both sides there. The angle is between the segments as you give them, and typing can turn a short one by a few degrees.
 - A point on insulation is walked from about one precision inside the plate, or further in a sharp corner. If its part of the plate is nowhere wider than about that, it's shut off.
 - With a coarse `tolerance`, jumps beside insulation that hides a fixed boundary are only right to within that tolerance. They still don't pass through it.
 
@@ -202,7 +205,7 @@ The proofs cover the counting, the refusals and when a walk stops. **All the geo
 - Every walk ends. It makes at most `max_steps` jumps, and is abandoned only after making them all. With insulation there are two exceptions: walks are abandoned at once if insulation covers everything that's fixed, or if their point has no plate beside it.
 - With no insulation, a walk is a hit just when it ends near enough to a boundary, even on its last allowed jump. Near enough is within the tolerance, or within twice the rounding or the precision.
 - With insulation, a walk is a hit only if it ends that near a fixed boundary, with no insulation in between. What a point that's on a boundary gets is only tested.
-- Walks are made in batches, and a batch counts each walk as what it was: a hit on its boundary, or abandoned. Adding a batch to the total keeps those counts. That each batch uses your point and options, and is added just once, is only tested.
+- Walks are made in batches, and a batch counts each walk as what it was: a hit on its boundary, or abandoned. Adding a batch to the total keeps those counts. The batches that are totaled for a point agree on which boundaries are insulated, in `walk` and in `walk_all`. That each batch uses your point and options, and is added just once, is only tested.
 - `walk_all` gives each point just what `walk` would.
 - Adding walks loses no earlier count. The new result has the earlier counts plus those of as many walks as you asked for, and remembers the same point and region. It's refused just when the two regions' hashes differ. That the hash tells regions apart is only tested, as is that the added walks are new ones, from the same side of an insulated curve.
 
@@ -223,6 +226,9 @@ The proofs don't rule out a panic. They take Stet's own libraries as right, incl
 - The first curve that's past the limit is named, on every side and at the extremes of scale. One that's within it leaves walks ending as they would with its outside part cut off, at the default tolerance.
 - With insulation, estimates match known solutions in a bar, round a corner, a hole and a baffle, through gaps down to 1e-12 of the plate, and between two arcs, where their misses are as large as the errors say.
 - No walk passes through insulation. That's compared with a flood fill on random mazes, and tried on seals, joints and sharp corners, all turned, scaled, moved and typed. The latest of several fixed and insulated boundaries has each shared stretch.
+- Among corners that miss by rounding, no jump is longer than among equal ones, and none in the open is shorter, on random paths. A hole whose ends miss is timed against one whose ends are equal.
+- A wire that meets a baffle at over 4° doesn't heat its far side, wherever it ends and however they're cut. A point beside an insulated curve gets its own side, also by a bend, a foot or a wire, and at low step limits.
+- A curve that's outside gets no hits from points on either side of the outline, apart from the exceptions above.
 - An insulated boundary's number has no effect on an estimate or its errors.
 - Added walks end where a plain version's do. They don't repeat earlier ones with the same seed, or change sides on an insulated curve. Adding one to a large result, among 200,000 boundaries, is timed against making it alone. The errors stay honest in a square where walks are added until the margin is narrow enough.
 - Segments with no length change nothing.
@@ -232,4 +238,4 @@ The proofs don't rule out a panic. They take Stet's own libraries as right, incl
 
 ## What's checked at run time
 
-An option outside its range, such as 0 walks, panics. So would a hit on a boundary that doesn't exist or is insulated, a rounding that isn't above 0 and at most 1e-6 of the region's size, or an accepted precision of half that size, though only a bug here could cause those, or adding walks in a different region that has the same hash.
+An option outside its range, such as 0 walks, panics. So would a hit on a boundary that doesn't exist or is insulated, a rounding that isn't above 0 and at most 1e-6 of the region's size, or an accepted precision of half that size, though only a bug here could cause those, or adding walks in a different region that has the same hash. When walks are added, it's checked and not proved that none of them hit a boundary that the earlier result has as insulated.

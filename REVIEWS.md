@@ -1,5 +1,7 @@
 # Reviews
 
+Bugs 1, 3, 4 and 5 and gap 2 have since been fixed. The other findings stay as limits, which README.md gives.
+
 ## 2027-01-09, at b5a3155
 
 Tried through a caller that isn't committed. Times are on four cores, and `max_steps` is 100,000 unless a case says otherwise. "The bar" is README.md's, at 100 on the left and 20 on the right.
