@@ -2,19 +2,12 @@
 // than 1,000 of the outline's longer sides is refused.
 
 import spherewalk { Boundary, Options, Point, Region, Segment, Values, point }
-
-fn rectangle(low: Point, high: Point) -> Boundary {
-  Boundary.outline([low, point(high.x, low.y), high, point(low.x, high.y), low])
-}
+import ./checks { expect_about, region_problem }
+import ./plates { rectangle }
 
 fn square() -> Boundary { rectangle(point(0.0, 0.0), point(1.0, 1.0)) }
 
 fn wire_to(end: Point) -> Boundary { Boundary.curve([point(0.75, 0.5), end]) }
-
-fn problem_with(boundaries: [Boundary], precision: F64 = 0.0) -> Text {
-  _ = Region(boundaries, precision) catch problem { return "{problem}" }
-  "none"
-}
 
 fn too_far(boundary: Int) -> Text {
   "boundary {boundary} runs over 1000 times the outline's longer side outside it"
@@ -22,7 +15,7 @@ fn too_far(boundary: Int) -> Text {
 
 fn expect_true_value(wire: Boundary) {
   estimate = Values([0.0, 100.0]).estimate(Region([square(), wire]).walk(point(0.5, 0.5)))
-  expect (estimate.value - 23.8).abs() <= estimate.margin
+  expect_about(estimate, 23.8)
 }
 
 test "a curve that ends on the limit gives the true value" {
@@ -31,7 +24,7 @@ test "a curve that ends on the limit gives the true value" {
 
 test "a curve that runs past the limit is refused" {
   end = each(point(1e9, 0.5), point(1e15, 0.5), point(1002.0, 0.5), point(0.75, -1001.0))
-  expect problem_with([square(), wire_to(end)]) == too_far(1)
+  expect region_problem([square(), wire_to(end)]) == too_far(1)
 }
 
 test "a curve's segment with no length is ignored, though it's past the limit" {
@@ -91,7 +84,7 @@ test "the first curve that passes the limit is named, on any side and at any sca
 
   first =
     strays.find_where(stray => stray.x is :too_low | :too_high or stray.y is :too_low | :too_high)
-  expect problem_with(boundaries)
+  expect region_problem(boundaries)
     == (first.map(at => too_far(if at < strays_before { at } else { at + 2 })) else "none")
 }
 
@@ -103,18 +96,18 @@ test "the limit holds where the distance to it is too large for an F64" {
   // The limit is 2.5e308 from this plate's right side, at 1e308.
   plate = rectangle(point(-1.5025e308, 0.0), point(-1.5e308, 1e305))
   (x, problem) = each((0.99e308, "none"), (1.01e308, too_far(1)))
-  expect problem_with([plate, wire_to(point(x, 0.0))]) == problem
+  expect region_problem([plate, wire_to(point(x, 0.0))]) == problem
 
   widest = rectangle(point(-1e308, 0.0), point(1e308, 1e308))
-  expect problem_with([widest, wire_to(point(F64.max_value(), -F64.max_value()))]) == "none"
+  expect region_problem([widest, wire_to(point(F64.max_value(), -F64.max_value()))]) == "none"
 }
 
 test "a far curve is named after the plain faults, and before a bad precision or a loose end" {
   far = wire_to(point(1e9, 0.5))
-  expect problem_with([square(), far, wire_to(point(F64.nan(), 0.5))])
+  expect region_problem([square(), far, wire_to(point(F64.nan(), 0.5))])
     == "boundary 2 has a coordinate that isn't finite"
-  expect problem_with([square(), far, Boundary.curve([])]) == "boundary 2 has no length"
-  expect problem_with([far]) == "no boundary is part of an outline, so nothing is enclosed"
-  expect problem_with([square(), far], -1.0) == too_far(1)
-  expect problem_with([Boundary.outline([point(0.0, 0.0), point(1.0, 1.0)]), far]) == too_far(1)
+  expect region_problem([square(), far, Boundary.curve([])]) == "boundary 2 has no length"
+  expect region_problem([far]) == "no boundary is part of an outline, so nothing is enclosed"
+  expect region_problem([square(), far], -1.0) == too_far(1)
+  expect region_problem([Boundary.outline([point(0.0, 0.0), point(1.0, 1.0)]), far]) == too_far(1)
 }

@@ -2,7 +2,8 @@
 
 import math { pi }
 import spherewalk { Boundary, Options, Region, Values, point }
-import ./plates { bar, curve, edge, estimate_at, expect_about, patient, polygon }
+import ./checks { estimate_at, expect_about, patient }
+import ./plates { bar, curve, edge, elbow, insulated_box, polygon }
 
 test "the field in a bar with insulated sides is a straight line, for any values" {
   influence = Region(bar()).walk(point(7.5, 5.0), patient())
@@ -15,13 +16,7 @@ test "the field in a bar with insulated sides is a straight line, for any values
 }
 
 test "a walk goes round an inner corner" {
-  region = Region([
-    edge([(20.0, 0.0), (20.0, 10.0)]),
-    edge([(0.0, 20.0), (10.0, 20.0)]),
-    edge([(0.0, 20.0), (0.0, 0.0), (20.0, 0.0)]).insulated(),
-    edge([(20.0, 10.0), (10.0, 10.0), (10.0, 20.0)]).insulated(),
-  ])
-
+  region = Region(elbow())
   (spot, truth) = each((point(15.0, 5.0), 84.4), (point(5.0, 5.0), 60.0))
   expect_about(estimate_at(region, [100.0, 20.0], spot), truth)
 }
@@ -64,8 +59,8 @@ test "boundaries that are all insulated are refused, just after those with no ou
 }
 
 test "every walk from a point that's shut off is abandoned" {
-  box = curve([(10.0, 3.0), (14.0, 3.0), (14.0, 7.0), (10.0, 7.0), (10.0, 3.0)]).insulated()
-  influence = Region(bar() + [box]).walk(point(12.0, 5.0), Options { walks: 100, max_steps: 1000 })
+  influence = Region(bar() + [insulated_box()])
+    .walk(point(12.0, 5.0), Options { walks: 100, max_steps: 1000 })
   expect influence.abandoned == 100
   expect Values([100.0, 20.0, 0.0, 0.0, 0.0]).estimate(influence) fails :maybe_shut_off
 }

@@ -1,26 +1,22 @@
 // The latest boundary owns a shared stretch, whether it's fixed or insulated.
 
 import spherewalk { Boundary, Options, Region, point }
-import ./plates {
-  Placing, bar, chopped, curve, edge, estimate_at, expect_about, only_hit, patient, polygon,
-}
-
-fn rim() -> Boundary {
-  edge([(0.0, 0.0), (30.0, 0.0), (30.0, 10.0), (0.0, 10.0), (0.0, 0.0)])
-}
+import ./checks { estimate_at, expect_about, only_hit, patient }
+import ./plates { Placing, bar, chopped, curve, edge, heater, polygon, rim }
 
 fn top() -> Boundary { curve([(0.0, 10.0), (30.0, 10.0)]) }
-
-fn heater() -> Boundary { curve([(20.0, 0.0), (25.0, 0.0)]) }
 
 test "a heater along an insulated edge works only if it's listed after the edge" {
   (spot, truth) = each((point(22.5, 5.0), 50.6), (point(10.0, 0.0), 30.7))
   expect_about(
-    estimate_at(Region([rim().insulated(), top(), heater()]), [0.0, 20.0, 100.0], spot),
+    estimate_at(Region([rim().insulated(), top(), heater(20.0, 25.0)]), [0.0, 20.0, 100.0], spot),
     truth,
   )
-  expect estimate_at(Region([heater(), rim().insulated(), top()]), [100.0, 0.0, 20.0], spot).value
-    == 20.0
+  expect estimate_at(
+    Region([heater(20.0, 25.0), rim().insulated(), top()]),
+    [100.0, 0.0, 20.0],
+    spot,
+  ).value == 20.0
 }
 
 test "so does one that's turned and typed, given a precision" {
@@ -49,7 +45,7 @@ test "insulated curves cover a fixed edge only if they're listed after it" {
 }
 
 test "every walk is abandoned if all that's fixed is covered" {
-  region = Region([heater(), rim().insulated()])
+  region = Region([heater(20.0, 25.0), rim().insulated()])
   expect region.walk(point(22.0, each(0.0, 5.0)), patient()).abandoned == 10_000
 }
 

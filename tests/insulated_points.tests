@@ -1,7 +1,8 @@
 // Points that are on insulation.
 
 import spherewalk { Boundary, Options, Region, point }
-import ./plates { Placing, bar, curve, edge, estimate_at, expect_about, only_hit, patient }
+import ./checks { estimate_at, expect_about, only_hit, patient }
+import ./plates { Placing, bar, curve, edge, elbow, insulated_box }
 
 test "a point on an insulated edge gets the field's value, and one outside it is refused" {
   region = Region(bar())
@@ -28,13 +29,7 @@ test "a cut along a line of symmetry leaves the field as it was" {
 }
 
 test "a point on an inner corner, an outer one or a baffle's tip gets the field's value" {
-  bend = Region([
-    edge([(20.0, 0.0), (20.0, 10.0)]),
-    edge([(0.0, 20.0), (10.0, 20.0)]),
-    edge([(0.0, 20.0), (0.0, 0.0), (20.0, 0.0)]).insulated(),
-    edge([(20.0, 10.0), (10.0, 10.0), (10.0, 20.0)]).insulated(),
-  ])
-
+  bend = Region(elbow())
   baffled = Region(bar() + [curve([(15.0, 0.0), (15.0, 5.0)]).insulated()])
   (region, spot) =
     each((bend, point(10.0, 10.0)), (bend, point(0.0, 0.0)), (baffled, point(15.0, 5.0)))
@@ -83,8 +78,9 @@ test "a point on an insulated speck that's thinner than the precision is shut of
 test "a point on a closed insulated curve gets the value on the side that has one" (
   placing: Placing,
 ) {
-  box = curve([(10.0, 3.0), (14.0, 3.0), (14.0, 7.0), (10.0, 7.0), (10.0, 3.0)]).insulated()
   spot = placing.place(each(point(10.0, 5.0), point(14.0, 7.0)))
-  expect placing.region(bar() + [box]).walk(spot, Options { walks: 10, max_steps: 5000 }).finished()
+  expect placing.region(bar() + [insulated_box()])
+      .walk(spot, Options { walks: 10, max_steps: 5000 })
+      .finished()
     > 5
 }

@@ -3,7 +3,8 @@
 import math { pi, tau }
 import random
 import spherewalk { Boundary, Kind, Options, Region, Segment, Values, point }
-import ./plates { bar, curve, estimate_at, expect_about, moved, patient, polygon }
+import ./checks { estimate_at, expect_about, patient }
+import ./plates { bar, curve, moved, polygon }
 
 test "lagging that's exported to 15 digits covers its pipe, and heat flows round it" {
   set_time_limit(120s)

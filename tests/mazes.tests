@@ -2,7 +2,8 @@
 // cell is four triangles, and a flood through those says what a walk can reach.
 
 import spherewalk { Boundary, Options, Point, point }
-import ./plates { Placing, chopped, curve, patient }
+import ./checks { patient }
+import ./plates { Placing, chopped, curve }
 
 // Cells are 2 wide, so that their centers are whole too. The plate is from 0 to 6.
 type Spot = (Int, Int)

@@ -1,7 +1,8 @@
 // Adding walks to an earlier result.
 
 import spherewalk { Boundary, Influence, Options, OtherRegion, Region, Values, point }
-import ./plates { bar, curve, edge, expect_about, patient, polygon }
+import ./checks { expect_about, patient }
+import ./plates { bar, curve, edge, insulated_box, polygon }
 
 // The top is the first boundary, and the other three sides are the second.
 fn square(corner: F64 = 1.0) -> List<Boundary> {
@@ -115,8 +116,7 @@ test "a point on an insulated curve keeps its side, whatever the step limits are
 }
 
 test "but it isn't held to a side that's shut off, if its walks were all abandoned" {
-  box = curve([(10.0, 3.0), (14.0, 3.0), (14.0, 7.0), (10.0, 7.0), (10.0, 3.0)]).insulated()
-  region = Region(bar() + [box], 0.02)
+  region = Region(bar() + [insulated_box()], 0.02)
   earlier = region.walk(point(10.01, 5.0), Options { walks: 10, max_steps: 1 })
   expect earlier.abandoned == 10
 

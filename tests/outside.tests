@@ -1,7 +1,7 @@
 // A curve that's further outside the plate than the rounding or the precision gets no hits.
 
 import spherewalk { Boundary, Options, Region, point }
-import ./plates { Placing, curve, edge, moved }
+import ./plates { Placing, curve, edge, moved, rectangle }
 
 type Plate = all_fixed | with_baffle | insulated_edge
 
@@ -24,13 +24,7 @@ test "a curve that's outside gets no hits from any point that's accepted" (scene
   // These make the plate an island, in the hole of a larger one.
   if scene.is_in_hole {
     for d in [1.0, 2.0] {
-      boundaries.push(edge([
-        (-d, -d),
-        (30.0 + d, -d),
-        (30.0 + d, 10.0 + d),
-        (-d, 10.0 + d),
-        (-d, -d),
-      ]))
+      boundaries.push(rectangle(point(-d, -d), point(30.0 + d, 10.0 + d)))
     }
   }
 

@@ -1,13 +1,24 @@
-// Plates and checks that the tests of insulation share.
+// The plates and boundaries that several files of tests draw.
 
 import math { tau }
-import spherewalk { Boundary, Estimate, Options, Point, Region, Values, point }
+import spherewalk { Boundary, Point, Region, point }
+import ../shapes { ring }
 
 pub fn points_of(path: [(F64, F64)]) -> List<Point> { path.map(((x, y)) => point(x, y)) }
 
 pub fn edge(path: [(F64, F64)]) -> Boundary { Boundary.outline(points_of(path)) }
 
 pub fn curve(path: [(F64, F64)]) -> Boundary { Boundary.curve(points_of(path)) }
+
+pub fn rectangle(low: Point, high: Point) -> Boundary {
+  ring([low, point(high.x, low.y), high, point(low.x, high.y)])
+}
+
+// The outline of the bar, as one fixed boundary.
+pub fn rim() -> Boundary { rectangle(point(0.0, 0.0), point(30.0, 10.0)) }
+
+// A curve along the bar's bottom edge, or that far above it.
+pub fn heater(from: F64, to: F64, y: F64 = 0.0) -> Boundary { curve([(from, y), (to, y)]) }
 
 // The ends are fixed, and the sides are insulated.
 pub fn bar() -> List<Boundary> {
@@ -19,25 +30,26 @@ pub fn bar() -> List<Boundary> {
   ]
 }
 
+// A closed curve that shuts off a part of the bar.
+pub fn insulated_box() -> Boundary {
+  curve([(10.0, 3.0), (14.0, 3.0), (14.0, 7.0), (10.0, 7.0), (10.0, 3.0)]).insulated()
+}
+
+// An L whose two ends are fixed, and whose sides are insulated.
+pub fn elbow() -> List<Boundary> {
+  [
+    edge([(20.0, 0.0), (20.0, 10.0)]),
+    edge([(0.0, 20.0), (10.0, 20.0)]),
+    edge([(0.0, 20.0), (0.0, 0.0), (20.0, 0.0)]).insulated(),
+    edge([(20.0, 10.0), (10.0, 10.0), (10.0, 20.0)]).insulated(),
+  ]
+}
+
 pub fn polygon(center: Point, radius: F64, sides: Int) -> Boundary {
   Boundary.outline(List.filled_by(sides + 1, i => {
     angle = tau * F64(i % sides) / F64(sides)
     center + point(angle.cos(), angle.sin()) * radius
   }))
-}
-
-pub fn patient(walks: Int = 10_000) -> Options { Options { walks, max_steps: 100_000 } }
-
-// The boundaries that are past the end of `numbers` get 0. No walk may be abandoned.
-pub fn estimate_at(region: Region, numbers: [F64], spot: Point, walks: Int = 10_000) -> Estimate {
-  values = Values(List.filled_by(region.boundary_count, at => numbers.get(at) else 0.0))
-  estimate = values.estimate(region.walk(spot, patient(walks)))
-  expect estimate.abandoned == 0
-  estimate
-}
-
-pub fn expect_about(estimate: Estimate, truth: F64) {
-  expect (estimate.value - truth).abs() <= estimate.margin
 }
 
 // `fineness` is the precision, in the plate's own units.
@@ -77,12 +89,6 @@ pub fn moved(take boundary: Boundary, move: fn(Point) -> Point) -> Boundary {
   }
 
   boundary
-}
-
-// Returns the one boundary that every walk from a spot hits.
-pub fn only_hit(region: Region, spot: Point, walks: Int = 30) -> Int? {
-  influence = region.walk(spot, patient(walks))
-  if influence.hits.keys() is [only] and influence.abandoned == 0 { only } else { none }
 }
 
 // Cuts each of a boundary's segments into equal parts.

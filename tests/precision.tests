@@ -2,28 +2,21 @@
 // series.
 
 import spherewalk { Boundary, Estimate, Options, Point, Region, Values, point }
-
-fn points_of(corners: [(F64, F64)]) -> List<Point> { corners.map(((x, y)) => point(x, y)) }
-
-fn closed(corners: [Point]) -> Boundary { Boundary.outline((copy corners) + [corners[0]]) }
+import ../shapes { ring }
+import ./checks { expect_about }
+import ./plates { heater, points_of, rim }
 
 fn corners() -> List<Point> {
   points_of([(0.0, 0.0), (30.0, 0.0), (30.0, 10.0), (0.0, 10.0)])
 }
-
-fn heater(y: F64) -> Boundary { Boundary.curve([point(20.0, y), point(25.0, y)]) }
 
 // The plate is at 20, and the heater that's listed after it is at 100.
 fn heated(region: Region, spot: Point) -> Estimate {
   Values([20.0, 100.0]).estimate(region.walk(spot))
 }
 
-fn expect_about(estimate: Estimate, truth: F64) {
-  expect (estimate.value - truth).abs() <= estimate.margin
-}
-
 test "a heater that's typed to six decimals heats a slanted edge, given that precision" {
-  plate = closed(points_of([
+  plate = ring(points_of([
     (0.0, 0.0),
     (22.981333, 19.283628),
     (16.553457, 26.944073),
@@ -37,18 +30,18 @@ test "a heater that's typed to six decimals heats a slanted edge, given that pre
 }
 
 test "so does one that's typed to two decimals, and crosses the edge" {
-  plate = closed(points_of([(0.0, 0.0), (27.19, 12.68), (22.96, 21.74), (-4.23, 9.06)]))
+  plate = ring(points_of([(0.0, 0.0), (27.19, 12.68), (22.96, 21.74), (-4.23, 9.06)]))
   curve = Boundary.curve([point(18.13, 8.45), point(22.66, 10.57)])
   expect_about(heated(Region([plate, curve], 0.02), point(19.86, 10.64)), 75.0)
 }
 
 test "a point or a heater is on the edge if it's within the precision, and not if it's further" {
-  (plate, spot) = (closed(corners()), point(22.5, 1.25))
+  (plate, spot) = (rim(), point(22.5, 1.25))
   region = Region([plate], 0.02)
   expect region.contains(point(15.0, -0.015))
   expect region.walk(point(15.0, -0.025)) fails _
-  expect_about(heated(Region([plate, heater(-0.015)], 0.02), spot), 75.0)
-  expect heated(Region([plate, heater(-0.025)], 0.02), spot).value == 20.0
+  expect_about(heated(Region([plate, heater(20.0, 25.0, -0.015)], 0.02), spot), 75.0)
+  expect heated(Region([plate, heater(20.0, 25.0, -0.025)], 0.02), spot).value == 20.0
 }
 
 test "ends within the precision are joined, and ends that are far apart aren't" {
@@ -60,7 +53,7 @@ test "ends within the precision are joined, and ends that are far apart aren't" 
 
 test "a precision is accepted just from 0 to a hundredth of the outline's longer side" {
   beyond = Boundary.curve([point(5.0, 5.0), point(5.0, 1000.0)])
-  boundaries = [closed(corners()), beyond].first_items(each(1, 2))
+  boundaries = [rim(), beyond].first_items(each(1, 2))
   for precision in [-0.0, 5e-324, 0.29, 0.3] {
     expect Region(boundaries, precision: precision).contains(point(15.0, 5.0))
   }
@@ -71,7 +64,7 @@ test "a precision is accepted just from 0 to a hundredth of the outline's longer
 }
 
 test "a precision that's no greater than the rounding changes nothing" {
-  (boundaries, spot) = ([closed(corners()), heater(0.0)], point(22.5, 1.25))
+  (boundaries, spot) = ([rim(), heater(20.0, 25.0)], point(22.5, 1.25))
   (region, options) = (Region(boundaries, each(0.0, 1e-20, 2.9e-13)), Options { walks: 1000 })
   expect region == Region(boundaries)
   expect region.walk(spot, options) == Region(boundaries).walk(spot, options)
@@ -84,12 +77,12 @@ fn far_out(spot: Point) -> Point {
 
 test "a plate that's 1e12 from the origin keeps its heater, given a precision" {
   curve = Boundary.curve([far_out(point(20.0, 0.0)), far_out(point(25.0, 0.0))])
-  region = Region([closed(corners().map(far_out)), curve], 0.001)
+  region = Region([ring(corners().map(far_out)), curve], 0.001)
   expect_about(heated(region, far_out(point(22.5, 1.25))), 74.93)
 }
 
 test "a point that's just outside the edge doesn't get the value of a curve that's further out" {
-  (plate, outside) = (closed(corners()), Boundary.curve([point(10.0, -0.03), point(20.0, -0.03)]))
+  (plate, outside) = (rim(), Boundary.curve([point(10.0, -0.03), point(20.0, -0.03)]))
   (boundaries, values, curve) =
     each(([plate, outside], [20.0, 100.0], 1), ([outside, plate], [100.0, 20.0], 0))
   influence = Region(boundaries, 0.02).walk(point(15.0, each(-0.016, -0.019)))

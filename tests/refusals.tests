@@ -1,14 +1,10 @@
 // A refusal has to tell the caller what to mend.
 
 import spherewalk { Boundary, Count, Options, Region, Tolerance, Values, point }
+import ./checks { region_problem }
 
 fn plate() -> Boundary {
   Boundary.outline([point(0.0, 0.0), point(4.0, 0.0), point(0.0, 3.0), point(0.0, 0.0)])
-}
-
-fn region_problem(boundaries: [Boundary], precision: F64 = 0.0) -> Text {
-  _ = Region(boundaries, precision) catch problem { return "{problem}" }
-  "none"
 }
 
 fn values_problem(items: [F64], max_steps: Count = 1000) -> Text {

@@ -4,6 +4,8 @@
 import math { tau }
 import random
 import spherewalk { Boundary, Options, Point, Region, point }
+import ../shapes { ring }
+import ./plates { rectangle, rim }
 
 // Each plate is 30 by 10 of its units.
 table Site | unit: F64 | left: F64 | rounding: F64 {
@@ -11,12 +13,6 @@ table Site | unit: F64 | left: F64 | rounding: F64 {
   centered | 1.0       | -15.0     | 15e-14
   tiny     | 1e-200    | -30.0     | 30e-214
   huge     | 1e307     | -15.0     | 15e293
-}
-
-fn closed(corners: [Point]) -> Boundary { Boundary.outline((copy corners) + [corners[0]]) }
-
-fn rectangle(low: Point, high: Point) -> Boundary {
-  closed([low, point(high.x, low.y), high, point(low.x, high.y)])
 }
 
 fn direction(turns: F64) -> Point { point((tau * turns).cos(), (tau * turns).sin()) }
@@ -51,7 +47,7 @@ test "a point is on a side just when it's within rounding of it" {
 test "the same goes for slanted sides and corners, and for a hole's sides" {
   count = each(3, 5, 40)
   corners = List.filled_by(count, i => direction(F64(i) / F64(count)))
-  region = Region([closed(corners), closed(corners.map(corner => corner * 0.5))])
+  region = Region([ring(corners), ring(corners.map(corner => corner * 0.5))])
   for i, corner in corners {
     middle = corner.mix(corners[(i + 1) % count], 0.5)
     outward = middle / middle.length()
@@ -72,7 +68,7 @@ test "rounding grows with the largest coordinate, up to a millionth of the regio
 
 test "a curve's coordinates count toward the rounding" {
   beyond = Boundary.curve([point(5.0, 5.0), point(5.0, 1000.0)])
-  region = Region([rectangle(point(0.0, 0.0), point(30.0, 10.0)), beyond])
+  region = Region([rim(), beyond])
   expect_edge(region, point(22.0, 0.0), point(0.0, -1.0), 1e-11)
 }
 

@@ -2,9 +2,8 @@
 
 import math { pi }
 import spherewalk { Boundary, Region, point }
-import ./plates {
-  Placing, bar, chopped, curve, edge, estimate_at, expect_about, only_hit, patient, polygon,
-}
+import ./checks { estimate_at, expect_about, only_hit, patient }
+import ./plates { Placing, bar, chopped, curve, edge, polygon }
 
 fn baffle(gap: F64) -> Boundary { curve([(15.0, gap), (15.0, 10.0 - gap)]).insulated() }
 

@@ -4,22 +4,15 @@
 import math { tau }
 import random
 import spherewalk { Boundary, Options, Point, Region, Values, point }
+import ./checks { expect_about, owner_near }
 
 fn turned(spot: Point, turns: F64) -> Point {
   (cos, sin) = ((tau * turns).cos(), (tau * turns).sin())
   point(spot.x * cos - spot.y * sin, spot.x * sin + spot.y * cos)
 }
 
-fn rim() -> List<Point> {
+fn rim_path() -> List<Point> {
   [point(0.0, 0.0), point(30.0, 0.0), point(30.0, 10.0), point(0.0, 10.0), point(0.0, 0.0)]
-}
-
-// Returns the boundary that owns the spot nearest to a point. With so coarse a tolerance, the walk
-// stops where it starts.
-fn owner_near(region: Region, spot: Point) -> Int {
-  [boundary] = region.walk(spot, Options { walks: 1, tolerance: 0.99 }).hits.keys()
-    else panic("the walk was abandoned")
-  boundary
 }
 
 type Degrees = Int where 0 <= it < 360
@@ -66,7 +59,7 @@ test "the latest typed boundary has a shared stretch, however it's turned and ro
     Boundary.curve(typing.points([point(F64(from), 0.0), point(F64(to), 0.0)], turns))
   })
 
-  boundaries[plate_at] = Boundary.outline(typing.points(rim(), turns))
+  boundaries[plate_at] = Boundary.outline(typing.points(rim_path(), turns))
   region = Region(boundaries, typing.precision())
   for x in 0..30 {
     latest = spans.find_last_where(((from, to)) => min(from, to) <= x < max(from, to))
@@ -81,12 +74,11 @@ test "typed heaters give the true value, on plates that are turned at random" {
   var rng = random.new(1)
   for _ in 0..200 {
     turns = rng.float()
-    plate = Boundary.outline(typing.points(rim(), turns))
+    plate = Boundary.outline(typing.points(rim_path(), turns))
     heater = Boundary.curve(typing.points([point(20.0, 0.0), point(25.0, 0.0)], turns))
     region = Region([plate, heater], typing.precision())
     influence = region.walk(turned(point(22.5, 1.25), turns), Options { walks: 500 })
-    estimate = Values([20.0, 100.0]).estimate(influence)
-    expect (estimate.value - 74.93).abs() <= estimate.margin
+    expect_about(Values([20.0, 100.0]).estimate(influence), 74.93)
   }
 }
 
@@ -117,7 +109,7 @@ fn Placing.region(self, boundaries: [Boundary]) -> Region {
 test "boundaries lie along each other just when they're within the precision" (placing: Placing) {
   for gap in [-3.0, -1.01, -1.0, -0.5, 0.0, 0.5, 1.0, 1.01, 3.0] {
     y = gap * placing.site.fineness
-    (plate, heater) = (placing.outline(rim()), placing.curve([point(20.0, y), point(25.0, y)]))
+    (plate, heater) = (placing.outline(rim_path()), placing.curve([point(20.0, y), point(25.0, y)]))
     start = placing.place(point(22.0, 2.0))
 
     // If they're separate, a heater inside the plate hides the edge, and one outside is hidden.
@@ -127,8 +119,8 @@ test "boundaries lie along each other just when they're within the precision" (p
 }
 
 test "a point is on the outline just when it's within the precision" (placing: Placing) {
-  hole = rim().map(corner => corner * 0.2 + point(4.0, 4.0))
-  region = placing.region([placing.outline(rim()), placing.outline(hole)])
+  hole = rim_path().map(corner => corner * 0.2 + point(4.0, 4.0))
+  region = placing.region([placing.outline(rim_path()), placing.outline(hole)])
 
   // These are a side, a corner and a side of the hole, each with its way out.
   exits = [
@@ -150,10 +142,10 @@ test "ends within the precision are joined, and no walk gets out between any tha
   bearing: Degrees,
 ) {
   // A walk that got out would reach this fence.
-  fence = placing.curve(rim().map(corner => corner * 1.2 - point(3.0, 1.0)))
+  fence = placing.curve(rim_path().map(corner => corner * 1.2 - point(3.0, 1.0)))
   for gap in [0.5, 1.0, 1.5, 2.0, 2.5, 3.01] {
     miss = turned(point(gap * placing.site.fineness, 0.0), F64(bearing) / 360.0)
-    region = placing.region([placing.outline(rim()[..4] + [miss]), fence]) catch problem {
+    region = placing.region([placing.outline(rim_path()[..4] + [miss]), fence]) catch problem {
       expect gap > 1.0 and problem is :open_outline(_)
       continue
     }
@@ -172,7 +164,7 @@ test "a hit doesn't travel along an edge whose typed boundaries are shorter than
   var edge = typing.points(List.filled_by(6001, i => point(F64(i) / 200.0, 0.0)), turns)
   edge.dedup()
   steps = List.filled_by(edge.size - 1, i => Boundary.outline(edge[i..i + 2]))
-  region = Region([Boundary.outline(typing.points(rim()[1..], turns))] + steps, precision)
+  region = Region([Boundary.outline(typing.points(rim_path()[1..], turns))] + steps, precision)
 
   var furthest = 0.0
   for i in 0..steps.size {

@@ -1,7 +1,8 @@
 // A fixed boundary that meets insulation at an angle shares only a point with it.
 
 import spherewalk { Boundary, Options, Point, Region, point }
-import ./plates { Placing, Site, bar, chopped, curve, estimate_at, moved, only_hit }
+import ./checks { estimate_at, only_hit }
+import ./plates { Placing, Site, bar, chopped, curve, insulated_box, moved }
 
 test "a wire that ends on a baffle heats only its own side, though the baffle is in segments" {
   (parts, wire) =
@@ -71,11 +72,10 @@ test "a wire that parts from a baffle at over 4° shares only a point, however t
 }
 
 test "so does one that ends just short of a corner of an insulated box" {
-  box = curve([(10.0, 3.0), (14.0, 3.0), (14.0, 7.0), (10.0, 7.0), (10.0, 3.0)]).insulated()
   (y, rise) = (7.0 - F64(each(0..12)) * 0.02, each(0.3, 0.6))
   wire = curve([(10.0, y), (10.0 - rise, y + 2.5)])
   inner = curve([(11.0, 6.0), (13.0, 6.0)])
-  region = Region(bar() + [chopped(box, each(1, 5, 16)), wire, inner], 0.02)
+  region = Region(bar() + [chopped(insulated_box(), each(1, 5, 16)), wire, inner], 0.02)
   expect only_hit(region, point(10.05, 6.9)) == 6
 }
 
