@@ -1,5 +1,5 @@
 import ./boundaries { Segment }
-import ./shapes { at, circle, ring, square }
+import ./shapes { at, circle, full_turn, ring, square }
 
 test "a square contains its inside, sides and corners, and nothing else" {
   (x, y) = (each(-0.5, -1e-9, 0.0, 0.3, 1.0, 1.000000001), each(-1e-9, 0.0, 0.5, 1.0, 1.2))
@@ -63,7 +63,7 @@ test "an outline may repeat a corner, and close at minus zero" {
 
 test "ends that miss only by rounding are joined" {
   (center, radius) = each((at(0.0, 0.0), 1.0), (at(-3e5, 0.0), 0.01), (at(0.0, 0.0), 1e200))
-  points = List.filled_by(33, i => center + direction_at(tau * F64(i) / 32.0) * radius)
+  points = full_turn(32, _ => radius).map(corner => center + corner)
   expect points[0] != points[32]
 
   // The second point's ray runs through the gap.

@@ -2,6 +2,7 @@
 // integers say which boundary each spot belongs to, wherever the drawing is put.
 
 import spherewalk { Boundary, Options, Point, Region, point }
+import ../shapes { turned }
 
 // Corners are 6 apart, so that the halves and thirds of a side also end on whole numbers.
 const pitch = 6
@@ -28,8 +29,7 @@ table Site | size: F64 | x: F64 | y: F64 {
 data Placing { site: Site, radians: u8 }
 
 fn Placing.point_at(self, x: F64, y: F64) -> Point {
-  (cos, sin) = (F64(@radians).cos(), F64(@radians).sin())
-  point(@site.x, @site.y) + point(x * cos - y * sin, x * sin + y * cos) * @site.size
+  point(@site.x, @site.y) + turned(point(x, y), F64(@radians)) * @site.size
 }
 
 fn Placing.place(self, spot: Spot) -> Point { @point_at(F64(spot.0), F64(spot.1)) }

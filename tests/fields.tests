@@ -1,7 +1,7 @@
 // Uses the package as another program would, on fields whose true values are known.
 
-import math { tau }
 import spherewalk { Boundary, Influence, Options, Region, Values, point }
+import ../shapes { full_turn, steps_of }
 
 // A unit square, whose top side is the second boundary. By symmetry, its share at the center is
 // 1/4.
@@ -42,7 +42,7 @@ test "one set of walks gives any field, in a shape with a notch" {
     for k in 1..=32 { points.push(corners[i - 1].mix(corners[i], F64(k) / 32.0)) }
   }
 
-  region = Region(List.filled_by(points.size - 1, i => Boundary.outline(points[i..i + 2])))
+  region = Region(steps_of(points))
   middles = List.filled_by(points.size - 1, i => points[i].mix(points[i + 1], 0.5))
   spot = point(0.8, 1.2)
   influence = region.walk(spot, Options { walks: 4000 })
@@ -89,12 +89,8 @@ test "trying new values gives just what walking again with them does" (tries: [[
 
 test "a field is found inside a hundred thousand boundaries, and none of them is lost" {
   count = 100_000
-  corners = List.filled_by(count + 1, i => {
-    angle = tau * F64(i) / F64(count)
-    point(angle.cos(), angle.sin()) * (1.0 + 0.3 * (7.0 * angle).cos())
-  })
-
-  region = Region(List.filled_by(count, i => Boundary.outline(corners[i..i + 2])))
+  corners = full_turn(count, angle => 1.0 + 0.3 * (7.0 * angle).cos())
+  region = Region(steps_of(corners))
   middles = List.filled_by(count, i => corners[i].mix(corners[i + 1], 0.5))
   for i, influence in region.walk_all(middles, Options { walks: 1 }) {
     expect influence.hits_on(i) == 1
@@ -113,12 +109,7 @@ test "a field is found inside a hundred thousand boundaries, and none of them is
 
 // Each side of this circle is a boundary, and has the same share at the center.
 fn walk_from_center(sides: Int) -> Influence {
-  corners = List.filled_by(sides + 1, i => {
-    angle = tau * F64(i) / F64(sides)
-    point(angle.cos(), angle.sin())
-  })
-
-  region = Region(List.filled_by(sides, i => Boundary.outline(corners[i..i + 2])))
+  region = Region(steps_of(full_turn(sides, _ => 1.0)))
   region.walk(point(0.0, 0.0), Options { tolerance: 1e-4 })
 }
 
@@ -134,7 +125,7 @@ test "points along a level edge of many boundaries don't each search the whole e
   count = 50_000
   edge = List.filled_by(count + 1, i => point(F64(i), 0.0))
   rest = Boundary.outline([edge[count], point(0.0, 1000.0), edge[0]])
-  region = Region(List.filled_by(count, i => Boundary.outline(edge[i..i + 2])) + [rest])
+  region = Region(steps_of(edge) + [rest])
   middles = List.filled_by(count, i => point(F64(i) + 0.5, 0.0))
   for i, influence in region.walk_all(middles, Options { walks: 1 }) {
     expect influence.hits_on(i) == 1

@@ -2,6 +2,7 @@
 
 import math { pi }
 import spherewalk { Boundary, Options, Region, Values, point }
+import ../shapes { circle, direction }
 import ./checks { estimate_at, expect_about, patient }
 import ./plates { bar, curve, edge, elbow, insulated_box, polygon }
 
@@ -83,10 +84,7 @@ test "a fixed curve just behind an insulated edge has no effect, and doesn't hol
 // A quarter of a ring, whose arcs are insulated. Its field is in proportion to the angle.
 fn quarter_ring(sides: Int) -> Region {
   arcs = [1.0, 3.0].map(radius => {
-    Boundary.outline(List.filled_by(sides + 1, i => {
-      angle = pi / 2.0 * F64(i) / F64(sides)
-      point(angle.cos(), angle.sin()) * radius
-    })).insulated()
+    Boundary.outline(circle(radius, 4 * sides)[..sides + 1]).insulated()
   })
 
   Region([edge([(1.0, 0.0), (3.0, 0.0)]), edge([(0.0, 1.0), (0.0, 3.0)])] + arcs)
@@ -94,7 +92,7 @@ fn quarter_ring(sides: Int) -> Region {
 
 test "between insulated arcs, the misses over many seeds are as large as the errors say" {
   (region, values) = (quarter_ring(500), Values([0.0, 90.0, 1e6, -1e6]))
-  spot = point((20.0).to_radians().cos(), (20.0).to_radians().sin()) * 1.1
+  spot = direction((20.0).to_radians()) * 1.1
   var squares = 0.0, total = 0.0, outside_margin = 0
   for seed in 0..200 {
     estimate = values.estimate(region.walk(spot, Options { ..patient(200), seed }))

@@ -1,6 +1,7 @@
 // The latest boundary owns a shared stretch, whether it's fixed or insulated.
 
 import spherewalk { Boundary, Options, Region, point }
+import ../shapes { direction }
 import ./checks { estimate_at, expect_about, only_hit, patient }
 import ./plates { Placing, bar, chopped, curve, edge, heater, polygon, rim }
 
@@ -128,7 +129,7 @@ test "an arc that's drawn twice with different corners belongs to the later one"
   center = point(15.0, 5.0)
   insulated = polygon(center, 3.0, first).insulated()
   fixed = Boundary { ..polygon(center, 3.0, second), kind: :curve }
-  spots = List.filled_by(200, i => center + point(F64(i).cos(), F64(i).sin()) * 3.1)
+  spots = List.filled_by(200, i => center + direction(F64(i)) * 3.1)
   options = Options { walks: 1, max_steps: 1, tolerance: 0.005 }
 
   heated = Region(bar() + [insulated, fixed], 0.02).walk_all(spots, options)

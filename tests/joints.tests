@@ -3,6 +3,7 @@
 import math { pi, tau }
 import random
 import spherewalk { Boundary, Kind, Options, Region, Segment, Values, point }
+import ../shapes { direction }
 import ./checks { estimate_at, expect_about, patient }
 import ./plates { bar, curve, moved, polygon }
 
@@ -31,7 +32,7 @@ test "a hole whose sides are each worked out by themselves takes no more steps f
   set_time_limit(120s)
   segments = List.filled_by(10_000, i => {
     angle = tau * (F64(i) + 0.5) / 10_000.0
-    middle = point(5015.0, 5005.0) + point(angle.cos(), angle.sin()) * (4.0 * (pi / 10_000.0).cos())
+    middle = point(5015.0, 5005.0) + direction(angle) * (4.0 * (pi / 10_000.0).cos())
     half = point(-angle.sin(), angle.cos()) * (4.0 * (pi / 10_000.0).sin())
     Segment { from: middle - half, to: middle + half }
   })

@@ -1,8 +1,9 @@
 // Adding walks to an earlier result.
 
 import spherewalk { Boundary, Influence, Options, OtherRegion, Region, Values, point }
+import ../shapes { circle, sides_of }
 import ./checks { expect_about, patient }
-import ./plates { bar, curve, edge, insulated_box, polygon }
+import ./plates { bar, curve, edge, insulated_box }
 
 // The top is the first boundary, and the other three sides are the second.
 fn square(corner: F64 = 1.0) -> List<Boundary> {
@@ -157,8 +158,7 @@ test "if walks are added until the margin is narrow, the misses are as large as 
 
 test "walks can be added one at a time, among many boundaries" {
   count = 50_000
-  var sides =
-    polygon(point(0.0, 0.0), 1.0, count).segments.map(side => Boundary { segments: [side] })
+  var sides = sides_of(circle(1.0, count))
   sides[0].is_insulated = each(false, true)
   (region, one) = (Region(sides), Options { walks: 1, tolerance: 0.01 })
   var influence = region.walk(point(0.5, 0.0), one)

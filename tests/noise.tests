@@ -1,17 +1,10 @@
 // The errors are only honest if jumps favor no direction, and no walk depends on another.
 
-import math { tau }
 import spherewalk { Boundary, Options, Point, Region, point }
+import ../shapes { circle, sides_of }
 
 // A circle, whose sides are each a boundary. From its center they all have the same share.
-fn dial(sides: Int) -> Region {
-  corners = List.filled_by(sides, i => {
-    angle = tau * F64(i) / F64(sides)
-    point(angle.cos(), angle.sin())
-  })
-
-  Region(List.filled_by(sides, i => Boundary.outline([corners[i], corners[(i + 1) % sides]])))
-}
+fn dial(sides: Int) -> Region { Region(sides_of(circle(1.0, sides))) }
 
 // Returns each side's hits, by walks from the center that all arrive with their first jump.
 fn spin(sides: Int, walks: Int) -> List<Int> {

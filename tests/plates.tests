@@ -1,8 +1,7 @@
 // The plates and boundaries that several files of tests draw.
 
-import math { tau }
 import spherewalk { Boundary, Point, Region, point }
-import ../shapes { ring }
+import ../shapes { circle, ring, turned }
 
 pub fn points_of(path: [(F64, F64)]) -> List<Point> { path.map(((x, y)) => point(x, y)) }
 
@@ -46,10 +45,7 @@ pub fn elbow() -> List<Boundary> {
 }
 
 pub fn polygon(center: Point, radius: F64, sides: Int) -> Boundary {
-  Boundary.outline(List.filled_by(sides + 1, i => {
-    angle = tau * F64(i % sides) / F64(sides)
-    center + point(angle.cos(), angle.sin()) * radius
-  }))
+  ring(circle(radius, sides).map(corner => center + corner))
 }
 
 // `fineness` is the precision, in the plate's own units.
@@ -67,9 +63,7 @@ pub table Site | unit: F64 | shift: F64 | fineness: F64 {
 pub data Placing { site: Site, degrees: Int where 0 <= it < 360 }
 
 pub fn Placing.place(self, spot: Point) -> Point {
-  (cos, sin) = (F64(@degrees).to_radians().cos(), F64(@degrees).to_radians().sin())
-  exact =
-    point(spot.x * cos - spot.y * sin + @site.shift, spot.x * sin + spot.y * cos + @site.shift)
+  exact = turned(spot, F64(@degrees).to_radians()) + point(@site.shift, @site.shift)
   last_place = @site.fineness / 2.0
   if last_place == 0.0 {
     exact * @site.unit

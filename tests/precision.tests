@@ -2,7 +2,7 @@
 // series.
 
 import spherewalk { Boundary, Estimate, Options, Point, Region, Values, point }
-import ../shapes { ring }
+import ../shapes { ring, turned }
 import ./checks { expect_about }
 import ./plates { heater, points_of, rim }
 
@@ -70,10 +70,7 @@ test "a precision that's no greater than the rounding changes nothing" {
   expect region.walk(spot, options) == Region(boundaries).walk(spot, options)
 }
 
-fn far_out(spot: Point) -> Point {
-  (cos, sin) = ((30.0).to_radians().cos(), (30.0).to_radians().sin())
-  point(spot.x * cos - spot.y * sin + 1e12, spot.x * sin + spot.y * cos + 1e12)
-}
+fn far_out(spot: Point) -> Point { turned(spot, (30.0).to_radians()) + point(1e12, 1e12) }
 
 test "a plate that's 1e12 from the origin keeps its heater, given a precision" {
   curve = Boundary.curve([far_out(point(20.0, 0.0)), far_out(point(25.0, 0.0))])

@@ -1,10 +1,9 @@
 // Rounding is 1e-14 of the largest coordinate, but at most 1e-6 of the region's size. It decides
 // how far outside a point may be, and how far apart an outline's ends may be.
 
-import math { tau }
 import random
 import spherewalk { Boundary, Options, Point, Region, point }
-import ../shapes { ring }
+import ../shapes { circle, ring }
 import ./plates { rectangle, rim }
 
 // Each plate is 30 by 10 of its units.
@@ -14,8 +13,6 @@ table Site | unit: F64 | left: F64 | rounding: F64 {
   tiny     | 1e-200    | -30.0     | 30e-214
   huge     | 1e307     | -15.0     | 15e293
 }
-
-fn direction(turns: F64) -> Point { point((tau * turns).cos(), (tau * turns).sin()) }
 
 // Checks that the region ends at `rounding` from a spot on its outline, in a direction.
 fn expect_edge(region: Region, spot: Point, outward: Point, rounding: F64) {
@@ -46,7 +43,7 @@ test "a point is on a side just when it's within rounding of it" {
 
 test "the same goes for slanted sides and corners, and for a hole's sides" {
   count = each(3, 5, 40)
-  corners = List.filled_by(count, i => direction(F64(i) / F64(count)))
+  corners = circle(1.0, count)
   region = Region([ring(corners), ring(corners.map(corner => corner * 0.5))])
   for i, corner in corners {
     middle = corner.mix(corners[(i + 1) % count], 0.5)
@@ -76,8 +73,7 @@ test "ends are joined within one rounding, and never beyond three" (shift: (u8, 
   rounding = 30e-14
   start = point(F64(shift.0), F64(shift.1)) * (rounding / 100.0)
   path = [start, point(30.0, 0.0), point(30.0, 10.0), point(-5.0, 10.0)]
-  for i in 0..16 {
-    miss = direction(F64(i) / 16.0) * rounding
+  for miss in circle(rounding, 16) {
     expect Region([Boundary.outline(path + [start + miss * 0.95])]).contains(point(15.0, 5.0))
     expect Region([Boundary.outline(path + [start + miss * 3.0])]) fails :open_outline(_)
   }

@@ -4,12 +4,8 @@
 import math { tau }
 import random
 import spherewalk { Boundary, Options, Point, Region, Values, point }
+import ../shapes { direction, steps_of, turned }
 import ./checks { expect_about, owner_near }
-
-fn turned(spot: Point, turns: F64) -> Point {
-  (cos, sin) = ((tau * turns).cos(), (tau * turns).sin())
-  point(spot.x * cos - spot.y * sin, spot.x * sin + spot.y * cos)
-}
 
 fn rim_path() -> List<Point> {
   [point(0.0, 0.0), point(30.0, 0.0), point(30.0, 10.0), point(0.0, 10.0), point(0.0, 0.0)]
@@ -33,8 +29,8 @@ fn Typing.number(self, exact: F64) -> F64 {
   digits / scale
 }
 
-fn Typing.points(self, exact: [Point], turns: F64) -> List<Point> {
-  exact.map(spot => turned(spot, turns)).map(spot => point(@number(spot.x), @number(spot.y)))
+fn Typing.points(self, exact: [Point], angle: F64) -> List<Point> {
+  exact.map(spot => turned(spot, angle)).map(spot => point(@number(spot.x), @number(spot.y)))
 }
 
 // This is what README.md says to state.
@@ -52,19 +48,19 @@ test "the latest typed boundary has a shared stretch, however it's turned and ro
   degrees: Degrees,
   typing: Typing,
 ) {
-  turns = F64(degrees) / 360.0
+  angle = F64(degrees).to_radians()
   plate_at = before.count(span => span.0 != span.1)
   spans = (before + [(0, 30)] + after).filter(span => span.0 != span.1)
   var boundaries = spans.map(((from, to)) => {
-    Boundary.curve(typing.points([point(F64(from), 0.0), point(F64(to), 0.0)], turns))
+    Boundary.curve(typing.points([point(F64(from), 0.0), point(F64(to), 0.0)], angle))
   })
 
-  boundaries[plate_at] = Boundary.outline(typing.points(rim_path(), turns))
+  boundaries[plate_at] = Boundary.outline(typing.points(rim_path(), angle))
   region = Region(boundaries, typing.precision())
   for x in 0..30 {
     latest = spans.find_last_where(((from, to)) => min(from, to) <= x < max(from, to))
     for y in [0.0, 0.25] {
-      expect owner_near(region, turned(point(F64(x) + 0.5, y), turns)) == latest
+      expect owner_near(region, turned(point(F64(x) + 0.5, y), angle)) == latest
     }
   }
 }
@@ -73,11 +69,11 @@ test "typed heaters give the true value, on plates that are turned at random" {
   typing = Typing { decimals: each(2, 6), way: :nearest }
   var rng = random.new(1)
   for _ in 0..200 {
-    turns = rng.float()
-    plate = Boundary.outline(typing.points(rim_path(), turns))
-    heater = Boundary.curve(typing.points([point(20.0, 0.0), point(25.0, 0.0)], turns))
+    angle = tau * rng.float()
+    plate = Boundary.outline(typing.points(rim_path(), angle))
+    heater = Boundary.curve(typing.points([point(20.0, 0.0), point(25.0, 0.0)], angle))
     region = Region([plate, heater], typing.precision())
-    influence = region.walk(turned(point(22.5, 1.25), turns), Options { walks: 500 })
+    influence = region.walk(turned(point(22.5, 1.25), angle), Options { walks: 500 })
     expect_about(Values([20.0, 100.0]).estimate(influence), 74.93)
   }
 }
@@ -94,7 +90,7 @@ table Site | unit: F64 | shift: F64 | fineness: F64 {
 data Placing { site: Site, degrees: Degrees }
 
 fn Placing.place(self, spot: Point) -> Point {
-  centered = turned(spot - point(15.0, 5.0), F64(@degrees) / 360.0)
+  centered = turned(spot - point(15.0, 5.0), F64(@degrees).to_radians())
   (centered + point(@site.shift, @site.shift)) * @site.unit
 }
 
@@ -144,7 +140,7 @@ test "ends within the precision are joined, and no walk gets out between any tha
   // A walk that got out would reach this fence.
   fence = placing.curve(rim_path().map(corner => corner * 1.2 - point(3.0, 1.0)))
   for gap in [0.5, 1.0, 1.5, 2.0, 2.5, 3.01] {
-    miss = turned(point(gap * placing.site.fineness, 0.0), F64(bearing) / 360.0)
+    miss = direction(F64(bearing).to_radians()) * (gap * placing.site.fineness)
     region = placing.region([placing.outline(rim_path()[..4] + [miss]), fence]) catch problem {
       expect gap > 1.0 and problem is :open_outline(_)
       continue
@@ -159,12 +155,12 @@ test "ends within the precision are joined, and no walk gets out between any tha
 
 test "a hit doesn't travel along an edge whose typed boundaries are shorter than the precision" {
   // Typed to two decimals, the edge is a staircase. Each of its steps is a boundary.
-  (turns, precision) = (each(30.0, 37.0, 45.0) / 360.0, each(0.02, 0.1))
+  (angle, precision) = (each(30.0, 37.0, 45.0).to_radians(), each(0.02, 0.1))
   typing = Typing { decimals: 2, way: :nearest }
-  var edge = typing.points(List.filled_by(6001, i => point(F64(i) / 200.0, 0.0)), turns)
+  var edge = typing.points(List.filled_by(6001, i => point(F64(i) / 200.0, 0.0)), angle)
   edge.dedup()
-  steps = List.filled_by(edge.size - 1, i => Boundary.outline(edge[i..i + 2]))
-  region = Region([Boundary.outline(typing.points(rim_path()[1..], turns))] + steps, precision)
+  steps = steps_of(edge)
+  region = Region([Boundary.outline(typing.points(rim_path()[1..], angle))] + steps, precision)
 
   var furthest = 0.0
   for i in 0..steps.size {
