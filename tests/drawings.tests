@@ -2,7 +2,7 @@
 // integers say which boundary each spot belongs to, wherever the drawing is put.
 
 import spherewalk { Boundary, Options, Point, Region, point }
-import ../shapes { turned }
+import ./placings { GridPlacing }
 
 // Corners are 6 apart, so that the halves and thirds of a side also end on whole numbers.
 const pitch = 6
@@ -18,21 +18,9 @@ data Shape { corners: List<(Cell, Cell)>, is_outline: Bool, parts: Parts }
 // The shapes are listed on either side of a square plate, which ensures that there's an outline.
 data Drawing { before: List<Shape>, plate_parts: Parts, after: List<Shape> }
 
-table Site | size: F64 | x: F64 | y: F64 {
-  origin   | 1.0       | 0.0    | 0.0
-  nearby   | 0.1       | -0.7   | 3.3
-  far      | 0.3       | 1e6    | -2e5
-  tiny     | 1e-200    | 0.0    | 1e-199
-  huge     | 1e300     | -1e302 | 0.0
+fn placed(placing: GridPlacing, spot: Spot) -> Point {
+  placing.place(point(F64(spot.0), F64(spot.1)))
 }
-
-data Placing { site: Site, radians: u8 }
-
-fn Placing.point_at(self, x: F64, y: F64) -> Point {
-  point(@site.x, @site.y) + turned(point(x, y), F64(@radians)) * @site.size
-}
-
-fn Placing.place(self, spot: Spot) -> Point { @point_at(F64(spot.0), F64(spot.1)) }
 
 // A shape with no length would be refused, so it's left out.
 fn Drawing.shapes(self) -> List<Shape> {
@@ -53,9 +41,10 @@ fn cut(side: (Spot, Spot), parts: Int) -> List<Spot> {
   List.filled_by(parts + 1, i => (a.0 + (b.0 - a.0) * i / parts, a.1 + (b.1 - a.1) * i / parts))
 }
 
-fn region_of(shapes: [Shape], placing: Placing) -> Region {
+fn region_of(shapes: [Shape], placing: GridPlacing) -> Region {
   Region(shapes.map(shape => {
-    points = shape.sides().flat_map(side => cut(side, shape.parts)).map(spot => placing.place(spot))
+    points =
+      shape.sides().flat_map(side => cut(side, shape.parts)).map(spot => placed(placing, spot))
     if shape.is_outline { Boundary.outline(points) } else { Boundary.curve(points) }
   }))
 }
@@ -66,13 +55,13 @@ fn is_on(side: (Spot, Spot), spot: Spot) -> Bool {
   ax * by == ay * bx and ax * bx + ay * by <= 0
 }
 
-test "a point on several boundaries gets the latest one" (drawing: Drawing, placing: Placing) {
+test "a point on several boundaries gets the latest one" (drawing: Drawing, placing: GridPlacing) {
   shapes = drawing.shapes()
   (region, sides) = (region_of(shapes, placing), shapes.map(shape => shape.sides()))
   for x in 0..=width {
     for y in 0..=width {
       latest = sides.find_last_where(own => own.any(side => is_on(side, (x, y)))) else continue
-      spot = placing.place((x, y))
+      spot = placed(placing, (x, y))
       if not shapes[latest].is_outline and not region.contains(spot) { continue }
       expect region.walk(spot, Options { walks: 1 }).hits_on(latest) == 1
     }
@@ -95,7 +84,7 @@ fn owned_pieces(shapes: [Shape]) -> Map<(Spot, Spot), Int> {
 
 test "walks end as they do with the overlaps cut away by hand" (
   drawing: Drawing,
-  placing: Placing,
+  placing: GridPlacing,
 ) {
   shapes = drawing.shapes()
   region = region_of(shapes, placing)
@@ -104,13 +93,15 @@ test "walks end as they do with the overlaps cut away by hand" (
   pieces = owned_pieces(shapes).entry_list()
   frame = [(-1, -1), (width + 1, -1), (width + 1, width + 1), (-1, width + 1), (-1, -1)]
   by_hand = Region(
-    pieces.map(piece => Boundary.curve([placing.place(piece.key.0), placing.place(piece.key.1)]))
-      + [Boundary.outline(frame.map(spot => placing.place(spot)))]
+    pieces.map(piece => Boundary.curve([
+      placed(placing, piece.key.0),
+      placed(placing, piece.key.1),
+    ])) + [Boundary.outline(frame.map(spot => placed(placing, spot)))]
   )
 
   var differences = 0
   for i in 0..81 {
-    start = placing.point_at(F64(i % 9) * 2.0 + 0.913, F64(i / 9) * 2.0 + 1.071)
+    start = placing.place(point(F64(i % 9) * 2.0 + 0.913, F64(i / 9) * 2.0 + 1.071))
     if not region.contains(start) { continue }
 
     // With the same start and seed, a walk takes the same path in both regions.
@@ -137,14 +128,14 @@ fn is_enclosed(outline: [(Spot, Spot)], spot: Spot) -> Bool {
 
 test "a point is inside just when an odd number of outlines surround it" (
   drawing: Drawing,
-  placing: Placing,
+  placing: GridPlacing,
 ) {
   shapes = drawing.shapes()
   region = region_of(shapes, placing)
   outline = shapes.filter(shape => shape.is_outline).flat_map(shape => shape.sides())
   for x in -1..=width + 1 {
     for y in -1..=width + 1 {
-      expect region.contains(placing.place((x, y))) == is_enclosed(outline, (x, y))
+      expect region.contains(placed(placing, (x, y))) == is_enclosed(outline, (x, y))
     }
   }
 }
@@ -188,13 +179,13 @@ fn nearest_owners(sides: [List<(Spot, Spot)>], start: Spot) -> List<Int> {
 
 test "a walk that stops short counts for the latest boundary at its nearest spot" (
   drawing: Drawing,
-  placing: Placing,
+  placing: GridPlacing,
 ) {
   shapes = drawing.shapes()
   (region, sides) = (region_of(shapes, placing), shapes.map(shape => shape.sides()))
   for x in 0..=width {
     for y in 0..=width {
-      start = placing.place((x, y))
+      start = placed(placing, (x, y))
       if not region.contains(start) { continue }
 
       // With so coarse a tolerance, the walk stops where it starts.

@@ -3,7 +3,8 @@
 import spherewalk { Boundary, Options, Region, point }
 import ../shapes { direction }
 import ./checks { estimate_at, expect_about, only_hit, patient }
-import ./plates { Placing, bar, chopped, curve, edge, heater, polygon, rim }
+import ./placings { Placing, PlatePlacing }
+import ./plates { bar, chopped, curve, edge, heater, polygon, rim }
 
 fn top() -> Boundary { curve([(0.0, 10.0), (30.0, 10.0)]) }
 
@@ -50,14 +51,14 @@ test "every walk is abandoned if all that's fixed is covered" {
   expect region.walk(point(22.0, each(0.0, 5.0)), patient()).abandoned == 10_000
 }
 
-test "a heater along a baffle heats both sides" (placing: Placing) {
+test "a heater along a baffle heats both sides" (placing: PlatePlacing) {
   wall = curve([(15.0, 0.0), (15.0, 10.0)]).insulated()
   region = placing.region(bar() + [wall, curve([(15.0, 2.0), (15.0, 8.0)])])
   influence = region.walk(placing.place(point(each(14.5, 15.5), 5.0)), patient(50))
   expect influence.hits_on(5) > 30 and influence.abandoned == 0
 }
 
-test "a heater that ends at a baffle's foot heats only its own side" (placing: Placing) {
+test "a heater that ends at a baffle's foot heats only its own side" (placing: PlatePlacing) {
   wall = curve([(15.0, 0.0), (15.0, 0.5)]).insulated()
   rest = curve([(15.0, 0.5), (15.0, 10.0)]).insulated()
   region =
@@ -71,7 +72,7 @@ data Strip { from: Mark, to: Mark, is_insulated: Bool }
 
 test "the latest strip has each stretch, however they're turned, moved, typed and cut" (
   drawn: [Strip; 4],
-  placing: Placing,
+  placing: PlatePlacing,
   is_chopped: Bool,
 ) {
   // The edge itself is listed among the strips, and the rest of the outline comes first.
@@ -168,7 +169,9 @@ test "a thousand fixed and insulated curves may lie along each other" {
   expect only_hit(placing.region(bar() + strips), placing.place(point(10.0, 0.0))) == 1003
 }
 
-test "a fixed boundary that's all covered doesn't get the corner where it ends" (placing: Placing) {
+test "a fixed boundary that's all covered doesn't get the corner where it ends" (
+  placing: PlatePlacing,
+) {
   under = edge([(0.0, 0.0), (30.0, 0.0)])
   over = curve([(0.0, 0.0), (30.0, 0.0)]).insulated()
   region = placing.region([bar()[0], bar()[1], under, bar()[3], over])

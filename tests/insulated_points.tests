@@ -2,7 +2,8 @@
 
 import spherewalk { Boundary, Options, Region, point }
 import ./checks { estimate_at, expect_about, only_hit, patient }
-import ./plates { Placing, bar, curve, edge, elbow, insulated_box }
+import ./placings { PlatePlacing }
+import ./plates { bar, curve, edge, elbow, insulated_box }
 
 test "a point on an insulated edge gets the field's value, and one outside it is refused" {
   region = Region(bar())
@@ -43,7 +44,9 @@ test "a point on a baffle gets the value on one side, and one beside it gets its
   expect only_hit(region, point(14.99, y)) == 0 and only_hit(region, point(15.01, y)) == 1
 }
 
-test "walks from the tip of a sharp corner stay in the plate, wherever that is" (placing: Placing) {
+test "walks from the tip of a sharp corner stay in the plate, wherever that is" (
+  placing: PlatePlacing,
+) {
   // A walk that got out, or that started in the other plate, would hit that plate or the fence.
   width = each(1.0, 10.0)
   region = placing.region([
@@ -59,7 +62,7 @@ test "walks from the tip of a sharp corner stay in the plate, wherever that is" 
 }
 
 test "a point where fixed and insulated boundaries meet or cross gets the fixed value" (
-  placing: Placing,
+  placing: PlatePlacing,
 ) {
   slant = each(0.5, 3.0)
   wire = curve([(10.0, 5.0 - slant), (20.0, 5.0 + slant)])
@@ -76,7 +79,7 @@ test "a point on an insulated speck that's thinner than the precision is shut of
 }
 
 test "a point on a closed insulated curve gets the value on the side that has one" (
-  placing: Placing,
+  placing: PlatePlacing,
 ) {
   spot = placing.place(each(point(10.0, 5.0), point(14.0, 7.0)))
   expect placing.region(bar() + [insulated_box()])

@@ -3,7 +3,8 @@
 
 import spherewalk { Boundary, Options, Point, point }
 import ./checks { patient }
-import ./plates { Placing, chopped, curve }
+import ./placings { PlatePlacing }
+import ./plates { chopped, curve }
 
 // Cells are 2 wide, so that their centers are whole too. The plate is from 0 to 6.
 type Spot = (Int, Int)
@@ -101,7 +102,7 @@ fn reachable(paths: [Path], triangles: [Triangle]) -> List<Set<Int>> {
 
 test "walks reach only what no insulation parts them from, and are abandoned just if that's nothing" (
   maze: Maze,
-  placing: Placing,
+  placing: PlatePlacing,
 ) {
   (paths, triangles) = (maze.paths(), all_triangles())
   (allowed, positions) = (reachable(paths, triangles), List.filled_by(triangles.size, i => i))

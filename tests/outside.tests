@@ -1,7 +1,8 @@
 // A curve that's further outside the plate than the rounding or the precision gets no hits.
 
 import spherewalk { Boundary, Options, Region, point }
-import ./plates { Placing, curve, edge, moved, rectangle }
+import ./placings { Degrees, Placing }
+import ./plates { curve, edge, moved, rectangle }
 
 type Plate = all_fixed | with_baffle | insulated_edge
 
@@ -12,7 +13,7 @@ data Scene {
   has_precision: Bool,
   is_curve_first: Bool,
   curve_out: Int where 110 <= it <= 300,
-  turn: Int where 0 <= it < 360,
+  turn: Degrees,
 }
 
 test "a curve that's outside gets no hits from any point that's accepted" (scene: Scene) {

@@ -1,7 +1,7 @@
 // The plates and boundaries that several files of tests draw.
 
-import spherewalk { Boundary, Point, Region, point }
-import ../shapes { circle, ring, turned }
+import spherewalk { Boundary, Point, point }
+import ../shapes { circle, ring }
 
 pub fn points_of(path: [(F64, F64)]) -> List<Point> { path.map(((x, y)) => point(x, y)) }
 
@@ -46,34 +46,6 @@ pub fn elbow() -> List<Boundary> {
 
 pub fn polygon(center: Point, radius: F64, sides: Int) -> Boundary {
   ring(circle(radius, sides).map(corner => center + corner))
-}
-
-// `fineness` is the precision, in the plate's own units.
-pub table Site | unit: F64 | shift: F64 | fineness: F64 {
-  origin       | 1.0       | 0.0        | 0.0
-  nearby       | 0.1       | -77.7      | 0.0
-  map          | 1.0       | 5e6        | 0.0
-  tiny         | 1e-200    | 100.0      | 0.0
-  huge         | 1e300     | 0.0        | 0.0
-  typed        | 1.0       | 3.0        | 0.02
-  exported     | 1.0       | 0.0        | 0.000002
-}
-
-// Turns and moves a drawing. Where there's a precision, its numbers are rounded to half of that.
-pub data Placing { site: Site, degrees: Int where 0 <= it < 360 }
-
-pub fn Placing.place(self, spot: Point) -> Point {
-  exact = turned(spot, F64(@degrees).to_radians()) + point(@site.shift, @site.shift)
-  last_place = @site.fineness / 2.0
-  if last_place == 0.0 {
-    exact * @site.unit
-  } else {
-    exact.map(x => (x / last_place).round() * last_place)
-  }
-}
-
-pub fn Placing.region(self, boundaries: [Boundary]) -> Region {
-  Region(boundaries.map(boundary => moved(boundary, spot => @place(spot))), @site.fineness)
 }
 
 // Moves each end of each segment by itself.

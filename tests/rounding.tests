@@ -6,14 +6,6 @@ import spherewalk { Boundary, Options, Point, Region, point }
 import ../shapes { circle, ring }
 import ./plates { rectangle, rim }
 
-// Each plate is 30 by 10 of its units.
-table Site | unit: F64 | left: F64 | rounding: F64 {
-  plain    | 1.0       | 0.0       | 30e-14
-  centered | 1.0       | -15.0     | 15e-14
-  tiny     | 1e-200    | -30.0     | 30e-214
-  huge     | 1e307     | -15.0     | 15e293
-}
-
 // Checks that the region ends at `rounding` from a spot on its outline, in a direction.
 fn expect_edge(region: Region, spot: Point, outward: Point, rounding: F64) {
   options = Options { walks: 1 }
@@ -31,14 +23,16 @@ fn expect_edge(region: Region, spot: Point, outward: Point, rounding: F64) {
 }
 
 test "a point is on a side just when it's within rounding of it" {
-  site = each(Site.all)
-  (low, high) = (point(site.left, 0.0) * site.unit, point(site.left + 30.0, 10.0) * site.unit)
+  // Each plate is 30 by 10 of its units.
+  (unit, left, rounding) =
+    each((1.0, 0.0, 30e-14), (1.0, -15.0, 15e-14), (1e-200, -30.0, 30e-214), (1e307, -15.0, 15e293))
+  (low, high) = (point(left, 0.0) * unit, point(left + 30.0, 10.0) * unit)
   region = Region([rectangle(low, high)])
   middle = low * 0.5 + high * 0.5
-  expect_edge(region, point(middle.x, low.y), point(0.0, -1.0), site.rounding)
-  expect_edge(region, point(middle.x, high.y), point(0.0, 1.0), site.rounding)
-  expect_edge(region, point(low.x, middle.y), point(-1.0, 0.0), site.rounding)
-  expect_edge(region, point(high.x, middle.y), point(1.0, 0.0), site.rounding)
+  expect_edge(region, point(middle.x, low.y), point(0.0, -1.0), rounding)
+  expect_edge(region, point(middle.x, high.y), point(0.0, 1.0), rounding)
+  expect_edge(region, point(low.x, middle.y), point(-1.0, 0.0), rounding)
+  expect_edge(region, point(high.x, middle.y), point(1.0, 0.0), rounding)
 }
 
 test "the same goes for slanted sides and corners, and for a hole's sides" {

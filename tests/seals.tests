@@ -3,7 +3,8 @@
 import math { pi }
 import spherewalk { Boundary, Region, point }
 import ./checks { estimate_at, expect_about, only_hit, patient }
-import ./plates { Placing, bar, chopped, curve, edge, polygon }
+import ./placings { PlatePlacing }
+import ./plates { bar, chopped, curve, edge, polygon }
 
 fn baffle(gap: F64) -> Boundary { curve([(15.0, gap), (15.0, 10.0 - gap)]).insulated() }
 
@@ -45,7 +46,9 @@ fn Barrier.boundaries(self) -> List<Boundary> {
   }
 }
 
-test "no walk gets past a barrier, however it's turned, moved, typed and cut" (placing: Placing) {
+test "no walk gets past a barrier, however it's turned, moved, typed and cut" (
+  placing: PlatePlacing,
+) {
   parts = each(1, 7)
   barrier = each(Barrier.all).boundaries().map(boundary => boundary.insulated())
   region = placing.region((bar() + barrier).map(boundary => chopped(boundary, parts)))
@@ -59,22 +62,22 @@ test "a barrier seals though its segments are far shorter than the precision" {
   expect Region(boundaries, 0.004).walk(point(11.0, 1.0), patient(300)).hits_on(1) > 0
 }
 
-test "a fixed curve that ends on a baffle isn't hit from the other side" (placing: Placing) {
+test "a fixed curve that ends on a baffle isn't hit from the other side" (placing: PlatePlacing) {
   wire = chopped(curve([(15.0, 5.0), each((15.5, 5.0), (15.4, 5.4))]), each(1, 50))
   wall = chopped(baffle(0.0), each(1, 2))
   region = placing.region(bar() + each([wire, wall], [wall, wire]))
   expect only_hit(region, placing.place(point(14.9, 5.0)), walks: 20) == 0
 }
 
-test "nor is one that ends on an insulated edge from outside" (placing: Placing) {
+test "nor is one that ends on an insulated edge from outside" (placing: PlatePlacing) {
   region = placing.region(bar() + [baffle(0.0), curve([(7.0, 0.0), (each(7.0, 12.0), -1.0)])])
   expect only_hit(region, placing.place(point(7.0, 0.1)), walks: 20) == 0
 }
 
-test "a baffle keeps apart two fixed boundaries that meet at its foot" (placing: Placing) {
+test "a baffle keeps apart two fixed boundaries that meet at its foot" (placing: PlatePlacing) {
   left = edge([(15.0, 0.0), (0.0, 0.0), (0.0, 10.0), (15.0, 10.0)])
   right = edge([(15.0, 0.0), (30.0, 0.0), (30.0, 10.0), (15.0, 10.0)])
-  wall = baffle(each(0.0, 0.25) * placing.site.fineness)
+  wall = baffle(each(0.0, 0.25) * placing.site.precision)
   (boundaries, first) = each(([wall, left, right], 1), ([left, right, wall], 0))
   region = placing.region(boundaries)
   expect only_hit(region, placing.place(point(14.95, 0.06)), walks: 100) == first

@@ -2,7 +2,8 @@
 
 import spherewalk { Boundary, Options, Region, Values, point }
 import ./checks { estimate_at, expect_about, only_hit }
-import ./plates { Placing, bar, chopped, curve, insulated_box, moved }
+import ./placings { Degrees, Placing }
+import ./plates { bar, chopped, curve, insulated_box, moved }
 
 test "each face of a baffle has its own value, at any step limit" {
   region = Region(bar() + [curve([(15.0, 0.0), (15.0, 8.0)]).insulated()], 0.02)
@@ -30,7 +31,7 @@ data Face {
   is_close: Bool,
   thousandths_off: Int where 1 <= it <= 20,
   is_right: Bool,
-  turn: Int where 0 <= it < 360,
+  turn: Degrees,
 }
 
 test "a point gets its own side beside a bend or a foot too, however the baffle is cut" (

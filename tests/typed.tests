@@ -6,12 +6,13 @@ import random
 import spherewalk { Boundary, Options, Point, Region, Values, point }
 import ../shapes { direction, steps_of, turned }
 import ./checks { expect_about, owner_near }
+import ./placings { Degrees, StatedPlacing }
+import ./plates { heater, rim }
 
 fn rim_path() -> List<Point> {
   [point(0.0, 0.0), point(30.0, 0.0), point(30.0, 10.0), point(0.0, 10.0), point(0.0, 0.0)]
 }
 
-type Degrees = Int where 0 <= it < 360
 type Decimals = Int where 2 <= it <= 9
 type Way = nearest | down | up | toward_zero
 
@@ -71,52 +72,30 @@ test "typed heaters give the true value, on plates that are turned at random" {
   for _ in 0..200 {
     angle = tau * rng.float()
     plate = Boundary.outline(typing.points(rim_path(), angle))
-    heater = Boundary.curve(typing.points([point(20.0, 0.0), point(25.0, 0.0)], angle))
-    region = Region([plate, heater], typing.precision())
+    curve = Boundary.curve(typing.points([point(20.0, 0.0), point(25.0, 0.0)], angle))
+    region = Region([plate, curve], typing.precision())
     influence = region.walk(turned(point(22.5, 1.25), angle), Options { walks: 500 })
     expect_about(Values([20.0, 100.0]).estimate(influence), 74.93)
   }
 }
 
-// `fineness` is the precision, in the plate's own units.
-table Site | unit: F64 | shift: F64 | fineness: F64 {
-  coarse   | 1.0       | 0.0        | 0.25
-  fine     | 1.0       | -7.0       | 1e-10
-  map      | 1.0       | 5e6        | 0.001
-  tiny     | 1e-200    | 100.0      | 0.02
-  huge     | 6e306     | 0.0        | 0.02
-}
-
-data Placing { site: Site, degrees: Degrees }
-
-fn Placing.place(self, spot: Point) -> Point {
-  centered = turned(spot - point(15.0, 5.0), F64(@degrees).to_radians())
-  (centered + point(@site.shift, @site.shift)) * @site.unit
-}
-
-fn Placing.outline(self, path: [Point]) -> Boundary { Boundary.outline(path.map(at => @place(at))) }
-
-fn Placing.curve(self, path: [Point]) -> Boundary { Boundary.curve(path.map(at => @place(at))) }
-
-fn Placing.region(self, boundaries: [Boundary]) -> Region {
-  Region(boundaries, @site.fineness * @site.unit)
-}
-
-test "boundaries lie along each other just when they're within the precision" (placing: Placing) {
+test "boundaries lie along each other just when they're within the precision" (
+  placing: StatedPlacing,
+) {
   for gap in [-3.0, -1.01, -1.0, -0.5, 0.0, 0.5, 1.0, 1.01, 3.0] {
-    y = gap * placing.site.fineness
-    (plate, heater) = (placing.outline(rim_path()), placing.curve([point(20.0, y), point(25.0, y)]))
+    y = gap * placing.site.precision
+    (plate, curve) = (rim(), heater(20.0, 25.0, y))
     start = placing.place(point(22.0, 2.0))
 
     // If they're separate, a heater inside the plate hides the edge, and one outside is hidden.
-    expect owner_near(placing.region([plate, heater]), start) == Int(gap >= -1.0)
-    expect owner_near(placing.region([heater, plate]), start) == Int(gap <= 1.0)
+    expect owner_near(placing.region([plate, curve]), start) == Int(gap >= -1.0)
+    expect owner_near(placing.region([curve, plate]), start) == Int(gap <= 1.0)
   }
 }
 
-test "a point is on the outline just when it's within the precision" (placing: Placing) {
+test "a point is on the outline just when it's within the precision" (placing: StatedPlacing) {
   hole = rim_path().map(corner => corner * 0.2 + point(4.0, 4.0))
-  region = placing.region([placing.outline(rim_path()), placing.outline(hole)])
+  region = placing.region([rim(), Boundary.outline(hole)])
 
   // These are a side, a corner and a side of the hole, each with its way out.
   exits = [
@@ -127,28 +106,28 @@ test "a point is on the outline just when it's within the precision" (placing: P
 
   for (spot, outward) in exits {
     for distance in [-3.0, 0.0, 0.5, 1.0, 1.01, 1.9, 3.0] {
-      start = placing.place(spot + outward * (distance * placing.site.fineness))
+      start = placing.place(spot + outward * (distance * placing.site.precision))
       expect region.contains(start) == (distance <= 1.0)
     }
   }
 }
 
 test "ends within the precision are joined, and no walk gets out between any that are" (
-  placing: Placing,
+  placing: StatedPlacing,
   bearing: Degrees,
 ) {
   // A walk that got out would reach this fence.
-  fence = placing.curve(rim_path().map(corner => corner * 1.2 - point(3.0, 1.0)))
+  fence = Boundary.curve(rim_path().map(corner => corner * 1.2 - point(3.0, 1.0)))
   for gap in [0.5, 1.0, 1.5, 2.0, 2.5, 3.01] {
-    miss = direction(F64(bearing).to_radians()) * (gap * placing.site.fineness)
-    region = placing.region([placing.outline(rim_path()[..4] + [miss]), fence]) catch problem {
+    miss = direction(F64(bearing).to_radians()) * (gap * placing.site.precision)
+    region = placing.region([Boundary.outline(rim_path()[..4] + [miss]), fence]) catch problem {
       expect gap > 1.0 and problem is :open_outline(_)
       continue
     }
 
     expect gap < 3.0
     expect not region.contains(placing.place(point(-2.0, 0.0)))
-    start = placing.place(point(4.0, 4.0) * placing.site.fineness)
+    start = placing.place(point(4.0, 4.0) * placing.site.precision)
     expect region.walk(start, Options { walks: 50 }).hits_on(0) == 50
   }
 }

@@ -2,7 +2,8 @@
 
 import spherewalk { Boundary, Options, Point, Region, point }
 import ./checks { estimate_at, only_hit }
-import ./plates { Placing, Site, bar, chopped, curve, insulated_box, moved }
+import ./placings { Degrees, Placing }
+import ./plates { bar, chopped, curve, insulated_box, moved }
 
 test "a wire that ends on a baffle heats only its own side, though the baffle is in segments" {
   (parts, wire) =
@@ -28,11 +29,11 @@ data Junction {
   through: Int where -19 <= it <= 19,
   is_downward: Bool,
   is_wire_first: Bool,
-  turn: Int where 0 <= it < 360,
+  turn: Degrees,
 }
 
 fn Junction.place(self, spot: Point) -> Point {
-  Placing { site: Site.origin, degrees: @turn }.place(spot)
+  Placing { site: :origin, degrees: @turn }.place(spot)
 }
 
 fn Junction.end(self) -> Point {
