@@ -82,7 +82,7 @@ test "a jump is no longer among corners that miss by rounding than among equal o
 }
 
 // Against a wall, a miss may shorten one jump. In the open, it would hold a walk up for thousands.
-test "nor is one in the open any shorter" (drawing: Drawing) {
+test "a jump in the open is no shorter among corners that miss by rounding" (drawing: Drawing) {
   equal = drawing.insulation(0.0)
   missed = drawing.insulation(drawing.slack.width * F64(drawing.tenths) / 10.0)
   var rng = random.new(drawing.seed)

@@ -23,7 +23,7 @@ test "a point that isn't finite is outside" {
   expect not Region(square()).contains(each(at(odd, 0.5), at(0.5, odd)))
 }
 
-test "size and position make no difference" {
+test "which points are inside doesn't depend on the region's size or position" {
   (low, high) = each(
     (0.0, 1e-300),
     (0.0, 4e-323),
@@ -250,7 +250,7 @@ test "the least change to any coordinate changes the fingerprint" {
   expect Region(changed).fingerprint != Region(wired()).fingerprint
 }
 
-test "so does any other change to a region" {
+test "a change of order, grouping, kind, insulation, place or precision changes the fingerprint" {
   var swapped = wired(), regrouped = wired(), holed = wired()
   swapped.swap(4, 5)
   regrouped[4].segments.push(regrouped[5].segments.remove(0))

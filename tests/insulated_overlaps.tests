@@ -21,7 +21,7 @@ test "a heater along an insulated edge works only if it's listed after the edge"
   ).value == 20.0
 }
 
-test "so does one that's turned and typed, given a precision" {
+test "a turned and typed heater works along an insulated edge, given a precision" {
   region = Region(
     [
       edge([(0.0, 0.0), (27.19, 12.68), (22.96, 21.74), (-4.23, 9.06), (0.0, 0.0)]).insulated(),

@@ -12,7 +12,7 @@ test "a point on an insulated edge gets the field's value, and one outside it is
   expect region.walk(point(7.5, -0.001)) fails _
 }
 
-test "so does one that's outside it within the precision, even if that's nearer to a fixed curve" {
+test "a point just outside an insulated edge gets the field's value, though a fixed curve is nearer" {
   region = Region(bar() + [curve([(5.0, -0.025), (10.0, -0.025)])], 0.02)
   influence = region.walk(point(7.5, each(-0.02, -0.015, 0.0, 0.01)), patient(2000))
   expect influence.abandoned == 0 and influence.hits_on(4) == 0

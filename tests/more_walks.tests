@@ -116,7 +116,7 @@ test "a point on an insulated curve keeps its side, whatever the step limits are
   }
 }
 
-test "but it isn't held to a side that's shut off, if its walks were all abandoned" {
+test "added walks aren't held to a side that's shut off, if the earlier ones were all abandoned" {
   region = Region(bar() + [insulated_box()], 0.02)
   earlier = region.walk(point(10.01, 5.0), Options { walks: 10, max_steps: 1 })
   expect earlier.abandoned == 10

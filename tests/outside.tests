@@ -1,8 +1,8 @@
 // A curve that's further outside the plate than the rounding or the precision gets no hits.
 
-import spherewalk { Boundary, Options, Region, point }
+import spherewalk { Boundary, Options, Region, Values, point }
 import ./placings { Degrees, Placing }
-import ./plates { curve, edge, moved, rectangle }
+import ./plates { curve, edge, moved, rectangle, rim }
 
 type Plate = all_fixed | with_baffle | insulated_edge
 
@@ -17,8 +17,8 @@ data Scene {
 }
 
 test "a curve that's outside gets no hits from any point that's accepted" (scene: Scene) {
-  rim = edge([(0.0, 0.0), (0.0, 10.0), (30.0, 10.0), (30.0, 0.0)])
-  var boundaries: List<Boundary> = [rim, edge([(0.0, 0.0), (30.0, 0.0)])]
+  rest = edge([(0.0, 0.0), (0.0, 10.0), (30.0, 10.0), (30.0, 0.0)])
+  var boundaries: List<Boundary> = [rest, edge([(0.0, 0.0), (30.0, 0.0)])]
   boundaries[1].is_insulated = scene.plate is :insulated_edge
   if scene.plate is :with_baffle { boundaries.push(curve([(1.0, 4.0), (1.0, 5.0)]).insulated()) }
 
@@ -49,6 +49,15 @@ test "a curve that's outside gets no hits from any point that's accepted" (scene
   expect region.contains(placing.place(point(15.0, -80.0 * unit)) + point(1e6, 0.0))
 }
 
+test "a point that's just outside the edge doesn't get the value of a curve that's further out" {
+  (plate, outside) = (rim(), Boundary.curve([point(10.0, -0.03), point(20.0, -0.03)]))
+  (boundaries, values, curve) =
+    each(([plate, outside], [20.0, 100.0], 1), ([outside, plate], [100.0, 20.0], 0))
+  influence = Region(boundaries, 0.02).walk(point(15.0, each(-0.016, -0.019)))
+  expect influence.hits_on(curve) == 0 and influence.abandoned == 0
+  expect Values(values).estimate(influence).value == 20.0
+}
+
 // A hit beside a corner goes to the later side. That side's line runs on, out of the plate.
 fn past_a_corner(rise: F64, has_baffle: Bool) -> Region {
   floor = edge([(0.0, 0.0), (30.0, 0.0)])
@@ -58,7 +67,7 @@ fn past_a_corner(rise: F64, has_baffle: Bool) -> Region {
   Region([floor, rest, outside, baffle].first_items(3 + Int(has_baffle)), 0.02)
 }
 
-test "nor is a hit passed to it round a corner of the outline" {
+test "a hit isn't passed round a corner of the outline to a curve that's outside" {
   (rise, has_baffle) = (each(2.0, 5.0, 12.0), each(false, true))
   region = past_a_corner(rise, has_baffle)
   for x in 0..20 {
@@ -74,6 +83,6 @@ test "nor is a hit passed to it round a corner of the outline" {
   }
 }
 
-test "except from strictly inside a plate with no insulation, whose answers may not change" {
+test "with no insulation, a hit from strictly inside can reach an outside curve round a corner" {
   expect past_a_corner(5.0, has_baffle: false).walk(point(29.985, 0.001)).share(2) == 1.0
 }

@@ -29,7 +29,7 @@ test "a heater that's typed to six decimals heats a slanted edge, given that pre
   expect heated(Region([plate, curve]), spot).value == 20.0
 }
 
-test "so does one that's typed to two decimals, and crosses the edge" {
+test "a heater that's typed to two decimals heats the slanted edge that it crosses" {
   plate = ring(points_of([(0.0, 0.0), (27.19, 12.68), (22.96, 21.74), (-4.23, 9.06)]))
   curve = Boundary.curve([point(18.13, 8.45), point(22.66, 10.57)])
   expect_about(heated(Region([plate, curve], 0.02), point(19.86, 10.64)), 75.0)
@@ -76,13 +76,4 @@ test "a plate that's 1e12 from the origin keeps its heater, given a precision" {
   curve = Boundary.curve([far_out(point(20.0, 0.0)), far_out(point(25.0, 0.0))])
   region = Region([ring(corners().map(far_out)), curve], 0.001)
   expect_about(heated(region, far_out(point(22.5, 1.25))), 74.93)
-}
-
-test "a point that's just outside the edge doesn't get the value of a curve that's further out" {
-  (plate, outside) = (rim(), Boundary.curve([point(10.0, -0.03), point(20.0, -0.03)]))
-  (boundaries, values, curve) =
-    each(([plate, outside], [20.0, 100.0], 1), ([outside, plate], [100.0, 20.0], 0))
-  influence = Region(boundaries, 0.02).walk(point(15.0, each(-0.016, -0.019)))
-  expect influence.hits_on(curve) == 0 and influence.abandoned == 0
-  expect Values(values).estimate(influence).value == 20.0
 }

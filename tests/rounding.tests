@@ -35,7 +35,7 @@ test "a point is on a side just when it's within rounding of it" {
   expect_edge(region, point(high.x, middle.y), point(1.0, 0.0), rounding)
 }
 
-test "the same goes for slanted sides and corners, and for a hole's sides" {
+test "a point is on a slanted side, a corner or a hole's side just when it's within rounding of it" {
   count = each(3, 5, 40)
   corners = circle(1.0, count)
   region = Region([ring(corners), ring(corners.map(corner => corner * 0.5))])

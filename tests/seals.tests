@@ -69,7 +69,7 @@ test "a fixed curve that ends on a baffle isn't hit from the other side" (placin
   expect only_hit(region, placing.place(point(14.9, 5.0)), walks: 20) == 0
 }
 
-test "nor is one that ends on an insulated edge from outside" (placing: PlatePlacing) {
+test "a fixed curve that ends on an insulated edge from outside isn't hit" (placing: PlatePlacing) {
   region = placing.region(bar() + [baffle(0.0), curve([(7.0, 0.0), (each(7.0, 12.0), -1.0)])])
   expect only_hit(region, placing.place(point(7.0, 0.1)), walks: 20) == 0
 }

@@ -34,7 +34,7 @@ data Face {
   turn: Degrees,
 }
 
-test "a point gets its own side beside a bend or a foot too, however the baffle is cut" (
+test "a point gets its own side beside a bend or a foot, however the baffle is cut" (
   faces: [Face; 6],
 ) {
   for face in faces {

@@ -72,7 +72,7 @@ test "a wire that parts from a baffle at over 4° shares only a point, however t
   }
 }
 
-test "so does one that ends just short of a corner of an insulated box" {
+test "a wire that ends just short of an insulated box's corner doesn't heat its inside" {
   (y, rise) = (7.0 - F64(each(0..12)) * 0.02, each(0.3, 0.6))
   wire = curve([(10.0, y), (10.0 - rise, y + 2.5)])
   inner = curve([(11.0, 6.0), (13.0, 6.0)])
@@ -80,7 +80,7 @@ test "so does one that ends just short of a corner of an insulated box" {
   expect only_hit(region, point(10.05, 6.9)) == 6
 }
 
-test "so does a heater that runs along an edge to the foot of a leaning baffle" {
+test "a heater that runs along an edge to a leaning baffle's foot doesn't heat the far side" {
   top = point(15.0, 0.0) + point(1.0, each(0.08, 0.15, 0.3)) * 10.0
   baffle = chopped(Boundary.curve([point(15.0, 0.0), top, point(25.0, 10.0)]), each(1, 40, 90))
   heater = curve([(15.0, 0.0), (each(15.5, 20.0), 0.0)])
@@ -88,14 +88,14 @@ test "so does a heater that runs along an edge to the foot of a leaning baffle" 
   expect only_hit(region, point(14.9, 0.05)) == 0
 }
 
-test "so does a wire that ends on insulation with a fixed boundary underneath" {
+test "a wire that ends on insulation over a fixed boundary doesn't heat the far side" {
   under = curve([(15.0, 0.0), (15.0, 10.0)])
   wire = curve([(15.0, 5.2), (14.4, 1.2)])
   region = Region(bar() + [under, chopped(under, each(10, 50)).insulated(), wire], 0.02)
   expect only_hit(region, point(15.1, 5.1)) == 1
 }
 
-test "but a short boundary that's all within the precision of a long one lies along it" {
+test "a short boundary that's all within the precision of a long one lies along it" {
   // It's at 10° to the long one.
   (long, short) = (curve([(15.0, 0.0), (15.0, 10.0)]), curve([(14.982, 4.9), (15.018, 5.1)]))
   pair = each([long.insulated(), short], [short.insulated(), long])

@@ -100,7 +100,7 @@ test "a hit doesn't travel along a row of boundaries that are shorter than the r
   expect owner_near(Region([rim()] + row), point(20.0 + 10.5 * step, 0.0)) == 12
 }
 
-test "the latest is found among a thousand heaters of all lengths" {
+test "a point gets the latest of a thousand overlapping heaters of all lengths" {
   var rng = random.new(1)
   spans = List.filled_by(1000, _ => {
     (middle, half) = (1.0 + 28.0 * rng.float(), rng.float())
