@@ -3,6 +3,7 @@
 
 import spherewalk { Boundary, Options, Point, Region, point }
 import ./placings { GridPlacing }
+import ./plates { rectangle, rim }
 
 // Corners are 6 apart, so that the halves and thirds of a side also end on whole numbers.
 const pitch = 6
@@ -138,6 +139,17 @@ test "a point is inside just when an odd number of outlines surround it" (
       expect region.contains(placed(placing, (x, y))) == is_enclosed(outline, (x, y))
     }
   }
+}
+
+test "a point in one hole is outside, and a point that two holes cover is inside" {
+  region = Region([
+    rim(),
+    rectangle(point(5.0, 2.0), point(15.0, 8.0)),
+    rectangle(point(10.0, 4.0), point(20.0, 6.0)),
+  ])
+
+  (x, is_inside) = each((7.0, false), (18.0, false), (25.0, true), (12.0, true))
+  expect region.contains(point(x, 5.0)) == is_inside
 }
 
 // The spot on a side that's nearest to a start. It needn't be whole, so the spot and the start are

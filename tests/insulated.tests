@@ -16,6 +16,12 @@ test "the field in a bar with insulated sides is a straight line, for any values
   expect_about(Values([0.0, 40.0, 0.0, 0.0]).estimate(influence), 10.0)
 }
 
+test "a number that isn't a boundary's has no hits and no share" {
+  (influence, number) = (Region(bar()).walk(point(7.5, 5.0), patient()), each(-1, 4))
+  expect influence.hits_on(number) == 0 and influence.share(number) == 0.0
+  expect influence.shares().size == 4
+}
+
 test "a walk goes round an inner corner" {
   region = Region(elbow())
   (spot, truth) = each((point(15.0, 5.0), 84.4), (point(5.0, 5.0), 60.0))

@@ -1,6 +1,6 @@
 // The latest boundary owns a shared stretch, whether it's fixed or insulated.
 
-import spherewalk { Boundary, Options, Region, point }
+import spherewalk { Boundary, Options, Region, Values, point }
 import ../shapes { direction }
 import ./checks { estimate_at, expect_about, only_hit, patient }
 import ./placings { Placing, PlatePlacing }
@@ -33,6 +33,14 @@ test "a turned and typed heater works along an insulated edge, given a precision
 
   estimate = estimate_at(region, [0.0, 20.0, 100.0], point(18.28, 14.04))
   expect (estimate.value - 50.6).abs() <= estimate.margin + 0.5
+}
+
+test "a heater under two precisions long on an insulated edge is only hit from a point on it" {
+  region = Region(bar() + [heater(15.0, 15.03)], 0.02)
+  influence = region.walk(point(15.0, 1.0), patient())
+  expect_about(Values([100.0, 20.0, 0.0, 0.0, 500.0]).estimate(influence), 60.0)
+  expect influence.hits_on(4) == 0
+  expect only_hit(region, point(15.015, 0.0), walks: 10_000) == 4
 }
 
 test "insulated curves cover a fixed edge only if they're listed after it" {

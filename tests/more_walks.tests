@@ -102,6 +102,14 @@ test "a region that's made again is the same region, and a new result remembers 
   expect Region(square(corner: 1.1)).walk_more(more) fails OtherRegion {}
 }
 
+test "a reversed segment makes a different region, and a precision under the rounding doesn't" {
+  earlier = Region(bar()).walk(point(7.5, 5.0), patient())
+  var reversed = bar()
+  reversed[0] = edge([(0.0, 10.0), (0.0, 0.0)])
+  expect Region(reversed).walk_more(earlier, patient(100)) fails OtherRegion {}
+  expect Region(bar(), 1e-15).walk_more(earlier, patient(100)).walks == 10_100
+}
+
 test "a point on an insulated curve keeps its side, whatever the step limits are" {
   // The wall parts the two ends, so all the walks from one side of it hit the same end.
   x = each(2.0, 15.0, 28.0)

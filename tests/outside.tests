@@ -1,8 +1,9 @@
 // A curve that's further outside the plate than the rounding or the precision gets no hits.
 
 import spherewalk { Boundary, Options, Region, Values, point }
+import ./checks { estimate_at, expect_about, patient }
 import ./placings { Degrees, Placing }
-import ./plates { curve, edge, moved, rectangle, rim }
+import ./plates { bar, curve, edge, heater, moved, rectangle, rim }
 
 type Plate = all_fixed | with_baffle | insulated_edge
 
@@ -85,4 +86,27 @@ test "a hit isn't passed round a corner of the outline to a curve that's outside
 
 test "with no insulation, a hit from strictly inside can reach an outside curve round a corner" {
   expect past_a_corner(5.0, has_baffle: false).walk(point(29.985, 0.001)).share(2) == 1.0
+}
+
+test "an outside curve takes the hits of an earlier curve that it lies along" {
+  (near, far, spot) = (heater(10.0, 20.0, -0.015), heater(10.0, 20.0, -0.03), point(15.0, 1.0))
+  influence = Region([rim(), near, far], 0.02).walk(spot, patient())
+  expect_about(Values([20.0, 60.0, 100.0]).estimate(influence), 87.9)
+  expect influence.hits_on(1) == 0
+  expect estimate_at(Region([rim(), far], 0.02), [20.0, 100.0], spot).value == 20.0
+}
+
+test "a fixed curve that's outside or covered leaves the value as it is, but widens the margin" {
+  (boundaries, at) =
+    each((bar() + [curve([(40.0, 0.0), (40.0, 10.0)])], 4), ([heater(10.0, 20.0)] + bar(), 0))
+  influence = Region(boundaries).walk(point(7.5, 5.0), patient())
+  [mild, extreme] = [50.0, 1e6].map(number => {
+    var numbers: List<F64> = [100.0, 20.0, 0.0, 0.0]
+    numbers.insert(at, number)
+    Values(numbers).estimate(influence)
+  }) else panic("there are two")
+
+  expect_about(mild, 80.0)
+  expect extreme.value == mild.value and extreme.standard_error == mild.standard_error
+  expect mild.margin < 1.2 and extreme.margin > 1000.0
 }

@@ -1,7 +1,7 @@
 // A point that's within the precision of an insulated curve gets the side that it's nearer to.
 
 import spherewalk { Boundary, Options, Region, Values, point }
-import ./checks { estimate_at, expect_about, only_hit }
+import ./checks { estimate_at, expect_about, only_hit, patient }
 import ./placings { Degrees, Placing }
 import ./plates { bar, chopped, curve, insulated_box, moved }
 
@@ -65,6 +65,12 @@ test "a point keeps its side if even a few of the walks from there arrive" {
   if clear.finished() >= 30 { expect beside.hits_on(0) == 0 and beside.hits_on(1) > 0 }
 }
 
+test "every point along a baffle keeps its side, though only 1 to 5 walks in 100 arrive" {
+  region = Region(bar() + [curve([(2.0, 0.0), (2.0, 10.0)]).insulated()], 0.02)
+  influence = region.walk(point(2.01, F64(each(1..=9))), Options { max_steps: each(8, 10) })
+  expect influence.hits_on(0) == 0 and 100 <= influence.hits_on(1) <= 500
+}
+
 test "a point on the face that's behind a wire isn't on the wire, unless it's at its end" {
   (lean, parts) = (each(0.3, 0.6, 4.0), each(1, 20))
   wire = chopped(curve([(15.0, 5.2), (15.0 - lean, 1.2)]), parts)
@@ -88,4 +94,12 @@ test "a point between two curves that lie along each other gets the side that it
   walls = [15.0, 15.018].map(x => curve([(x, 0.0), (x, 10.0)]).insulated())
   (x, end) = each((15.002, 0), (15.016, 1))
   expect only_hit(Region(bar() + walls, 0.02), point(x, 5.0)) == end
+}
+
+test "points on either face of a baffle and on the outline get the same counts in a list as alone" {
+  region = Region(bar() + [curve([(15.0, 0.0), (15.0, 8.0)]).insulated()], 0.02)
+  spots = [point(15.01, 2.0), point(14.99, 2.0), point(0.0, 0.0), point(7.5, 10.0)]
+  influences = region.walk_all(spots, patient())
+  expect influences == spots.map(spot => region.walk(spot, patient()))
+  expect influences[2].hits_on(0) == 10_000
 }
