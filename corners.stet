@@ -5,6 +5,7 @@ import math { pi, tau }
 import vectors { vec2 }
 import ./boundaries { Point, key_of }
 import ./boxes { Rectangle, direction_at }
+import ./slack { Slack }
 import ./walls { Wall, Walls }
 
 // Each corner is kept as a wall with no length, whose `boundary` is the position of its fan.
@@ -19,11 +20,14 @@ data Joint { point: Point, reach: F64 }
 const max_relative_miss = 0.001
 
 // Returns none if the walls have no such corner from any side.
-internal fn Corners.of(tree: Walls, rounding: F64, slack: F64) -> Corners? {
+internal fn Corners.of(tree: Walls, slack: Slack) -> Corners? {
   var joints = Map<(u64, u64), Joint>()
   for wall in tree.all {
     // A seal between two ends that miss by rounding may itself end further than that from a third.
-    reach = max(2.0 * rounding, min(slack, (wall.to - wall.from).length() * max_relative_miss))
+    reach = max(
+      2.0 * slack.rounding,
+      min(slack.width, (wall.to - wall.from).length() * max_relative_miss),
+    )
     for end in [wall.from, wall.to] {
       edit joint = joints.get_or_insert(key_of(end), Joint { point: end, reach })
       joint.reach = max(joint.reach, reach)

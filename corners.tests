@@ -2,8 +2,8 @@ import random
 import ./shapes { at, circle }
 import ./walls { skin }
 
-// No plate has a finer rounding.
-const rounding = 5e-15
+// No plate has a finer slack.
+fn finest() -> Slack { Slack.of_rounding(5e-15) }
 
 fn walls_through(path: [Point]) -> List<Wall> {
   List.filled_by(path.size - 1, i => Wall {
@@ -15,7 +15,7 @@ fn walls_through(path: [Point]) -> List<Wall> {
 }
 
 fn distance_among(walls: [Wall], point: Point) -> F64 {
-  Corners.of(Walls(copy walls), rounding, rounding)?.distance(point, 9.0) else 9.0
+  Corners.of(Walls(copy walls), finest())?.distance(point, 9.0) else 9.0
 }
 
 fn sine(a: Point, b: Point) -> F64 { a.cross(b) / a.length() / b.length() }
@@ -38,7 +38,7 @@ test "the nearest corner is the one that a look at them all finds, on smooth and
   var rng = random.new(count)
   path = circle(0.5, count).map(corner => corner * (1.0 - roughness * rng.float()))
   walls = walls_through(path)
-  corners = Corners.of(Walls(walls), rounding, rounding) else panic("a path has ends")
+  corners = Corners.of(Walls(walls), finest()) else panic("a path has ends")
   for i in 0..200 {
     // Half of the points are where a ray would stop, on either side of a wall.
     wall = walls[rng.below(walls.size)]

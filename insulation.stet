@@ -6,6 +6,7 @@ import ./boxes { Ray, Rectangle }
 import ./corners { Corners }
 import ./overlaps { Cut, cut, fixed_stretches, insulated_stretches }
 import ./seals { seals_for }
+import ./slack { Slack }
 import ./trails { Mark, trail_from }
 import ./walls { Nearest, Wall, Walls, skin }
 
@@ -19,14 +20,14 @@ internal type Insulation {
   corners: Corners?,
 }
 
-internal fn Insulation.new(drawing: Walls, rounding: F64, slack: F64) -> Insulation {
+internal fn Insulation.new(drawing: Walls, slack: Slack) -> Insulation {
   fixed = drawing.all.filter(wall => not wall.is_insulated)
   var insulated = insulated_stretches(drawing, slack)
 
   // A fixed wall that ends on insulation may poke through it by as much as the slack. So that it
   // can't be hit from the other side, all of it that's so near acts as insulation. So does a
   // stretch that's under later insulation, which keeps the outline closed.
-  Cut { near, apart: exposed } = cut(fixed, insulated, slack)
+  Cut { near, apart: exposed } = cut(fixed, insulated, slack.width)
   insulated += near.map(wall => Wall { ..wall, is_insulated: true })
   if Walls.of(insulated) is some(tree) { insulated += seals_for(tree, slack) }
 
@@ -34,20 +35,16 @@ internal fn Insulation.new(drawing: Walls, rounding: F64, slack: F64) -> Insulat
     fixed: Walls.of(fixed_stretches(drawing, slack)),
     exposed: Walls.of(exposed),
     barriers: Walls(insulated + exposed),
-    corners: if Walls.of(insulated) is some(tree) {
-      Corners.of(tree, rounding, slack)
-    } else {
-      none
-    },
+    corners: if Walls.of(insulated) is some(tree) { Corners.of(tree, slack) } else { none },
   }
 }
 
 // Returns the fixed boundary that a spot is on, though it may be on insulation too.
-internal fn Insulation.fixed_at(self, spot: Point, slack: F64, max_drift: F64) -> Size? {
+internal fn Insulation.fixed_at(self, spot: Point, slack: Slack) -> Size? {
   fixed = try @fixed
   nearest = fixed.nearest(spot)
-  if nearest.distance <= slack {
-    fixed.owner(spot, nearest, slack, max_drift, () => false)
+  if nearest.distance <= slack.width {
+    fixed.owner(spot, nearest, slack, () => false)
   } else {
     none
   }
@@ -55,7 +52,7 @@ internal fn Insulation.fixed_at(self, spot: Point, slack: F64, max_drift: F64) -
 
 // Whether the fixed stretch that's nearest to a point is behind insulation, and ends on it from
 // that side. It may stay within the slack for a long way, but the point is only on it at its end.
-internal fn Insulation.hides_wire(self, point: Point, slack: F64) -> Bool {
+internal fn Insulation.hides_wire(self, point: Point, slack: Slack) -> Bool {
   fixed = @fixed else return false
   nearest = fixed.nearest(point)
   (spot, wire) = (fixed.spot_of(nearest, point), fixed.wall_of(nearest))
@@ -64,8 +61,8 @@ internal fn Insulation.hides_wire(self, point: Point, slack: F64) -> Bool {
 
   trail = trail_from(Mark { spot, wall: wire }, fixed, slack, _ => true)
   end = trail.max_by(mark => mark.spot.dot(stop.normal)) else panic("a trail has its first mark")
-  (end.spot - stop.wall.spot_nearest(point)).dot(stop.normal) <= slack
-    and (end.spot - point).length() > slack
+  (end.spot - stop.wall.spot_nearest(point)).dot(stop.normal) <= slack.width
+    and (end.spot - point).length() > slack.width
 }
 
 // Where a walk stands. If that's against insulation, `normal` points away from it, and is otherwise

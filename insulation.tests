@@ -6,8 +6,8 @@ import ./shapes { at, circle }
 // How an insulated path is drawn. It may be drawn twice, or over a fixed one.
 type Layers = once | twice | over_fixed
 
-// The slacks are those of a plate that's at the origin, near it and far from it.
-table Slack | width: F64 {
+// The roundings are those of a plate that's at the origin, near it and far from it.
+table Scale | rounding: F64 {
   least     | 5e-15
   small     | 4e-14
   large     | 2e-12
@@ -18,8 +18,8 @@ data Drawing {
   is_rough: Bool,
   is_closed: Bool,
   layers: Layers,
-  slack: Slack,
-  // Ends that should be equal miss by up to this many tenths of the slack.
+  scale: Scale,
+  // Ends that should be equal miss by up to this many tenths of the rounding.
   tenths: Int where 1 <= it <= 10,
   seed: u8,
 }
@@ -47,7 +47,7 @@ fn Drawing.insulation(self, miss: F64) -> Insulation {
     }
   }
 
-  Insulation(Walls(walls), @slack.width, @slack.width)
+  Insulation(Walls(walls), Slack.of_rounding(@scale.rounding))
 }
 
 // Any two spots that this gives for one corner are within `miss` of each other.
@@ -69,7 +69,7 @@ test "a jump is no longer among corners that miss by rounding than among equal o
   drawing: Drawing,
 ) {
   equal = drawing.insulation(0.0)
-  missed = drawing.insulation(drawing.slack.width * F64(drawing.tenths) / 10.0)
+  missed = drawing.insulation(drawing.scale.rounding * F64(drawing.tenths) / 10.0)
   var rng = random.new(drawing.seed)
   for _ in 0..300 {
     position = at(rng.float() - 0.5, rng.float() - 0.5) * 0.3
@@ -84,7 +84,7 @@ test "a jump is no longer among corners that miss by rounding than among equal o
 // Against a wall, a miss may shorten one jump. In the open, it would hold a walk up for thousands.
 test "a jump in the open is no shorter among corners that miss by rounding" (drawing: Drawing) {
   equal = drawing.insulation(0.0)
-  missed = drawing.insulation(drawing.slack.width * F64(drawing.tenths) / 10.0)
+  missed = drawing.insulation(drawing.scale.rounding * F64(drawing.tenths) / 10.0)
   var rng = random.new(drawing.seed)
   for _ in 0..300 {
     (position, up) = (at(rng.float() - 0.5, rng.float() - 0.5) * 0.3, at(0.0, 1.0))

@@ -3,6 +3,7 @@
 import vectors { vec2 }
 import ./boundaries { Point, key_of }
 import ./boxes { Ray, Rectangle, Span }
+import ./slack { Slack }
 import ./trails { Mark, max_meeting_marks, trail_from }
 import ./walls { Wall, Walls }
 
@@ -10,18 +11,18 @@ import ./walls { Wall, Walls }
 internal data Cut { near: List<Wall> = [], apart: List<Wall> = [] }
 
 // Returns the insulated stretches that no later fixed wall lies along.
-internal fn insulated_stretches(drawing: Walls, slack: F64) -> List<Wall> {
-  uncovered(drawing, is_insulated: true, slack, slack, (_, _) => true)
+internal fn insulated_stretches(drawing: Walls, slack: Slack) -> List<Wall> {
+  uncovered(drawing, is_insulated: true, slack, regained: slack.width, (_, _) => true)
 }
 
 // Returns the fixed stretches that no later insulation lies along. Each stops half a slack short of
 // where the insulation ends, so it has the point there. A boundary that's all covered has none.
-internal fn fixed_stretches(drawing: Walls, slack: F64) -> List<Wall> {
+internal fn fixed_stretches(drawing: Walls, slack: Slack) -> List<Wall> {
   uncovered(
     drawing,
     is_insulated: false,
     slack,
-    slack / 2.0,
+    regained: slack.width / 2.0,
     (covered, kept) => covered.boundary == kept.boundary,
   )
 }
@@ -31,13 +32,13 @@ internal fn fixed_stretches(drawing: Walls, slack: F64) -> List<Wall> {
 fn uncovered(
   drawing: Walls,
   is_insulated: Bool,
-  slack: F64,
+  slack: Slack,
   regained: F64,
   continues: fn(Wall, Wall) -> Bool,
 ) -> List<Wall> {
   walls = drawing.all.filter(wall => wall.is_insulated == is_insulated)
   others = drawing.all.filter(wall => wall.is_insulated != is_insulated)
-  Cut { near: covered, apart: kept } = cut_where(walls, others, slack, (wall, other) => {
+  Cut { near: covered, apart: kept } = cut_where(walls, others, slack.width, (wall, other) => {
     other.boundary > wall.boundary and runs_along(wall, other, drawing, slack)
   })
 
@@ -62,34 +63,34 @@ const max_speck = 4.0
 
 // Whether two walls run the same way, as far as the slack can tell. Those that meet at an angle
 // share only a point, and cutting one there would open the insulation.
-fn runs_along(a: Wall, b: Wall, drawing: Walls, slack: F64) -> Bool {
+fn runs_along(a: Wall, b: Wall, drawing: Walls, slack: Slack) -> Bool {
   is_a_longer = (a.to - a.from).length() >= (b.to - b.from).length()
   (long, short) = if is_a_longer { (a, b) } else { (b, a) }
   along = long.to - long.from
   rise = along.cross(short.to - short.from).abs() / along.length()
 
   // If they part this slowly, they stay within the slack for too much of their length to ignore.
-  if rise <= min((short.to - short.from).length() / 16.0, 100.0 * slack) { return true }
+  if rise <= min((short.to - short.from).length() / 16.0, 100.0 * slack.width) { return true }
 
   // Where they're side by side, the shorter may go from a slack on one side to a slack on the
   // other. In all it may rise by 8, as two chords of one arc do if each is within a slack of it.
   start = along.dot(short.from - long.from) / along.length_squared()
   end = along.dot(short.to - long.from) / along.length_squared()
   beside = (end.clamp(0.0, 1.0) - start.clamp(0.0, 1.0)).abs()
-  if not (rise * beside <= 2.0 * slack * (end - start).abs() and rise <= 8.0 * slack) {
+  if not (rise * beside <= 2.0 * slack.width * (end - start).abs() and rise <= 8.0 * slack.width) {
     return false
   }
 
   // But so may two pieces of straight boundaries that meet, which only their neighbors can show.
-  (short.to - short.from).length() <= max_speck * slack or not soon_part(a, b, drawing, slack)
+  (short.to - short.from).length() <= max_speck * slack.width or not soon_part(a, b, drawing, slack)
 }
 
 // Whether the boundaries that two walls are pieces of each go on to leave the other, after no
 // longer than they would if they met at an angle.
-fn soon_part(a: Wall, b: Wall, drawing: Walls, slack: F64) -> Bool {
+fn soon_part(a: Wall, b: Wall, drawing: Walls, slack: Slack) -> Bool {
   box = Rectangle.of_segment(a.from, a.to)
   ray = Ray { from: a.from, direction: box.axis }
-  span = span_near(Rectangle.of_segment(b.from, b.to), ray, slack)
+  span = span_near(Rectangle.of_segment(b.from, b.to), ray, slack.width)
     .within(Span { start: 0.0, end: 2.0 * box.half.x })
   if not (span.start <= span.end) { return true }
 
@@ -100,14 +101,14 @@ fn soon_part(a: Wall, b: Wall, drawing: Walls, slack: F64) -> Bool {
 }
 
 // Follows the walls that `other` would cover, or be covered by, just as it would `wall`.
-fn trail_past(wall: Wall, other: Wall, meeting: Point, drawing: Walls, slack: F64) -> List<Mark> {
+fn trail_past(wall: Wall, other: Wall, meeting: Point, drawing: Walls, slack: Slack) -> List<Mark> {
   trail_from(Mark { spot: wall.spot_nearest(meeting), wall }, drawing, slack, next => {
     next.is_insulated == wall.is_insulated
       and (next.boundary > other.boundary) == (wall.boundary > other.boundary)
   })
 }
 
-fn soon_leaves(trail: [Mark], other: [Mark], slack: F64) -> Bool {
+fn soon_leaves(trail: [Mark], other: [Mark], slack: Slack) -> Bool {
   shared = trail.count(mark => other.any(near => near.is_beside(mark.spot, slack)))
   shared <= max_meeting_marks and shared < trail.size
 }

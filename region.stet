@@ -11,6 +11,7 @@ import ./bounds { Bounds }
 import ./boxes { direction_at }
 import ./influence { Ending, Influence, Insulated, Origin, is_fixed }
 import ./insulation { Footing, Insulation }
+import ./slack { Slack }
 import ./starts { clear_spots, put_own_side_first }
 import ./walls { Nearest, Wall, Walls }
 
@@ -113,15 +114,15 @@ pub fn Region.new(boundaries: [Boundary], precision: F64 = 0.0) -> Region fails 
   for edit wall in walls { wall.is_insulated = boundaries[wall.boundary].is_insulated }
   tree = Walls(walls)
   var insulation: Insulation? = none
-  if insulated is not none { insulation = Insulation(tree, frame.rounding, frame.slack) }
+  if insulated is not none { insulation = Insulation(tree, frame.slack) }
 
   Region { boundary_count: boundaries.size, fingerprint, frame, walls: tree, insulated, insulation }
 }
 
 // Hashes all that a region is made from, so that telling two apart doesn't take time by their size.
 // It takes the pieces and not the walls, which can be the same after a plate is moved or scaled.
-fn fingerprint_of(pieces: [Piece], insulated: Insulated, slack: F64) -> u64 {
-  var hash = splitmix.mix(slack.bits())
+fn fingerprint_of(pieces: [Piece], insulated: Insulated, slack: Slack) -> u64 {
+  var hash = splitmix.mix(slack.width.bits())
   for piece in pieces {
     role = Int(piece.kind is :curve) * 2 + Int(is_fixed(insulated, piece.boundary))
     (from, to) = (key_of(piece.from), key_of(piece.to))
@@ -151,7 +152,7 @@ pub fn Region.contains(self, point: Point) -> Bool {
 
   // Nothing this far out is near a wall. The test also turns away infinities and NaNs.
   if not (local.x.abs() <= 1.0 and local.y.abs() <= 1.0) { return false }
-  @walls.encloses(local, @frame.slack)
+  @walls.encloses(local, @frame.slack.width)
 }
 
 // A boundary's segment, in the user's coordinates.
@@ -221,11 +222,11 @@ fn loose_ends(pieces: [Piece], is_counted: fn(Piece) -> Bool) -> List<End> {
 // Each of those would be bridged or sealed to all the others around it, in a thicket of walls.
 fn weld(edit pieces: [Piece], frame: Frame) {
   crowded = loose_ends(pieces, piece => {
-    (frame.local(piece.to) - frame.local(piece.from)).length() <= 2.0 * frame.slack
+    (frame.local(piece.to) - frame.local(piece.from)).length() <= 2.0 * frame.slack.width
   })
 
-  // An end moves no further than the precision is stretched to allow for rounding.
-  reach = stretch_of(frame.slack, frame.rounding)
+  // An end moves no further than the precision is widened to allow for rounding.
+  reach = frame.slack.allowance_for(frame.slack.width)
   pairs = pair_up(crowded, frame, reach, reach).pairs
   mates = Map.of(pairs, ((end, mate)) => (key_of(end.point), mate.point))
   for edit piece in pieces {
@@ -239,8 +240,9 @@ fn weld(edit pieces: [Piece], frame: Frame) {
 // gap.
 fn bridge_gaps(ends: [End], frame: Frame) -> List<Wall> fails RegionProblem {
   // The nearest ends go first, or one could lose its mate to an end of another joint.
-  near = pair_up(ends, frame, frame.slack, frame.slack)
-  further = pair_up(near.left, frame, frame.slack, 3.0 * frame.slack)
+  width = frame.slack.width
+  near = pair_up(ends, frame, width, reach: width)
+  further = pair_up(near.left, frame, width, reach: 3.0 * width)
   if further.left.first() is some(end) { fail :open_outline(end.point) }
 
   // A bridge is where two boundaries meet, so it belongs to the later one.
@@ -301,39 +303,17 @@ data Frame {
   // The longer side is `size` times `parts`, since it may be too large for one F64.
   size: F64,
   parts: F64,
-  rounding: Rounding,
-  // Things that are this near, in the frame's units, count as touching. It's the rounding in the
-  // user's coordinates, or their stated precision if that's greater.
-  slack: F64 where 0.0 < it < 0.5,
-  // How far a hit may drift along a row of walls that are shorter than the slack. Only a precision
-  // is coarse enough to need a limit.
-  max_drift: F64,
+  slack: Slack,
 }
-
-// This allows for some 45 roundings of the largest coordinate. It's limited so that a region that's
-// barely larger than that rounding doesn't take in the points around it.
-const rounding_per_magnitude = 1e-14
-const max_rounding = 1e-6
-
-type Rounding = F64 where 0.0 < it <= max_rounding
 
 fn Frame.around(pieces: [Piece], precision: F64) -> Frame {
   bounds = bounds_of(pieces, _ => true)
   (low, high, parts) = (bounds.low, bounds.high, bounds.parts())
   size = bounds.longer_side(parts)
   reach = low.abs().max(high.abs())
-  rounding = min(max(reach.x, reach.y) / parts / size * rounding_per_magnitude, max_rounding)
   center = low + (high / parts - low / parts) * (parts / 2.0)
-  slack = slack_for(precision / size / parts, rounding)
-  max_drift = if slack > rounding { slack } else { F64.infinity() }
-  Frame { center, size, parts, rounding, slack, max_drift }
+  slack = Slack.for_magnitude(max(reach.x, reach.y) / parts / size)
+  Frame { center, size, parts, slack: slack.with_precision(precision / size / parts) }
 }
-
-fn slack_for(precision: F64, rounding: Rounding) -> F64 {
-  if precision <= rounding { rounding } else { precision + stretch_of(precision, rounding) }
-}
-
-// Typed numbers are often exactly the precision apart, and an F64's rounding mustn't part them.
-fn stretch_of(precision: F64, rounding: Rounding) -> F64 { min(rounding, precision / 1000.0) }
 
 fn Frame.local(self, point: Point) -> Point { (point - @center) / @size / @parts }

@@ -1,13 +1,14 @@
 // Closes the gaps between insulated walls that are meant to touch.
 
 import ./boundaries { Point, key_of }
+import ./slack { Slack }
 import ./walls { Wall, Walls, skin }
 
-// Returns walls that join each end of a wall to everything that's within `slack` of it.
-internal fn seals_for(insulated: Walls, slack: F64) -> List<Wall> {
+// Returns walls that join each end of a wall to everything that's within the slack of it.
+internal fn seals_for(insulated: Walls, slack: Slack) -> List<Wall> {
   // One end stands for all of those in its cell, or very short walls would each search thousands.
-  cell = slack / 8.0
-  reach = slack + 1.5 * cell
+  cell = slack.width / 8.0
+  reach = slack.width + 1.5 * cell
 
   var seals = List<Wall>(), sealed = Set<(u64, u64)>()
   for wall in insulated.all {

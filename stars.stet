@@ -35,7 +35,7 @@ fn Region.walk_on_stars(self, start: Point, options: Options, edit rng: Rng) -> 
   }
 
   :arrived(nearest) = outlook else return :abandoned
-  :hit(exposed.owner(footing.position, nearest, @frame.slack, @frame.max_drift, () => false))
+  :hit(exposed.owner(footing.position, nearest, @frame.slack, () => false))
 }
 
 // Returns the first side, unless it seems to be shut off and another doesn't. If it's the point's

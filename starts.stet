@@ -4,6 +4,7 @@
 import math { tau }
 import ./boundaries { Point }
 import ./boxes { direction_at }
+import ./slack { Slack }
 import ./walls { Walls }
 
 // Any spot between two walls that touch is nearer than this many slacks to one of them.
@@ -18,13 +19,13 @@ const min_gain = 1.0 / 16.0
 
 // Returns a clear spot in the plate on each side of `spot`, which is on a wall. There are none if
 // the plate has no part there that's wider than the slack.
-internal fn clear_spots(walls: Walls, spot: Point, slack: F64) -> List<Point> {
+internal fn clear_spots(walls: Walls, spot: Point, slack: Slack) -> List<Point> {
   // The sharper a corner is, the further out it has room.
   for circle in 0..max_circles {
-    radius = slack * (1.5).powi(circle)
+    radius = slack.width * (1.5).powi(circle)
     if radius > 2.0 { break }
     clear = spots_between(walls, spot, radius).filter(candidate => {
-      walls.nearest(candidate).distance > min_clearance * slack
+      walls.nearest(candidate).distance > min_clearance * slack.width
         and walls.encloses(candidate, 0.0)
         and not is_across_gap(walls, spot, candidate, slack)
     })
@@ -36,7 +37,7 @@ internal fn clear_spots(walls: Walls, spot: Point, slack: F64) -> List<Point> {
 }
 
 // The nearest clear spot may be across a wall, and in a sharp corner all of them may be.
-internal fn put_own_side_first(edit sides: List<Point>, walls: Walls, point: Point, slack: F64) {
+internal fn put_own_side_first(edit sides: List<Point>, walls: Walls, point: Point, slack: Slack) {
   if sides.find_where(side => walls.stop_between(point, side) is none) is some(at) {
     sides.swap(0, at)
   } else if way_out(walls, point, slack) is some(own) {
@@ -46,17 +47,17 @@ internal fn put_own_side_first(edit sides: List<Point>, walls: Walls, point: Poi
 
 // Goes from a point to a clear spot, through no wall. Each stride has to gain as much room as one
 // does in a corner of nearly 4°, or it could run far along between walls that lie along each other.
-fn way_out(walls: Walls, point: Point, slack: F64) -> Point? {
+fn way_out(walls: Walls, point: Point, slack: Slack) -> Point? {
   var spot = point
   for _ in 0..max_strides {
-    in_sight =
-      spots_between(walls, spot, 2.0 * slack).filter(next => walls.stop_between(spot, next) is none)
+    in_sight = spots_between(walls, spot, 2.0 * slack.width)
+      .filter(next => walls.stop_between(spot, next) is none)
     next = try in_sight.max_by(next => walls.nearest(next).distance)
     room = walls.nearest(next).distance
-    if room > min_clearance * slack { return next }
-    if room < walls.nearest(spot).distance + min_gain * slack {
+    if room > min_clearance * slack.width { return next }
+    if room < walls.nearest(spot).distance + min_gain * slack.width {
       // This is the middle of a channel, which is a side of its own if its walls don't touch.
-      return if room > slack / 2.0 { next } else { none }
+      return if room > slack.width / 2.0 { next } else { none }
     }
 
     spot = next
@@ -78,9 +79,9 @@ fn spots_between(walls: Walls, center: Point, radius: F64) -> List<Point> {
 }
 
 // Whether the way between two spots leaves the plate, as it would to another part of it.
-fn is_across_gap(walls: Walls, from: Point, to: Point, slack: F64) -> Bool {
+fn is_across_gap(walls: Walls, from: Point, to: Point, slack: Slack) -> Bool {
   for i in 1..16 {
-    if not walls.encloses(from.mix(to, F64(i) / 16.0), slack) { return true }
+    if not walls.encloses(from.mix(to, F64(i) / 16.0), slack.width) { return true }
   }
 
   false

@@ -1,13 +1,14 @@
 // Follows a boundary from wall to wall, so that it doesn't matter how it was cut into them.
 
 import ./boundaries { Point }
+import ./slack { Slack }
 import ./walls { Wall, Walls }
 
 internal data Mark { spot: Point, wall: Wall }
 
 // Whether a spot is within the slack of the trail at this mark. The wall may run far off the trail.
-internal fn Mark.is_beside(self, spot: Point, slack: F64) -> Bool {
-  (spot - @spot).length() <= 1.5 * slack and @wall.distance_to(spot) <= slack
+internal fn Mark.is_beside(self, spot: Point, slack: Slack) -> Bool {
+  (spot - @spot).length() <= 1.5 * slack.width and @wall.distance_to(spot) <= slack.width
 }
 
 // Straight boundaries that meet at 4° are within the slack of each other for under 29 slacks, so
@@ -19,16 +20,16 @@ internal const max_meeting_marks = 30
 internal fn trail_from(
   first: Mark,
   walls: Walls,
-  slack: F64,
+  slack: Slack,
   counts: fn(Wall) -> Bool,
 ) -> List<Mark> {
-  ahead = (first.wall.to - first.wall.from).normalize_or_zero() * slack
+  ahead = (first.wall.to - first.wall.from).normalize_or_zero() * slack.width
   var marks: List<Mark> = [first]
   for stride in [ahead, -ahead] {
     var spot = first.spot
     for _ in 0..max_meeting_marks + 2 {
       aim = spot + stride
-      nearby = walls.near(aim, 0.9 * slack).filter(counts)
+      nearby = walls.near(aim, 0.9 * slack.width).filter(counts)
       wall = nearby.min_by(wall => wall.distance_to(aim)) else break
       spot = wall.spot_nearest(aim)
       marks.push(Mark { spot, wall })

@@ -220,8 +220,8 @@ fn Region.set_out(self, start: Point, options: Options) -> Outset {
   spot = @walls.spot_under(start, @frame.slack) else return :on_stars(start)
 
   // A point that's in the plate, and off the walls by more than rounding, has a side of its own.
-  has_side = (spot - start).length() > @frame.rounding and @walls.surrounds(start)
-  if insulation.fixed_at(spot, @frame.slack, @frame.max_drift) is some(boundary)
+  has_side = (spot - start).length() > @frame.slack.rounding and @walls.surrounds(start)
+  if insulation.fixed_at(spot, @frame.slack) is some(boundary)
       and not (has_side and insulation.hides_wire(start, @frame.slack)) {
     return :settled(:hit(boundary))
   }
@@ -256,11 +256,11 @@ fn Region.walk_once(self, start: Point, first: Outset, options: Options, edit rn
 
 // How near a fixed wall a walk has to come. A start may be outside by as much as the slack, and a
 // walk that jumped from there could get away.
-fn Region.reach(self, options: Options) -> F64 { max(options.tolerance, 2.0 * @frame.slack) }
+fn Region.reach(self, options: Options) -> F64 { max(options.tolerance, 2.0 * @frame.slack.width) }
 
 // The claims state this apart from the code, so that one slip can't change both.
 spec fn Region.has_arrived(self, nearest: Nearest, options: Options) -> Bool {
-  nearest.distance <= options.tolerance or nearest.distance <= 2.0 * @frame.slack
+  nearest.distance <= options.tolerance or nearest.distance <= 2.0 * @frame.slack.width
 }
 
 fn Region.walk_on_spheres(
@@ -307,8 +307,8 @@ fn Region.walk_on_spheres(
 
   if nearest.distance <= reach {
     // With no insulation, a point that's strictly inside has to keep its answer (NOTES.md).
-    :hit(@walls.owner(position, nearest, @frame.slack, @frame.max_drift, () => {
-      @walls.strictly_surrounds(start, @frame.rounding)
+    :hit(@walls.owner(position, nearest, @frame.slack, () => {
+      @walls.strictly_surrounds(start, @frame.slack)
     }))
   } else {
     :abandoned

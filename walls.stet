@@ -6,6 +6,7 @@ part filters, rays
 import vectors { vec2 }
 import ./boundaries { Kind, Point }
 import ./boxes { Boxes, Ray, Rectangle, Span, lanes }
+import ./slack { Slack }
 
 // A boundary's segment, in the region's own coordinates.
 internal data Wall {
@@ -211,13 +212,12 @@ inline fn lane_of_least(values: [F64; lanes]) -> Int {
 }
 
 // Returns the boundary that owns the nearest spot on the walls, which is the latest one within
-// `slack` of that spot. A hit isn't passed on from wall to wall once it's `max_drift` along them.
+// the slack of that spot. A hit isn't passed on from wall to wall once it has drifted too far.
 internal fn Walls.owner(
   self,
   point: Point,
   nearest: Nearest,
-  slack: F64,
-  max_drift: F64,
+  slack: Slack,
   may_leave_plate: fn() -> Bool,
 ) -> Size {
   claim terminates
@@ -225,7 +225,7 @@ internal fn Walls.owner(
   var wall = @all[nearest.wall]
 
   // Most walks end far from any other wall. The second slack covers the clearance's rounding.
-  if nearest.clearance - nearest.distance > 2.0 * slack { return wall.boundary }
+  if nearest.clearance - nearest.distance > 2.0 * slack.width { return wall.boundary }
 
   // The owner may itself lie along a later boundary, which is just too far from the first wall.
   first_spot = wall.spot_nearest(point)
@@ -234,27 +234,27 @@ internal fn Walls.owner(
     decreases Int.max_value() - wall.boundary
 
     var latest = wall
-    @find_latest(@nodes.size - 1, spot, slack, edit latest)
+    @find_latest(@nodes.size - 1, spot, slack.width, edit latest)
     if latest.boundary <= wall.boundary { return wall.boundary }
 
     // Past the end of an outline's wall, the spot may be out of the plate, and by a curve that is.
     is_astray = wall.kind is :outline
       and latest.kind is :curve
-      and latest.distance_to(wall.spot_nearest(spot)) > slack
+      and latest.distance_to(wall.spot_nearest(spot)) > slack.width
     if is_astray and not may_leave_plate() { return wall.boundary }
 
     // The spot only moves across, or it could creep from end to end along a row of tiny walls.
     (wall, spot) = (latest, latest.spot_on_line(spot))
 
     // In a row that zigzags, a move across one wall is still a move along the next.
-    if (spot - wall.spot_on_line(first_spot)).length() > max_drift { return wall.boundary }
+    if (spot - wall.spot_on_line(first_spot)).length() > slack.max_drift() { return wall.boundary }
   }
 }
 
-// Replaces `found` with the latest wall within `slack` of the spot, if that's later still. It
+// Replaces `found` with the latest wall within `reach` of the spot, if that's later still. It
 // visits a node's children latest first, so that it looks at few walls even where thousands
 // overlap.
-fn Walls.find_latest(self, at: Size, spot: Point, slack: F64, edit found: Wall) {
+fn Walls.find_latest(self, at: Size, spot: Point, reach: F64, edit found: Wall) {
   claim terminates
   decreases at
 
@@ -266,12 +266,12 @@ fn Walls.find_latest(self, at: Size, spot: Point, slack: F64, edit found: Wall) 
     lane = lane_of_least(ranks)
     ranks[lane] = F64.infinity()
     if @latest[at][lane] <= found.boundary { return }
-    if is_out_of_reach(squares[lane], slack) { continue }
+    if is_out_of_reach(squares[lane], reach) { continue }
     match node.children[lane] {
       :nothing => {}
       // allow(deep-input): the tree is balanced, so a million walls make 10 levels.
-      :node(child) => @find_latest(child, spot, slack, edit found)
-      :wall(wall) => if @all[wall].distance_to(spot) <= slack { found = @all[wall] }
+      :node(child) => @find_latest(child, spot, reach, edit found)
+      :wall(wall) => if @all[wall].distance_to(spot) <= reach { found = @all[wall] }
     }
   }
 }
@@ -279,20 +279,20 @@ fn Walls.find_latest(self, at: Size, spot: Point, slack: F64, edit found: Wall) 
 // A box's distance is rounded by far less than this.
 const box_rounding = 1e-12
 
-// Whether a box is so far away that none of its walls can be within `slack`. This allows for
+// Whether a box is so far away that none of its walls can be within `reach`. This allows for
 // rounding and no more, since a coarse slack may have thousands of walls just beyond it.
-inline fn is_out_of_reach(squared_distance: F64, slack: F64) -> Bool {
-  squared_distance.sqrt() > slack + min(slack, box_rounding)
+inline fn is_out_of_reach(squared_distance: F64, reach: F64) -> Bool {
+  squared_distance.sqrt() > reach + min(reach, box_rounding)
 }
 
-// Whether the outline surrounds the point, or is within `slack` of it.
-internal fn Walls.encloses(self, point: Point, slack: F64) -> Bool {
-  @touches_outline(@nodes.size - 1, point, slack) or @surrounds(point)
+// Whether the outline surrounds the point, or is within `reach` of it.
+internal fn Walls.encloses(self, point: Point, reach: F64) -> Bool {
+  @touches_outline(@nodes.size - 1, point, reach) or @surrounds(point)
 }
 
-// Whether the outline surrounds the point, and is nowhere within `rounding` of it.
-internal fn Walls.strictly_surrounds(self, point: Point, rounding: F64) -> Bool {
-  not @touches_outline(@nodes.size - 1, point, rounding) and @surrounds(point)
+// Whether the outline surrounds the point, and is nowhere within rounding of it.
+internal fn Walls.strictly_surrounds(self, point: Point, slack: Slack) -> Bool {
+  not @touches_outline(@nodes.size - 1, point, slack.rounding) and @surrounds(point)
 }
 
 // Whether a ray from the point crosses the outline an odd number of times.
@@ -300,8 +300,8 @@ internal fn Walls.surrounds(self, point: Point) -> Bool {
   @count_crossings(@nodes.size - 1, point) % 2 == 1
 }
 
-// Whether a wall of the outline, under a node, is within `slack` of the point.
-fn Walls.touches_outline(self, at: Size, point: Point, slack: F64) -> Bool {
+// Whether a wall of the outline, under a node, is within `reach` of the point.
+fn Walls.touches_outline(self, at: Size, point: Point, reach: F64) -> Bool {
   claim terminates
   decreases at
 
@@ -309,12 +309,12 @@ fn Walls.touches_outline(self, at: Size, point: Point, slack: F64) -> Bool {
   squares = node.boxes.squared_distances(point)
   for lane, heights in @heights[at] {
     if heights.is_empty() { continue }
-    if is_out_of_reach(squares[lane], slack) { continue }
+    if is_out_of_reach(squares[lane], reach) { continue }
     touches = match node.children[lane] {
       :nothing => false
       // allow(deep-input): the tree is balanced, so a million walls make 10 levels.
-      :node(child) => @touches_outline(child, point, slack)
-      :wall(wall) => @all[wall].distance_to(point) <= slack
+      :node(child) => @touches_outline(child, point, reach)
+      :wall(wall) => @all[wall].distance_to(point) <= reach
     }
 
     if touches { return true }
