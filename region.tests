@@ -1,4 +1,4 @@
-import ./boundaries { Segment }
+import ./boundaries { Segment, is_finite }
 import ./shapes { at, circle, full_turn, ring, square }
 
 test "a square contains its inside, sides and corners, and nothing else" {

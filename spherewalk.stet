@@ -6,6 +6,7 @@ pub module
 import vectors
 import ./boundaries
 import ./influence
+import ./refusals
 import ./region
 import ./values
 
@@ -15,7 +16,7 @@ pub type Kind = boundaries.Kind
 pub type Boundary = boundaries.Boundary
 
 pub type Region = region.Region
-pub type RegionProblem = region.RegionProblem
+pub type RegionProblem = refusals.RegionProblem
 
 pub type Options = region.Options
 pub type Count = region.Count
