@@ -1,0 +1,77 @@
+// Says whether the outline encloses a point. Curves play no part in that.
+
+part of walls
+
+// The least and the greatest y of some walls' ends. Unlike a box, these are exact, so a ray can
+// pass over a level edge without looking at its walls.
+data Heights { low: F64 = F64.infinity(), high: F64 = -F64.infinity() }
+
+fn Heights.of_outline(walls: [Wall]) -> Heights {
+  var heights = Heights {}
+  for wall in walls {
+    if wall.kind is :curve { continue }
+    heights.low = min(heights.low, min(wall.from.y, wall.to.y))
+    heights.high = max(heights.high, max(wall.from.y, wall.to.y))
+  }
+
+  heights
+}
+
+fn Heights.is_empty(self) -> Bool { @low > @high }
+
+// Whether the outline surrounds the point, or is within `reach` of it.
+internal fn Walls.encloses(self, point: Point, reach: F64) -> Bool {
+  @touches_outline(@nodes.size - 1, point, reach) or @surrounds(point)
+}
+
+// Whether the outline surrounds the point, and is nowhere within rounding of it.
+internal fn Walls.strictly_surrounds(self, point: Point, slack: Slack) -> Bool {
+  not @touches_outline(@nodes.size - 1, point, slack.rounding) and @surrounds(point)
+}
+
+// Whether a ray from the point crosses the outline an odd number of times.
+internal fn Walls.surrounds(self, point: Point) -> Bool {
+  @count_crossings(@nodes.size - 1, point) % 2 == 1
+}
+
+// Whether a wall of the outline, under a node, is within `reach` of the point.
+fn Walls.touches_outline(self, at: Size, point: Point, reach: F64) -> Bool {
+  claim terminates
+  decreases at
+
+  node = @nodes[at]
+  squares = node.boxes.squared_distances(point)
+  for lane, heights in @heights[at] {
+    if heights.is_empty() { continue }
+    if is_out_of_reach(squares[lane], reach) { continue }
+    touches = match node.children[lane] {
+      :nothing => false
+      // allow(deep-input): the tree is balanced, so a million walls make 10 levels.
+      :node(child) => @touches_outline(child, point, reach)
+      :wall(wall) => @all[wall].distance_to(point) <= reach
+    }
+
+    if touches { return true }
+  }
+
+  false
+}
+
+// Counts the walls of the outline, under a node, that a ray from the point crosses.
+fn Walls.count_crossings(self, at: Size, point: Point) -> Int {
+  claim terminates
+  decreases at
+
+  var count = 0
+  for lane, heights in @heights[at] {
+    if not (heights.low <= point.y < heights.high) { continue }
+    count += match @nodes[at].children[lane] {
+      :nothing => 0
+      // allow(deep-input): the tree is balanced, so a million walls make 10 levels.
+      :node(child) => @count_crossings(child, point)
+      :wall(wall) => Int(@all[wall].crosses_ray_from(point))
+    }
+  }
+
+  count
+}
