@@ -34,6 +34,10 @@ internal fn Walls.surrounds(self, point: Point) -> Bool {
   @count_crossings(@nodes.size - 1, point) % 2 == 1
 }
 
+internal fn Walls.nearest_on_outline(self, point: Point) -> Nearest? {
+  @nearest_where(point, F64.infinity(), (_, slot) => not @heights[slot.node][slot.lane].is_empty())
+}
+
 // Whether a wall of the outline, under a node, is within `reach` of the point.
 fn Walls.touches_outline(self, at: Size, point: Point, reach: F64) -> Bool {
   claim terminates

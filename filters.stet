@@ -84,26 +84,3 @@ internal fn Walls.near(self, point: Point, reach: F64) -> List<Wall> {
 
   near
 }
-
-// Returns the nearest wall to a point that's in the plate. One that's just outside counts as on the
-// outline, though a curve that's further out may be nearer.
-internal fn Walls.nearest_from_plate(self, point: Point, slack: Slack) -> Nearest {
-  nearest = @nearest(point)
-
-  // Counting the crossings may be slow, so it's left until nothing else settles it.
-  is_by_curve = nearest.distance <= 2.0 * slack.width and @wall_of(nearest).kind is :curve
-  if not is_by_curve or @surrounds(point) { return nearest }
-  @nearest_on_outline(point) else nearest
-}
-
-// Returns the nearest spot on the walls, if that's within the slack of a point. For a point that's
-// outside the outline, it's always the nearest spot on the outline.
-internal fn Walls.spot_under(self, point: Point, slack: Slack) -> Point? {
-  if not @surrounds(point) { return @spot_of(try @nearest_on_outline(point), point) }
-  nearest = @nearest(point)
-  if nearest.distance <= slack.width { @spot_of(nearest, point) } else { none }
-}
-
-fn Walls.nearest_on_outline(self, point: Point) -> Nearest? {
-  @nearest_where(point, F64.infinity(), (_, slot) => not @heights[slot.node][slot.lane].is_empty())
-}

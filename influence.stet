@@ -24,9 +24,9 @@ internal data Origin {
   fingerprint: u64,
   // This is in the user's coordinates.
   point: Point,
-  // Where walks among insulation set out, in the region's own coordinates. For a point on an
+  // Where walks among insulation start, in the region's own coordinates. For a point on an
   // insulated curve, that's beside it, on one of its sides.
-  side: Point?,
+  start: Point?,
 }
 
 // Whether each boundary is insulated, or none if they're all fixed. A region's points share it.

@@ -7,16 +7,15 @@ import ./corners { Corners }
 import ./overlaps { Cut, cut, fixed_stretches, insulated_stretches }
 import ./seals { seals_for }
 import ./slack { Slack }
-import ./trails { Mark, trail_from }
 import ./walls { Nearest, Wall, Walls, skin }
 
 internal type Insulation {
   // The fixed stretches that no later insulation lies along. A point on one gets its value.
-  fixed: Walls?,
+  internal readonly fixed: Walls?,
   // The fixed stretches that a walk can hit.
   internal readonly exposed: Walls?,
   // Every wall that stops a jump, whether it's fixed or insulated.
-  barriers: Walls,
+  internal readonly barriers: Walls,
   corners: Corners?,
 }
 
@@ -37,32 +36,6 @@ internal fn Insulation.new(drawing: Walls, slack: Slack) -> Insulation {
     barriers: Walls(insulated + exposed),
     corners: if Walls.of(insulated) is some(tree) { Corners.of(tree, slack) } else { none },
   }
-}
-
-// Returns the fixed boundary that a spot is on, though it may be on insulation too.
-internal fn Insulation.fixed_at(self, spot: Point, slack: Slack) -> Size? {
-  fixed = try @fixed
-  nearest = fixed.nearest(spot)
-  if nearest.distance <= slack.width {
-    fixed.owner(spot, nearest, slack, () => false)
-  } else {
-    none
-  }
-}
-
-// Whether the fixed stretch that's nearest to a point is behind insulation, and ends on it from
-// that side. It may stay within the slack for a long way, but the point is only on it at its end.
-internal fn Insulation.hides_wire(self, point: Point, slack: Slack) -> Bool {
-  fixed = @fixed else return false
-  nearest = fixed.nearest(point)
-  (spot, wire) = (fixed.spot_of(nearest, point), fixed.wall_of(nearest))
-  stop = @barriers.stop_between(point, spot) else return false
-  if not stop.wall.is_insulated or stop.wall.boundary == wire.boundary { return false }
-
-  trail = trail_from(Mark { spot, wall: wire }, fixed, slack, _ => true)
-  end = trail.max_by(mark => mark.spot.dot(stop.normal)) else panic("a trail has its first mark")
-  (end.spot - stop.wall.spot_nearest(point)).dot(stop.normal) <= slack.width
-    and (end.spot - point).length() > slack.width
 }
 
 // Where a walk stands. If that's against insulation, `normal` points away from it, and is otherwise

@@ -1,6 +1,6 @@
 // Makes a region from a set of boundaries, and says which points they enclose.
 
-part walks, stars
+part walks, starts, stars
 
 import math { tau }
 import parallel
@@ -14,7 +14,8 @@ import ./insulation { Footing, Insulation }
 import ./loose_ends { bridge_gaps, weld }
 import ./pieces { outline_bounds, pieces_of }
 import ./refusals { RegionProblem, checked_pieces, coarsest_precision, first_far_curve }
-import ./starts { clear_spots, put_own_side_first }
+import ./slack { Slack }
+import ./trails { Mark, trail_from }
 import ./walls { Nearest, Wall, Walls }
 
 pub type Region {

@@ -37,39 +37,3 @@ fn Region.walk_on_stars(self, start: Point, options: Options, edit rng: Rng) -> 
   :arrived(nearest) = outlook else return :abandoned
   :hit(exposed.owner(footing.position, nearest, @frame.slack, () => false))
 }
-
-// Returns the first side, unless it seems to be shut off and another doesn't. If it's the point's
-// own, that takes far more trial walks to show.
-fn Region.open_side(self, sides: [Point], is_first_own: Bool, options: Options) -> Point {
-  require not sides.is_empty()
-
-  first = sides[0]
-  var rng = random.new(0)
-  if sides.size == 1 or @any_arrives(first, 1, options, edit rng) { return first }
-  for other in sides[1..] {
-    if not @any_arrives(other, other_side_trials, options, edit rng) { continue }
-
-    // A side that's shut off takes every step of every trial, so a higher limit gets fewer of them.
-    trials = (own_side_steps / options.max_steps).clamp(min_own_side_trials, max_own_side_trials)
-    return if is_first_own and @any_arrives(first, trials, options, edit rng) {
-      first
-    } else {
-      other
-    }
-  }
-
-  first
-}
-
-const other_side_trials = 4
-const min_own_side_trials = 64
-const max_own_side_trials = 500
-const own_side_steps = 1_000_000
-
-fn Region.any_arrives(self, side: Point, trials: Int, options: Options, edit rng: Rng) -> Bool {
-  for _ in 0..trials {
-    if @walk_on_stars(side, options, edit rng) is :hit(_) { return true }
-  }
-
-  false
-}

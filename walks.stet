@@ -118,8 +118,8 @@ pub fn Region.walk_more(self, take earlier: Influence, options: Options = Option
 
   // Other options could choose another side of an insulated curve, which has another value. But if
   // no walk has arrived, there's nothing to mix, and the earlier side may be shut off.
-  kept_side = if earlier.finished() > 0 { origin.side } else { none }
-  var added = @walk_inside(origin.point, options, earlier.walks, kept_side)
+  kept_start = if earlier.finished() > 0 { origin.start } else { none }
+  var added = @walk_inside(origin.point, options, earlier.walks, kept_start)
 
   // Equal fingerprints don't prove that the same boundaries are insulated.
   // allow(slow-guard): it only looks at the boundaries that the added walks hit.
@@ -143,23 +143,28 @@ fn Region.walk_inside(
   point: Point,
   options: Options,
   made: Int = 0,
-  kept_side: Point? = none,
+  kept_start: Point? = none,
 ) -> Influence {
   claim result.walks == options.walks and result.boundary_count == @boundary_count
   claim identical(result.insulated, @insulated) and @is_origin_of(result, point)
 
-  (start, seed) = (@frame.local(point), seed_at(point, options.seed))
-  first: Outset = if kept_side is some(side) { :on_stars(side) } else { @set_out(start, options) }
+  outset: Outset = if kept_start is some(start) {
+    :on_stars(start)
+  } else {
+    @set_out(@frame.local(point), options)
+  }
+
+  seed = seed_at(point, options.seed)
   count = (options.walks / min_batch_size).clamp(1, max_batches)
   (size, spare) = (options.walks / count, options.walks % count)
   batches = parallel.filled_by(count, at => {
     // Every batch has a walk, so the earlier ones all took streams below `made`. Taking one again
     // would count the same walks twice, and narrow the margin with nothing learned.
     var rng = random.stream(seed, made + at)
-    @walk_batch(start, first, size + Int(at < spare), options, edit rng)
+    @walk_batch(outset, size + Int(at < spare), options, edit rng)
   })
 
-  origin = Origin { fingerprint: @fingerprint, point, side: first.side() }
+  origin = Origin { fingerprint: @fingerprint, point, start: outset.start_on_stars() }
   var influence = Influence.empty(@boundary_count, @insulated, origin)
   for at, batch in batches {
     invariant influence.walks == at * size + min(at, spare)
@@ -172,8 +177,7 @@ fn Region.walk_inside(
 
 fn Region.walk_batch(
   self,
-  start: Point,
-  first: Outset,
+  outset: Outset,
   walks: Int,
   options: Options,
   edit rng: Rng,
@@ -185,8 +189,8 @@ fn Region.walk_batch(
   claim identical(result.insulated, @insulated)
 
   // Each walk has the batch's start, tolerance and step limit.
-  claim before Region.walk_once(_, from, outset, given, _) {
-    identical(from, start) and identical(outset, first) and identical(given, options)
+  claim before Region.walk_once(_, from, given, _) {
+    identical(from, outset) and identical(given, options)
   }
 
   // Each walk is really made, and is counted as what it was.
@@ -197,59 +201,29 @@ fn Region.walk_batch(
   }
 
   var influence = Influence.empty(@boundary_count, @insulated)
-  for _ in 0..walks {
-    influence.record(@walk_once(start, first, options, edit rng))
-  }
+  for _ in 0..walks { influence.record(@walk_once(outset, options, edit rng)) }
 
   influence
 }
 
-// What all the walks from a point have in common.
-type Outset = on_spheres(Nearest) | on_stars(Point) | settled(Ending)
-
-fn Outset.side(self) -> Point? {
-  if self is :on_stars(side) { side } else { none }
-}
-
-fn Region.set_out(self, start: Point, options: Options) -> Outset {
-  claim terminates
-  claim (result is :on_spheres(_)) == (@insulation is none)
-  claim if result is :settled(:abandoned) { last clear_spots returned found and found.is_empty() }
-
-  insulation = @insulation else return :on_spheres(@walls.nearest_from_plate(start, @frame.slack))
-  spot = @walls.spot_under(start, @frame.slack) else return :on_stars(start)
-
-  // A point that's in the plate, and off the walls by more than rounding, has a side of its own.
-  has_side = (spot - start).length() > @frame.slack.rounding and @walls.surrounds(start)
-  if insulation.fixed_at(spot, @frame.slack) is some(boundary)
-      and not (has_side and insulation.hides_wire(start, @frame.slack)) {
-    return :settled(:hit(boundary))
-  }
-
-  var sides = clear_spots(@walls, spot, @frame.slack).sorted_by(side => (side - start).length())
-  if sides.is_empty() { return :settled(:abandoned) }
-  if has_side { put_own_side_first(edit sides, @walls, start, @frame.slack) }
-  :on_stars(@open_side(sides, has_side, options))
-}
-
-fn Region.walk_once(self, start: Point, first: Outset, options: Options, edit rng: Rng) -> Ending {
+fn Region.walk_once(self, outset: Outset, options: Options, edit rng: Rng) -> Ending {
   claim before Region.walk_on_spheres(_, from, _, given, _) {
-    identical(from, start) and identical(given, options)
+    outset is :on_spheres(start, _) and identical(from, start) and identical(given, options)
   }
 
   claim before Region.walk_on_stars(_, _, given, _) { identical(given, options) }
-  claim if first is :on_spheres(_) {
+  claim if outset is :on_spheres(_, _) {
     last Region.walk_on_spheres returned ending and ending == result
   }
 
-  claim if first is :settled(ending) { result == ending }
-  claim if first is :on_stars(_) {
+  claim if outset is :settled(ending) { result == ending }
+  claim if outset is :on_stars(_) {
     last Region.walk_on_stars returned ending and ending == result
   }
 
-  match first {
-    :on_spheres(nearest) => @walk_on_spheres(start, nearest, options, edit rng)
-    :on_stars(clear) => @walk_on_stars(clear, options, edit rng)
+  match outset {
+    :on_spheres(start, nearest) => @walk_on_spheres(start, nearest, options, edit rng)
+    :on_stars(start) => @walk_on_stars(start, options, edit rng)
     :settled(ending) => ending
   }
 }
@@ -266,7 +240,7 @@ spec fn Region.has_arrived(self, nearest: Nearest, options: Options) -> Bool {
 fn Region.walk_on_spheres(
   self,
   start: Point,
-  first: Nearest,
+  nearest_to_start: Nearest,
   options: Options,
   edit rng: Rng,
 ) -> Ending {
@@ -276,7 +250,7 @@ fn Region.walk_on_spheres(
 
   // It's a hit just when its last search found a wall near enough, even at the step limit.
   claim if Walls.nearest_after_jump never called {
-    (result is :hit(_)) == @has_arrived(first, options)
+    (result is :hit(_)) == @has_arrived(nearest_to_start, options)
   } else {
     last Walls.nearest_after_jump returned found
       and (result is :hit(_)) == @has_arrived(found, options)
@@ -292,10 +266,10 @@ fn Region.walk_on_spheres(
   claim if result is :hit(boundary) { last Walls.owner returned owner and owner == boundary }
 
   reach = @reach(options)
-  var position = start, nearest = first
+  var position = start, nearest = nearest_to_start
   for _ in 0..options.max_steps {
     invariant if Walls.nearest_after_jump never called {
-      identical(nearest, first)
+      identical(nearest, nearest_to_start)
     } else {
       last Walls.nearest_after_jump returned found and identical(nearest, found)
     }
