@@ -25,7 +25,7 @@ internal fn Walls.encloses(self, point: Point, reach: F64) -> Bool {
 }
 
 // Whether the outline surrounds the point, and is nowhere within rounding of it.
-internal fn Walls.strictly_surrounds(self, point: Point, slack: Slack) -> Bool {
+fn Walls.strictly_surrounds(self, point: Point, slack: Slack) -> Bool {
   not @touches_outline(@nodes.size - 1, point, slack.rounding) and @surrounds(point)
 }
 

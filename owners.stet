@@ -2,14 +2,24 @@
 
 part of walls
 
-// Returns the boundary that owns the nearest spot on the walls, which is the latest one within
-// the slack of that spot. A hit isn't passed on from wall to wall once it has drifted too far.
+// A hit that's passed on at a blunt corner of the outline moves onto the later wall's line, which
+// runs on out of the plate. A later curve may be near it there, without being near the wall itself.
+// This says who then has the hit. README.md gives the second case among its limits.
+internal type CornerRule =
+  // The outline keeps it, since the curve may be outside the plate.
+  | outline_keeps
+  // The curve takes it if the walk's start, which this holds, is strictly inside the plate.
+  | curve_takes_from_inside(Point)
+
+// Returns the boundary that owns the nearest spot on the walls, which is the latest one within the
+// slack of that spot. That one may lie along a later one in turn, so a hit is passed on until
+// there's none, or it has drifted too far, or `corner_rule` stops it.
 internal fn Walls.owner(
   self,
   point: Point,
   nearest: Nearest,
   slack: Slack,
-  may_leave_plate: fn() -> Bool,
+  corner_rule: CornerRule = :outline_keeps,
 ) -> Size {
   claim terminates
 
@@ -18,7 +28,6 @@ internal fn Walls.owner(
   // Most walks end far from any other wall. The second slack covers the clearance's rounding.
   if nearest.clearance - nearest.distance > 2.0 * slack.width { return wall.boundary }
 
-  // The owner may itself lie along a later boundary, which is just too far from the first wall.
   first_spot = wall.spot_nearest(point)
   var spot = first_spot
   loop {
@@ -27,18 +36,30 @@ internal fn Walls.owner(
     var latest = wall
     @find_latest(@nodes.size - 1, spot, slack.width, edit latest)
     if latest.boundary <= wall.boundary { return wall.boundary }
-
-    // Past the end of an outline's wall, the spot may be out of the plate, and by a curve that is.
-    is_astray = wall.kind is :outline
-      and latest.kind is :curve
-      and latest.distance_to(wall.spot_nearest(spot)) > slack.width
-    if is_astray and not may_leave_plate() { return wall.boundary }
+    if is_round_corner(wall, latest, spot, slack) and not @lets_curve_take(corner_rule, slack) {
+      return wall.boundary
+    }
 
     // The spot only moves across, or it could creep from end to end along a row of tiny walls.
     (wall, spot) = (latest, latest.spot_on_line(spot))
 
     // In a row that zigzags, a move across one wall is still a move along the next.
     if (spot - wall.spot_on_line(first_spot)).length() > slack.max_drift() { return wall.boundary }
+  }
+}
+
+// Whether a hit would go from the outline to a curve only because its spot is past the wall's end.
+fn is_round_corner(wall: Wall, later: Wall, spot: Point, slack: Slack) -> Bool {
+  wall.kind is :outline
+    and later.kind is :curve
+    and later.distance_to(wall.spot_nearest(spot)) > slack.width
+}
+
+// Counting the crossings may be slow, so this is only asked for a hit that's round a corner.
+fn Walls.lets_curve_take(self, rule: CornerRule, slack: Slack) -> Bool {
+  match rule {
+    :outline_keeps => false
+    :curve_takes_from_inside(start) => @strictly_surrounds(start, slack)
   }
 }
 

@@ -65,11 +65,7 @@ fn Region.spot_under(self, point: Point) -> Point? {
 fn fixed_at(spot: Point, insulation: Insulation, slack: Slack) -> Size? {
   fixed = try insulation.fixed
   nearest = fixed.nearest(spot)
-  if nearest.distance <= slack.width {
-    fixed.owner(spot, nearest, slack, () => false)
-  } else {
-    none
-  }
+  if nearest.distance <= slack.width { fixed.owner(spot, nearest, slack) } else { none }
 }
 
 // Whether insulation parts a point from the nearest fixed stretch, which ends on its other face.

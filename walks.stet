@@ -280,10 +280,7 @@ fn Region.walk_on_spheres(
   }
 
   if nearest.distance <= reach {
-    // With no insulation, a point that's strictly inside has to keep its answer (NOTES.md).
-    :hit(@walls.owner(position, nearest, @frame.slack, () => {
-      @walls.strictly_surrounds(start, @frame.slack)
-    }))
+    :hit(@walls.owner(position, nearest, @frame.slack, :curve_takes_from_inside(start)))
   } else {
     :abandoned
   }
