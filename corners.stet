@@ -1,15 +1,16 @@
 // Finds the nearest corner that insulation turns away behind, as it's seen from a point. Short of
 // that corner, no insulation hides a part of the plate that a walk could get round to.
 
+import arrays
 import math { pi, tau }
 import vectors { vec2 }
 import ./boundaries { Point, key_of }
-import ./boxes { Rectangle, direction_at }
+import ./boxes { Rectangle, direction_at, lanes }
 import ./slack { Slack }
 import ./walls { Wall, Walls }
 
 // Each corner is kept as a wall with no length, whose `boundary` is the position of its fan.
-internal type Corners { points: Walls, sights: List<List<Sights>>, misses: List<F64> }
+internal type Corners { points: Walls, sights: List<[Sights; lanes]>, misses: List<F64> }
 
 // A wall's end. Walls that come within `reach` of it count as meeting there. Otherwise each miss
 // would be a step with sharp corners, which would hold up every walk nearby.
@@ -22,7 +23,7 @@ const max_relative_miss = 0.001
 // Returns none if the walls have no such corner from any side.
 internal fn Corners.of(tree: Walls, slack: Slack) -> Corners? {
   var joints = Map<(u64, u64), Joint>()
-  for wall in tree.all {
+  for wall in tree.all() {
     // A seal between two ends that miss by rounding may itself end further than that from a third.
     reach = max(
       2.0 * slack.rounding,
@@ -43,17 +44,21 @@ internal fn Corners.of(tree: Walls, slack: Slack) -> Corners? {
 
   if points.is_empty() { return none }
   corners = Walls(points)
-  joined = corners.summaries(corner => fans[corner.boundary], (a, b) => a.joined(b))
+  joined = corners.tree.summaries(
+    Fan { middle: 0.0, half: 0.0, miss: 0.0 },
+    corner => fans[corner.boundary],
+    (a, b) => a.joined(b),
+  )
   Corners {
     points: corners,
-    sights: joined.map(node => node.map(fan => fan.sights())),
+    sights: joined.map(node => arrays.map(node, fan => fan.sights())),
     misses: fans.map(fan => fan.miss),
   }
 }
 
 // Returns the distance to the nearest such corner, or `limit` if that's less.
 internal fn Corners.distance(self, point: Point, limit: F64) -> F64 {
-  nearest = @points.nearest_where(point, limit, (box, slot) => {
+  nearest = @points.tree.nearest_where(point, limit, (box, slot) => {
     @sights[slot.node][slot.lane].may_reach(box, point)
   }) else return limit
 

@@ -7,7 +7,8 @@ import ./corners { Corners }
 import ./overlaps { Cut, cut, fixed_stretches, insulated_stretches }
 import ./seals { seals_for }
 import ./slack { Slack }
-import ./walls { Nearest, Wall, Walls, skin }
+import ./tree { Nearest }
+import ./walls { Wall, Walls, skin }
 
 internal type Insulation {
   // The fixed stretches that no later insulation lies along. A point on one gets its value.
@@ -20,7 +21,7 @@ internal type Insulation {
 }
 
 internal fn Insulation.new(drawing: Walls, slack: Slack) -> Insulation {
-  fixed = drawing.all.filter(wall => not wall.is_insulated)
+  fixed = drawing.all().filter(wall => not wall.is_insulated)
   var insulated = insulated_stretches(drawing, slack)
 
   // A fixed wall that ends on insulation may poke through it by as much as the slack. So that it
@@ -66,7 +67,7 @@ internal fn Insulation.look(self, exposed: Walls, footing: Footing, reach: F64) 
 
   position = footing.position
   var room = max_jump
-  if exposed.nearest_where(position, room, (box, _) => footing.faces(box)) is some(nearest) {
+  if exposed.tree.nearest_where(position, room, (box, _) => footing.faces(box)) is some(nearest) {
     if nearest.distance <= reach and @is_in_sight(position, exposed.spot_of(nearest, position)) {
       return :arrived(nearest)
     }

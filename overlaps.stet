@@ -5,6 +5,7 @@ import ./boundaries { Point, key_of }
 import ./boxes { Ray, Rectangle, Span }
 import ./slack { Slack }
 import ./trails { Mark, max_meeting_marks, trail_from }
+import ./tree { Tree }
 import ./walls { Wall, Walls }
 
 // The stretches of some walls that are near others, and the rest of them.
@@ -36,8 +37,8 @@ fn uncovered(
   regained: F64,
   continues: fn(Wall, Wall) -> Bool,
 ) -> List<Wall> {
-  walls = drawing.all.filter(wall => wall.is_insulated == is_insulated)
-  others = drawing.all.filter(wall => wall.is_insulated != is_insulated)
+  walls = drawing.all().filter(wall => wall.is_insulated == is_insulated)
+  others = drawing.all().filter(wall => wall.is_insulated != is_insulated)
   Cut { near: covered, apart: kept } = cut_where(walls, others, slack.width, (wall, other) => {
     other.boundary > wall.boundary and runs_along(wall, other, drawing, slack)
   })
@@ -121,7 +122,7 @@ internal fn cut(walls: [Wall], others: [Wall], reach: F64) -> Cut {
 fn cut_where(walls: [Wall], others: [Wall], reach: F64, counts: fn(Wall, Wall) -> Bool) -> Cut {
   if others.is_empty() { return Cut { apart: copy walls } }
 
-  tree = Walls(copy others)
+  tree = Tree(copy others)
   var parts = Cut {}
   for wall in walls {
     box = Rectangle.of_segment(wall.from, wall.to)

@@ -23,7 +23,7 @@ internal fn Walls.owner(
 ) -> Size {
   claim terminates
 
-  var wall = @all[nearest.wall]
+  var wall = @wall_of(nearest)
 
   // Most walks end far from any other wall. The second slack covers the clearance's rounding.
   if nearest.clearance - nearest.distance > 2.0 * slack.width { return wall.boundary }
@@ -34,7 +34,7 @@ internal fn Walls.owner(
     decreases Int.max_value() - wall.boundary
 
     var latest = wall
-    @find_latest(@nodes.size - 1, spot, slack.width, edit latest)
+    @find_latest(@tree.root(), spot, slack.width, edit latest)
     if latest.boundary <= wall.boundary { return wall.boundary }
     if is_round_corner(wall, latest, spot, slack) and not @lets_curve_take(corner_rule, slack) {
       return wall.boundary
@@ -70,7 +70,7 @@ fn Walls.find_latest(self, at: Size, spot: Point, reach: F64, edit found: Wall) 
   claim terminates
   decreases at
 
-  node = @nodes[at]
+  node = @tree.nodes[at]
   squares = node.boxes.squared_distances(spot)
   var ranks = [0.0; lanes]
   for lane, boundary in @latest[at] { ranks[lane] = -F64(boundary) }
@@ -83,7 +83,7 @@ fn Walls.find_latest(self, at: Size, spot: Point, reach: F64, edit found: Wall) 
       :nothing => {}
       // allow(deep-input): the tree is balanced, so a million walls make 10 levels.
       :node(child) => @find_latest(child, spot, reach, edit found)
-      :wall(wall) => if @all[wall].distance_to(spot) <= reach { found = @all[wall] }
+      :item(wall) => if @tree.items[wall].distance_to(spot) <= reach { found = @tree.items[wall] }
     }
   }
 }

@@ -12,7 +12,7 @@ internal data Stop { distance: F64, wall: Wall, normal: Point }
 // Returns where a ray first meets a wall's skin, if it does within `length`.
 internal fn Walls.first_stop(self, ray: Ray, length: F64) -> Stop? {
   var first: Stop? = none, limit = length
-  @trace(ray, length, skin, (wall, box) => {
+  @tree.trace(ray, length, skin, (wall, box) => {
     if stop_at(wall, box, ray) is some(stop) and stop.distance <= limit {
       (first, limit) = (stop, stop.distance)
     }
@@ -53,45 +53,4 @@ inline fn face_of(box: Rectangle, seen: Point, is_end: Bool) -> Point {
   } else {
     vec2(-box.axis.y, box.axis.x) * (1.0).copysign(seen.y)
   }
-}
-
-// Visits every wall that's within `padding` of a ray's first `length`, and maybe some others.
-// `visit` gets the wall's box too, and returns how much of the ray is still of interest.
-internal fn Walls.trace(
-  self,
-  ray: Ray,
-  length: F64,
-  padding: F64,
-  visit: fn(Wall, Rectangle) -> F64,
-) {
-  _ = @trace_under(@nodes.size - 1, ray, length, padding + box_rounding, visit)
-}
-
-simd fn Walls.trace_under(
-  self,
-  at: Size,
-  ray: Ray,
-  length: F64,
-  padding: F64,
-  visit: fn(Wall, Rectangle) -> F64,
-) -> F64 {
-  claim terminates
-  decreases at
-
-  node = @nodes[at]
-  var entries = node.boxes.entries(ray, padding), left = length
-  for _ in 0..lanes {
-    lane = lane_of_least(entries)
-    if entries[lane] > left { break }
-    match node.children[lane] {
-      :nothing => {}
-      // allow(deep-input): the tree is balanced, so a million walls make 10 levels.
-      :node(child) => left = @trace_under(child, ray, left, padding, visit)
-      :wall(wall) => left = visit(@all[wall], node.boxes.get(lane))
-    }
-
-    entries[lane] = F64.infinity()
-  }
-
-  left
 }

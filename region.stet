@@ -16,7 +16,8 @@ import ./pieces { outline_bounds, pieces_of }
 import ./refusals { RegionProblem, checked_pieces, coarsest_precision, first_far_curve }
 import ./slack { Slack }
 import ./trails { Mark, trail_from }
-import ./walls { Nearest, Wall, Walls }
+import ./tree { Nearest }
+import ./walls { Wall, Walls }
 
 pub type Region {
   pub readonly boundary_count: Size,

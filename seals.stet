@@ -11,7 +11,7 @@ internal fn seals_for(insulated: Walls, slack: Slack) -> List<Wall> {
   reach = slack.width + 1.5 * cell
 
   var seals = List<Wall>(), sealed = Set<(u64, u64)>()
-  for wall in insulated.all {
+  for wall in insulated.all() {
     for end in [wall.from, wall.to] {
       key = key_of(end.map(x => (x / cell).floor()))
       if sealed.has(key) { continue }

@@ -2,8 +2,6 @@
 
 part of walls
 
-fn Wall.middle(self) -> Point { (@from + @to) * 0.5 }
-
 internal fn Wall.distance_to(self, point: Point) -> F64 {
   along = @to - @from
   offset = point - @from

@@ -36,7 +36,7 @@ fn expect_found(walls: [Wall], tree: Walls, point: Point, nearest: Nearest) {
   least = walls.map(wall => plain_distance(wall, point)).min() else panic("there's a wall")
   expect (nearest.distance - least).abs() <= 1e-15
 
-  found = tree.all[nearest.wall].boundary
+  found = tree.wall_of(nearest).boundary
   expect plain_distance(walls[found], point) - least <= 1e-15
   expect walls.all(
     wall => wall.boundary == found or plain_distance(wall, point) >= nearest.clearance - 1e-15
