@@ -4,13 +4,23 @@
 import arrays
 import math { pi, tau }
 import vectors { vec2 }
-import ./boundaries { Point, key_of }
+import ./boundaries { Point, Segment, key_of }
 import ./boxes { Rectangle, direction_at, lanes }
 import ./slack { Slack }
-import ./walls { Wall, Walls }
+import ./tree { Located, Tree }
+import ./walls { Walls }
 
-// Each corner is kept as a wall with no length, whose `boundary` is the position of its fan.
-internal type Corners { points: Walls, sights: List<[Sights; lanes]>, misses: List<F64> }
+internal type Corners {
+  tree: Tree<Corner>,
+  // For each node, the lines that the corners under each child may be seen along.
+  sights: List<[Sights; lanes]>,
+}
+
+data Corner { point: Point, fan: Fan }
+
+Corner is Located {
+  fn ends(self) -> Segment { Segment { from: @point, to: @point } }
+}
 
 // A wall's end. Walls that come within `reach` of it count as meeting there. Otherwise each miss
 // would be a step with sharp corners, which would hold up every walk nearby.
@@ -21,9 +31,9 @@ data Joint { point: Point, reach: F64 }
 const max_relative_miss = 0.001
 
 // Returns none if the walls have no such corner from any side.
-internal fn Corners.of(tree: Walls, slack: Slack) -> Corners? {
+internal fn Corners.of(walls: Walls, slack: Slack) -> Corners? {
   var joints = Map<(u64, u64), Joint>()
-  for wall in tree.all() {
+  for wall in walls.all() {
     // A seal between two ends that miss by rounding may itself end further than that from a third.
     reach = max(
       2.0 * slack.rounding,
@@ -35,41 +45,32 @@ internal fn Corners.of(tree: Walls, slack: Slack) -> Corners? {
     }
   }
 
-  var points = List<Wall>(), fans = List<Fan>()
+  var corners = List<Corner>()
   for _, joint in joints {
-    fan = joint.fan(tree) else continue
-    points.push(Wall { from: joint.point, to: joint.point, boundary: fans.size, kind: :curve })
-    fans.push(fan)
+    if joint.fan(walls) is some(fan) { corners.push(Corner { point: joint.point, fan }) }
   }
 
-  if points.is_empty() { return none }
-  corners = Walls(points)
-  joined = corners.tree.summaries(
-    Fan { middle: 0.0, half: 0.0, miss: 0.0 },
-    corner => fans[corner.boundary],
-    (a, b) => a.joined(b),
-  )
-  Corners {
-    points: corners,
-    sights: joined.map(node => arrays.map(node, fan => fan.sights())),
-    misses: fans.map(fan => fan.miss),
-  }
+  if corners.is_empty() { return none }
+  tree = Tree(corners)
+  unused = Fan { middle: 0.0, half: 0.0, miss: 0.0 }
+  fans = tree.summaries(unused, corner => corner.fan, (a, b) => a.joined(b))
+  Corners { tree, sights: fans.map(node => arrays.map(node, fan => fan.sights())) }
 }
 
 // Returns the distance to the nearest such corner, or `limit` if that's less.
 internal fn Corners.distance(self, point: Point, limit: F64) -> F64 {
-  nearest = @points.tree.nearest_where(point, limit, (box, slot) => {
+  nearest = @tree.nearest_where(point, limit, (box, slot) => {
     @sights[slot.node][slot.lane].may_reach(box, point)
   }) else return limit
 
   // A corner is only as sharp as its walls meet, so jumps needn't shrink any further to round it.
-  min(max(nearest.distance, @misses[@points.wall_of(nearest).boundary]), limit)
+  min(max(nearest.distance, @tree.items[nearest.item].fan.miss), limit)
 }
 
 // Returns the lines through the joint that have all of its walls on one side, if there are any.
-fn Joint.fan(self, tree: Walls) -> Fan? {
+fn Joint.fan(self, walls: Walls) -> Fan? {
   var arms = List<F64>(), miss = 0.0
-  for wall in tree.near(@point, @reach) {
+  for wall in walls.near(@point, @reach) {
     miss = max(miss, wall.distance_to(@point))
 
     // An arm points at a wall's end, and not along the wall. So where walls only nearly meet, the

@@ -1,6 +1,6 @@
 import random
 import ./shapes { at, circle }
-import ./walls { skin }
+import ./walls { Wall, skin }
 
 // No plate has a finer slack.
 fn finest() -> Slack { Slack.of_rounding(5e-15) }

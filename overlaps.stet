@@ -1,11 +1,11 @@
 // Cuts walls where fixed and insulated ones come together.
 
 import vectors { vec2 }
-import ./boundaries { Point, key_of }
+import ./boundaries { Point, Segment, key_of }
 import ./boxes { Ray, Rectangle, Span }
 import ./slack { Slack }
 import ./trails { Mark, max_meeting_marks, trail_from }
-import ./tree { Tree }
+import ./tree { Located, Tree }
 import ./walls { Wall, Walls }
 
 // The stretches of some walls that are near others, and the rest of them.
@@ -24,18 +24,25 @@ internal fn fixed_stretches(drawing: Walls, slack: Slack) -> List<Wall> {
     is_insulated: false,
     slack,
     regained: slack.width / 2.0,
-    (covered, kept) => covered.boundary == kept.boundary,
+    (covered, border) => covered.boundary == border.boundary,
   )
 }
 
+// Where a boundary's kept stretch ends, and a covered one begins.
+data Border { point: Point, boundary: Size }
+
+Border is Located {
+  fn ends(self) -> Segment { Segment { from: @point, to: @point } }
+}
+
 // What's near a later wall reaches a slack past its ends. So `regained` of a covered stretch is
-// given back, wherever it `continues` one that's kept.
+// given back, wherever it `continues` from the border of one that's kept.
 fn uncovered(
   drawing: Walls,
   is_insulated: Bool,
   slack: Slack,
   regained: F64,
-  continues: fn(Wall, Wall) -> Bool,
+  continues: fn(Wall, Border) -> Bool,
 ) -> List<Wall> {
   walls = drawing.all().filter(wall => wall.is_insulated == is_insulated)
   others = drawing.all().filter(wall => wall.is_insulated != is_insulated)
@@ -44,10 +51,12 @@ fn uncovered(
   })
 
   covered_ends = Set.of(covered.flat_map(wall => [key_of(wall.from), key_of(wall.to)]))
-  var borders = List<Wall>()
+  var borders = List<Border>()
   for wall in kept {
     for end in [wall.from, wall.to] {
-      if covered_ends.has(key_of(end)) { borders.push(Wall { ..wall, from: end, to: end }) }
+      if covered_ends.has(key_of(end)) {
+        borders.push(Border { point: end, boundary: wall.boundary })
+      }
     }
   }
 
@@ -55,7 +64,7 @@ fn uncovered(
   kept
     + cut_where(covered, borders, regained, (wall, border) => {
       continues(wall, border)
-        and min((wall.from - border.from).length(), (wall.to - border.from).length()) <= regained
+        and min((wall.from - border.point).length(), (wall.to - border.point).length()) <= regained
     }).near
 }
 
@@ -119,7 +128,12 @@ internal fn cut(walls: [Wall], others: [Wall], reach: F64) -> Cut {
   cut_where(walls, others, reach, (_, _) => true)
 }
 
-fn cut_where(walls: [Wall], others: [Wall], reach: F64, counts: fn(Wall, Wall) -> Bool) -> Cut {
+fn cut_where<Other: Located + Plain>(
+  walls: [Wall],
+  others: [Other],
+  reach: F64,
+  counts: fn(Wall, Other) -> Bool,
+) -> Cut {
   if others.is_empty() { return Cut { apart: copy walls } }
 
   tree = Tree(copy others)
