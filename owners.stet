@@ -26,7 +26,9 @@ internal fn Walls.owner(
   var wall = @wall_of(nearest)
 
   // Most walks end far from any other wall. The second slack covers the clearance's rounding.
-  if nearest.clearance - nearest.distance > 2.0 * slack.width { return wall.boundary }
+  if nearest.clearance is some(clearance) and clearance - nearest.distance > 2.0 * slack.width {
+    return wall.boundary
+  }
 
   first_spot = wall.spot_nearest(point)
   var spot = first_spot

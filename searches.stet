@@ -2,18 +2,30 @@
 
 part of tree
 
-// The nearest item to a point, by its position among the items. No other is within `clearance`.
-internal data Nearest { distance: F64, item: Size, clearance: F64 }
+internal data Nearest {
+  distance: F64,
+  // This is a position among the tree's items.
+  item: Size,
+  // No other item is this near. A search that leaves some items out doesn't measure it.
+  clearance: F64?,
+}
 
-// The best that a search has found so far, and the nearest that anything it passed over could be.
-data Found { squared_distance: F64, item: Size, squared_clearance: F64 }
+// The nearest item that a search has found so far.
+data Best { squared_distance: F64, item: Size }
+
+// A search of all the items also keeps the nearest that anything it passed over could be.
+data Found { best: Best, squared_clearance: F64 }
 
 internal fn Tree.nearest(self, point: Point) -> Nearest {
-  var found = Found { squared_distance: F64.infinity(), item: 0, squared_clearance: F64.infinity() }
+  var found = Found {
+    best: Best { squared_distance: F64.infinity(), item: 0 },
+    squared_clearance: F64.infinity(),
+  }
+
   @search(@root(), point, edit found)
   Nearest {
-    distance: found.squared_distance.sqrt(),
-    item: found.item,
+    distance: found.best.squared_distance.sqrt(),
+    item: found.best.item,
     clearance: found.squared_clearance.sqrt(),
   }
 }
@@ -27,7 +39,7 @@ simd fn Tree.search(self, at: Size, point: Point, edit found: Found) {
   var squares = node.boxes.squared_distances(point)
   for _ in 0..lanes {
     lane = lane_of_least(squares)
-    if squares[lane] >= found.squared_distance {
+    if squares[lane] >= found.best.squared_distance {
       found.pass_over(squares[lane])
       return
     }
@@ -37,8 +49,8 @@ simd fn Tree.search(self, at: Size, point: Point, edit found: Found) {
       // allow(deep-input): the tree is balanced, so a million items make 10 levels.
       :node(child) => @search(child, point, edit found)
       :item(item) => {
-        found.pass_over(found.squared_distance)
-        (found.squared_distance, found.item) = (squares[lane], item)
+        found.pass_over(found.best.squared_distance)
+        found.best = Best { squared_distance: squares[lane], item }
       }
     }
 
@@ -67,10 +79,10 @@ internal fn Tree.nearest_where(
   limit: F64,
   may_count: fn(Rectangle, Slot) -> Bool,
 ) -> Nearest? {
-  var found = Found { squared_distance: limit * limit, item: 0, squared_clearance: 0.0 }
-  @search_where(@root(), point, may_count, edit found)
-  if found.squared_distance >= limit * limit { return none }
-  Nearest { distance: found.squared_distance.sqrt(), item: found.item, clearance: 0.0 }
+  var best = Best { squared_distance: limit * limit, item: 0 }
+  @search_where(@root(), point, may_count, edit best)
+  if best.squared_distance >= limit * limit { return none }
+  Nearest { distance: best.squared_distance.sqrt(), item: best.item, clearance: none }
 }
 
 // This is kept apart from `search`, which is most of the cost of a walk that has no insulation.
@@ -79,7 +91,7 @@ simd fn Tree.search_where(
   at: Size,
   point: Point,
   may_count: fn(Rectangle, Slot) -> Bool,
-  edit found: Found,
+  edit best: Best,
 ) {
   claim terminates
   decreases at
@@ -88,13 +100,13 @@ simd fn Tree.search_where(
   var squares = node.boxes.squared_distances(point)
   for _ in 0..lanes {
     lane = lane_of_least(squares)
-    if squares[lane] >= found.squared_distance { return }
+    if squares[lane] >= best.squared_distance { return }
     if may_count(node.boxes.get(lane), Slot { node: at, lane }) {
       match node.children[lane] {
         :nothing => {}
         // allow(deep-input): the tree is balanced, so a million items make 10 levels.
-        :node(child) => @search_where(child, point, may_count, edit found)
-        :item(item) => (found.squared_distance, found.item) = (squares[lane], item)
+        :node(child) => @search_where(child, point, may_count, edit best)
+        :item(item) => best = Best { squared_distance: squares[lane], item }
       }
     }
 

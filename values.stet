@@ -30,8 +30,9 @@ pub data Estimate {
   // The usual measure of the value's noise. It knows only what the finished walks found, so it's 0
   // if they all found the same. It's infinite if only one walk finished.
   standard_error: F64,
-  // The true value is within this of `value` at least 95 times in 100, apart from the tolerance's
-  // effect. Unlike the standard error, it allows for abandoned walks and for boundaries never hit.
+  // The true value is within this of `value` at least 95 times in 100, apart from what the
+  // tolerance and a stated precision blur. Unlike the standard error, it allows for abandoned walks
+  // and for boundaries never hit.
   margin: F64,
   finished: Int,
   abandoned: Int,

@@ -52,7 +52,8 @@ internal inline fn Walls.nearest(self, point: Point) -> Nearest { @tree.nearest(
 // Returns the nearest wall to a point that's at most `before.distance` from the last one. Most of a
 // walk's jumps are tiny ones beside a single wall, and those need no search.
 internal inline fn Walls.nearest_after_jump(self, point: Point, before: Nearest) -> Nearest {
-  clearance = before.clearance - before.distance - F64.epsilon()  // The jump's end was rounded.
+  earlier = before.clearance else return @nearest(point)
+  clearance = earlier - before.distance - F64.epsilon()  // The jump's end was rounded.
   if clearance > 0.0 {
     distance = @wall_of(before).distance_to(point)
     if distance < clearance { return Nearest { distance, item: before.item, clearance } }

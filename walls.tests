@@ -38,8 +38,9 @@ fn expect_found(walls: [Wall], tree: Walls, point: Point, nearest: Nearest) {
 
   found = tree.wall_of(nearest).boundary
   expect plain_distance(walls[found], point) - least <= 1e-15
+  clearance = nearest.clearance else panic("every wall was searched")
   expect walls.all(
-    wall => wall.boundary == found or plain_distance(wall, point) >= nearest.clearance - 1e-15
+    wall => wall.boundary == found or plain_distance(wall, point) >= clearance - 1e-15
   )
 }
 
