@@ -3,8 +3,9 @@
 import vectors { vec2 }
 import ./boundaries { Point, Segment, key_of }
 import ./boxes { Ray, Rectangle, Span }
+import ./meetings { max_along_slope, max_meeting_marks }
 import ./slack { Slack }
-import ./trails { Mark, max_meeting_marks, trail_from }
+import ./trails { Mark, trail_from }
 import ./tree { Located, Tree }
 import ./walls { Wall, Walls }
 
@@ -68,6 +69,13 @@ fn uncovered(
     }).near
 }
 
+// A wall that rises from another by more than this many slacks is within the slack of it for under
+// a fiftieth of its length. So they only meet, however slight the angle is.
+const max_slow_rise = 100.0
+
+// Two chords of one arc may rise from each other by this many slacks, if each is within one of it.
+const max_chord_rise = 8.0
+
 // A wall that's no longer than this many slacks has no direction to speak of.
 const max_speck = 4.0
 
@@ -76,23 +84,23 @@ const max_speck = 4.0
 fn runs_along(a: Wall, b: Wall, drawing: Walls, slack: Slack) -> Bool {
   is_a_longer = (a.to - a.from).length() >= (b.to - b.from).length()
   (long, short) = if is_a_longer { (a, b) } else { (b, a) }
-  along = long.to - long.from
+  (along, short_length) = (long.to - long.from, (short.to - short.from).length())
   rise = along.cross(short.to - short.from).abs() / along.length()
 
   // If they part this slowly, they stay within the slack for too much of their length to ignore.
-  if rise <= min((short.to - short.from).length() / 16.0, 100.0 * slack.width) { return true }
+  if rise <= min(short_length * max_along_slope, max_slow_rise * slack.width) { return true }
 
-  // Where they're side by side, the shorter may go from a slack on one side to a slack on the
-  // other. In all it may rise by 8, as two chords of one arc do if each is within a slack of it.
+  // They may still be chords of one arc. Where they're side by side, the shorter may then go from a
+  // slack on one side to a slack on the other.
   start = along.dot(short.from - long.from) / along.length_squared()
   end = along.dot(short.to - long.from) / along.length_squared()
   beside = (end.clamp(0.0, 1.0) - start.clamp(0.0, 1.0)).abs()
-  if not (rise * beside <= 2.0 * slack.width * (end - start).abs() and rise <= 8.0 * slack.width) {
-    return false
-  }
+  may_be_chords = rise * beside <= 2.0 * slack.width * (end - start).abs()
+    and rise <= max_chord_rise * slack.width
+  if not may_be_chords { return false }
 
-  // But so may two pieces of straight boundaries that meet, which only their neighbors can show.
-  (short.to - short.from).length() <= max_speck * slack.width or not soon_part(a, b, drawing, slack)
+  // So may two pieces of straight boundaries that meet, which only their neighbors can show.
+  short_length <= max_speck * slack.width or not soon_part(a, b, drawing, slack)
 }
 
 // Whether the boundaries that two walls are pieces of each go on to leave the other, after no

@@ -12,6 +12,7 @@ import ./frame { Frame }
 import ./influence { Ending, Influence, Insulated, Origin, is_fixed }
 import ./insulation { Footing, Insulation }
 import ./loose_ends { bridge_gaps, weld }
+import ./meetings { max_along_slope }
 import ./pieces { outline_bounds, pieces_of }
 import ./refusals { RegionProblem, checked_pieces, coarsest_precision, first_far_curve }
 import ./slack { Slack }

@@ -4,11 +4,18 @@ import ./boundaries { Point, key_of }
 import ./slack { Slack }
 import ./walls { Wall, Walls, skin }
 
+// One end stands for all of those in its cell, or very short walls would each search thousands. A
+// cell is this small so that a seal stays far shorter than three slacks, a gap that must stay open.
+const cells_per_slack = 8.0
+
+// The end that's sealed has to reach this many cells further, to cover for the others. It's just
+// over a cell's diagonal.
+const cell_diagonal = 1.5
+
 // Returns walls that join each end of a wall to everything that's within the slack of it.
 internal fn seals_for(insulated: Walls, slack: Slack) -> List<Wall> {
-  // One end stands for all of those in its cell, or very short walls would each search thousands.
-  cell = slack.width / 8.0
-  reach = slack.width + 1.5 * cell
+  cell = slack.width / cells_per_slack
+  reach = slack.width + cell_diagonal * cell
 
   var seals = List<Wall>(), sealed = Set<(u64, u64)>()
   for wall in insulated.all() {

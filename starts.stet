@@ -86,15 +86,17 @@ fn is_wire_hidden(point: Point, insulation: Insulation, slack: Slack) -> Bool {
 // A start is over this many slacks from every wall. No place between two walls that touch is.
 const min_clearance = 0.7
 
-// This many grow from the finest slack until they're around the whole region.
+// Starts are looked for on ever larger circles. This many of them, each this many times as wide as
+// the last, grow from the finest slack until they're around the whole region.
 const max_circles = 84
+const circle_growth = 1.5
 
 // Returns a start on each side of a spot. There are none if the plate has no part there that's
 // wider than the slack.
 fn Region.starts_around(self, spot: Point) -> List<Point> {
   // The sharper a corner is, the further out it has room.
   for circle in 0..max_circles {
-    radius = @frame.slack.width * (1.5).powi(circle)
+    radius = @frame.slack.width * circle_growth.powi(circle)
     if radius > 2.0 { break }
     starts = @arc_middles(spot, radius).filter(start => {
       @walls.nearest(start).distance > min_clearance * @frame.slack.width
@@ -120,10 +122,16 @@ fn Region.arc_middles(self, center: Point, radius: F64) -> List<Point> {
   )
 }
 
+// The way to a start is cut into this many equal parts, and checked between them. That finds any
+// gap that's wider than a part and two slacks. The number has nothing to do with the meeting angle.
+const gap_check_parts = 16
+
 // Whether the way from a spot to a start leaves the plate, as it would to another part of it.
 fn Region.is_across_gap(self, spot: Point, start: Point) -> Bool {
-  for i in 1..16 {
-    if not @walls.encloses(spot.mix(start, F64(i) / 16.0), @frame.slack.width) { return true }
+  for i in 1..gap_check_parts {
+    if not @walls.encloses(spot.mix(start, F64(i) / F64(gap_check_parts)), @frame.slack.width) {
+      return true
+    }
   }
 
   false
@@ -138,12 +146,16 @@ fn Region.put_own_side_first(self, edit starts: List<Point>, point: Point) {
   }
 }
 
-// This many strides, each of which gains this many slacks of room, gain the whole clearance.
-const max_strides = 12
-const min_gain = 1.0 / 16.0
+// A stride is two slacks long. Along the middle of a corner, each wall draws away at half the slope
+// between them, so a stride gains this many slacks of room where they only just count as meeting.
+const min_gain = max_along_slope
 
-// Goes from a point to a start, through no wall. Each stride has to gain as much room as one does
-// in a corner of nearly 4°, or it could run far along between walls that lie along each other.
+// This many such strides gain the whole clearance.
+const max_strides =
+  (min_clearance / min_gain).ceil().to_int() else panic("a stride gains something")
+
+// Goes from a point to a start, through no wall. Each stride has to gain enough room, or it could
+// run far along between walls that lie along each other.
 fn Region.way_out(self, point: Point) -> Point? {
   width = @frame.slack.width
   var position = point
@@ -164,9 +176,14 @@ fn Region.way_out(self, point: Point) -> Point? {
   none
 }
 
+// Another side only has to show that it's open, which a few trial walks usually do.
 const other_side_trials = 4
-const min_own_side_trials = 64
+
+// A point's own side gets enough trials to be kept 99 times in 100 if 1 walk in 100 arrives. A side
+// that's shut off takes every step of every trial, so where they'd take over `own_side_steps` in
+// all, there are fewer. The fewest are still enough if 7 walks in 100 arrive.
 const max_own_side_trials = 500
+const min_own_side_trials = 64
 const own_side_steps = 1_000_000
 
 // Returns the first start, unless it seems to be shut off and another doesn't. If it's on the
@@ -179,8 +196,6 @@ fn Region.open_start(self, starts: [Point], is_first_own: Bool, options: Options
   if starts.size == 1 or @any_arrives(preferred, 1, options, edit rng) { return preferred }
   for other in starts[1..] {
     if not @any_arrives(other, other_side_trials, options, edit rng) { continue }
-
-    // A side that's shut off takes every step of every trial, so a higher limit gets fewer of them.
     trials = (own_side_steps / options.max_steps).clamp(min_own_side_trials, max_own_side_trials)
     return if is_first_own and @any_arrives(preferred, trials, options, edit rng) {
       preferred
