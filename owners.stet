@@ -13,11 +13,13 @@ internal type CornerRule =
 
 // Returns the boundary that owns the nearest spot on the walls, which is the latest one within the
 // slack of that spot. That one may lie along a later one in turn, so a hit is passed on until
-// there's none, or it has drifted too far, or `corner_rule` stops it.
+// there's none, or it has drifted too far, or `corner_rule` stops it. A survey's `clearance`
+// only saves time.
 internal fn Walls.owner(
   self,
   point: Point,
   nearest: Nearest,
+  clearance: F64?,
   slack: Slack,
   corner_rule: CornerRule = :outline_keeps,
 ) -> Size {
@@ -26,7 +28,7 @@ internal fn Walls.owner(
   var wall = @wall_of(nearest)
 
   // Most walks end far from any other wall. The second slack covers the clearance's rounding.
-  if nearest.clearance is some(clearance) and clearance - nearest.distance > 2.0 * slack.width {
+  if clearance is some(room) and room - nearest.distance > 2.0 * slack.width {
     return wall.boundary
   }
 

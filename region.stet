@@ -17,7 +17,7 @@ import ./pieces { outline_bounds, pieces_of }
 import ./refusals { RegionProblem, checked_pieces, coarsest_precision, first_far_curve }
 import ./slack { Slack }
 import ./trails { Mark, trail_from }
-import ./tree { Nearest }
+import ./tree { Nearest, Survey }
 import ./walls { Wall, Walls }
 
 pub type Region {

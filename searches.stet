@@ -2,32 +2,28 @@
 
 part of tree
 
-internal data Nearest {
-  distance: F64,
-  // This is a position among the tree's items.
-  item: Size,
-  // No other item is this near. A search that leaves some items out doesn't measure it.
-  clearance: F64?,
-}
+// The nearest item to a point, by its position among the tree's items.
+internal data Nearest { distance: F64, item: Size }
+
+// What a search of all the items learns: the nearest, and that no other is within `clearance`.
+internal data Survey { nearest: Nearest, clearance: F64 }
 
 // The nearest item that a search has found so far.
 data Best { squared_distance: F64, item: Size }
 
+fn Best.nearest(self) -> Nearest { Nearest { distance: @squared_distance.sqrt(), item: @item } }
+
 // A search of all the items also keeps the nearest that anything it passed over could be.
 data Found { best: Best, squared_clearance: F64 }
 
-internal fn Tree.nearest(self, point: Point) -> Nearest {
+internal fn Tree.survey(self, point: Point) -> Survey {
   var found = Found {
     best: Best { squared_distance: F64.infinity(), item: 0 },
     squared_clearance: F64.infinity(),
   }
 
   @search(@root(), point, edit found)
-  Nearest {
-    distance: found.best.squared_distance.sqrt(),
-    item: found.best.item,
-    clearance: found.squared_clearance.sqrt(),
-  }
+  Survey { nearest: found.best.nearest(), clearance: found.squared_clearance.sqrt() }
 }
 
 // Visits a node's children, nearest first, until the rest are too far away to matter.
@@ -82,7 +78,7 @@ internal fn Tree.nearest_where(
   var best = Best { squared_distance: limit * limit, item: 0 }
   @search_where(@root(), point, may_count, edit best)
   if best.squared_distance >= limit * limit { return none }
-  Nearest { distance: best.squared_distance.sqrt(), item: best.item, clearance: none }
+  best.nearest()
 }
 
 // This is kept apart from `search`, which is most of the cost of a walk that has no insulation.

@@ -35,5 +35,5 @@ fn Region.walk_on_stars(self, start: Point, options: Options, edit rng: Rng) -> 
   }
 
   :arrived(nearest) = outlook else return :abandoned
-  :hit(exposed.owner(footing.position, nearest, @frame.slack))
+  :hit(exposed.owner(footing.position, nearest, clearance: none, @frame.slack))
 }

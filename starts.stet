@@ -8,7 +8,7 @@
 part of region
 
 // What all the walks from a point have in common: their start, or else how they all end.
-type Outset = on_spheres(Point, Nearest) | on_stars(Point) | settled(Ending)
+type Outset = on_spheres(Point, Survey) | on_stars(Point) | settled(Ending)
 
 fn Outset.start_on_stars(self) -> Point? {
   if self is :on_stars(start) { start } else { none }
@@ -22,7 +22,7 @@ fn Region.set_out(self, point: Point, options: Options) -> Outset {
     last Region.starts_around returned found and found.is_empty()
   }
 
-  insulation = @insulation else return :on_spheres(point, @nearest_from_plate(point))
+  insulation = @insulation else return :on_spheres(point, @survey_from_plate(point))
   spot = @spot_under(point) else return :on_stars(point)
 
   // A point that's in the plate, and off the walls by more than rounding, has a side of its own.
@@ -38,16 +38,20 @@ fn Region.set_out(self, point: Point, options: Options) -> Outset {
   :on_stars(@open_start(starts, is_first_own: has_side, options))
 }
 
-// Returns the nearest wall to a point that's in the plate. One that's just outside counts as on the
+// Finds the nearest wall to a point that's in the plate. One that's just outside counts as on the
 // outline, though a curve that's further out may be nearer.
-fn Region.nearest_from_plate(self, point: Point) -> Nearest {
-  nearest = @walls.nearest(point)
+fn Region.survey_from_plate(self, point: Point) -> Survey {
+  survey = @walls.survey(point)
+  nearest = survey.nearest
 
   // Counting the crossings may be slow, so it's left until nothing else settles it.
   is_by_curve =
     nearest.distance <= 2.0 * @frame.slack.width and @walls.wall_of(nearest).kind is :curve
-  if not is_by_curve or @walls.surrounds(point) { return nearest }
-  @walls.nearest_on_outline(point) else nearest
+  if not is_by_curve or @walls.surrounds(point) { return survey }
+
+  // No wall is nearer than the curve is.
+  on_outline = @walls.nearest_on_outline(point) else return survey
+  Survey { nearest: on_outline, clearance: nearest.distance }
 }
 
 // Returns the nearest spot on the walls, if that's within the slack of a point. For a point that's
@@ -64,8 +68,8 @@ fn Region.spot_under(self, point: Point) -> Point? {
 // Returns the fixed boundary that a spot is on, though it may be on insulation too.
 fn fixed_at(spot: Point, insulation: Insulation, slack: Slack) -> Size? {
   fixed = try insulation.fixed
-  nearest = fixed.nearest(spot)
-  if nearest.distance <= slack.width { fixed.owner(spot, nearest, slack) } else { none }
+  Survey { nearest, clearance } = fixed.survey(spot)
+  if nearest.distance <= slack.width { fixed.owner(spot, nearest, clearance, slack) } else { none }
 }
 
 // Whether insulation parts a point from the nearest fixed stretch, which ends on its other face.

@@ -222,7 +222,7 @@ fn Region.walk_once(self, outset: Outset, options: Options, edit rng: Rng) -> En
   }
 
   match outset {
-    :on_spheres(start, nearest) => @walk_on_spheres(start, nearest, options, edit rng)
+    :on_spheres(start, survey) => @walk_on_spheres(start, survey, options, edit rng)
     :on_stars(start) => @walk_on_stars(start, options, edit rng)
     :settled(ending) => ending
   }
@@ -240,7 +240,7 @@ spec fn Region.has_arrived(self, nearest: Nearest, options: Options) -> Bool {
 fn Region.walk_on_spheres(
   self,
   start: Point,
-  nearest_to_start: Nearest,
+  start_survey: Survey,
   options: Options,
   edit rng: Rng,
 ) -> Ending {
@@ -249,15 +249,18 @@ fn Region.walk_on_spheres(
   claim if result is :abandoned { direction_at.calls.size == options.max_steps }
 
   // It's a hit just when its last search found a wall near enough, even at the step limit.
-  claim if Walls.nearest_after_jump never called {
-    (result is :hit(_)) == @has_arrived(nearest_to_start, options)
+  claim if Walls.survey_after_jump never called {
+    (result is :hit(_)) == @has_arrived(start_survey.nearest, options)
   } else {
-    last Walls.nearest_after_jump returned found
-      and (result is :hit(_)) == @has_arrived(found, options)
+    last Walls.survey_after_jump returned found
+      and (result is :hit(_)) == @has_arrived(found.nearest, options)
   }
 
   // It only jumps if it hasn't arrived, and draws each angle from a full turn.
-  claim before Walls.nearest_after_jump(_, _, previous) { not @has_arrived(previous, options) }
+  claim before Walls.survey_after_jump(_, _, previous) {
+    not @has_arrived(previous.nearest, options)
+  }
+
   claim before direction_at(angle) {
     last Rng.float returned turns and identical(angle, tau * turns)
   }
@@ -266,21 +269,22 @@ fn Region.walk_on_spheres(
   claim if result is :hit(boundary) { last Walls.owner returned owner and owner == boundary }
 
   reach = @reach(options)
-  var position = start, nearest = nearest_to_start
+  var position = start, survey = start_survey
   for _ in 0..options.max_steps {
-    invariant if Walls.nearest_after_jump never called {
-      identical(nearest, nearest_to_start)
+    invariant if Walls.survey_after_jump never called {
+      identical(survey, start_survey)
     } else {
-      last Walls.nearest_after_jump returned found and identical(nearest, found)
+      last Walls.survey_after_jump returned found and identical(survey, found)
     }
 
-    if nearest.distance <= reach { break }
-    position += direction_at(tau * rng.float()) * nearest.distance
-    nearest = @walls.nearest_after_jump(position, nearest)
+    if survey.nearest.distance <= reach { break }
+    position += direction_at(tau * rng.float()) * survey.nearest.distance
+    survey = @walls.survey_after_jump(position, survey)
   }
 
-  if nearest.distance <= reach {
-    :hit(@walls.owner(position, nearest, @frame.slack, :curve_takes_from_inside(start)))
+  if survey.nearest.distance <= reach {
+    Survey { nearest, clearance } = survey
+    :hit(@walls.owner(position, nearest, clearance, @frame.slack, :curve_takes_from_inside(start)))
   } else {
     :abandoned
   }

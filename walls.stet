@@ -6,7 +6,7 @@ import vectors { vec2 }
 import ./boundaries { Kind, Point, Segment }
 import ./boxes { Ray, Rectangle, Span, lanes }
 import ./slack { Slack }
-import ./tree { Located, Nearest, Tree, is_out_of_reach, lane_of_least }
+import ./tree { Located, Nearest, Survey, Tree, is_out_of_reach, lane_of_least }
 
 // A boundary's segment, in the region's own coordinates.
 internal data Wall {
@@ -47,19 +47,23 @@ internal fn Walls.of(take all: List<Wall>) -> Walls? {
 
 internal fn Walls.all(self) -> [Wall] { @tree.items }
 
-internal inline fn Walls.nearest(self, point: Point) -> Nearest { @tree.nearest(point) }
+internal inline fn Walls.survey(self, point: Point) -> Survey { @tree.survey(point) }
 
-// Returns the nearest wall to a point that's at most `before.distance` from the last one. Most of a
+internal inline fn Walls.nearest(self, point: Point) -> Nearest { @survey(point).nearest }
+
+// Surveys from a point that's no further from the last one than its nearest wall was. Most of a
 // walk's jumps are tiny ones beside a single wall, and those need no search.
-internal inline fn Walls.nearest_after_jump(self, point: Point, before: Nearest) -> Nearest {
-  earlier = before.clearance else return @nearest(point)
-  clearance = earlier - before.distance - F64.epsilon()  // The jump's end was rounded.
+internal inline fn Walls.survey_after_jump(self, point: Point, before: Survey) -> Survey {
+  // The epsilon is there because the jump's end was rounded.
+  clearance = before.clearance - before.nearest.distance - F64.epsilon()
   if clearance > 0.0 {
-    distance = @wall_of(before).distance_to(point)
-    if distance < clearance { return Nearest { distance, item: before.item, clearance } }
+    distance = @wall_of(before.nearest).distance_to(point)
+    if distance < clearance {
+      return Survey { nearest: Nearest { ..before.nearest, distance }, clearance }
+    }
   }
 
-  @nearest(point)
+  @survey(point)
 }
 
 // Returns the spot on the wall that a search from the point found.

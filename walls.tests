@@ -29,16 +29,16 @@ fn loop_through(corners: [Point]) -> List<Wall> {
 }
 
 fn expect_nearest(walls: [Wall], tree: Walls, point: Point) {
-  expect_found(walls, tree, point, tree.nearest(point))
+  expect_found(walls, tree, point, tree.survey(point))
 }
 
-fn expect_found(walls: [Wall], tree: Walls, point: Point, nearest: Nearest) {
+fn expect_found(walls: [Wall], tree: Walls, point: Point, survey: Survey) {
+  Survey { nearest, clearance } = survey
   least = walls.map(wall => plain_distance(wall, point)).min() else panic("there's a wall")
   expect (nearest.distance - least).abs() <= 1e-15
 
   found = tree.wall_of(nearest).boundary
   expect plain_distance(walls[found], point) - least <= 1e-15
-  clearance = nearest.clearance else panic("every wall was searched")
   expect walls.all(
     wall => wall.boundary == found or plain_distance(wall, point) >= clearance - 1e-15
   )
@@ -86,12 +86,12 @@ test "every jump of a walk is on the largest circle that fits" {
   walls = loop_through(circle(0.5, count).map(corner => corner * (0.5 + 0.5 * rng.float())))
   tree = Walls(walls)
   for _ in 0..100 {
-    var point = at(0.0, 0.0), nearest = tree.nearest(point)
-    while nearest.distance > 1e-9 {
-      point += direction_at(7.0 * rng.float()) * nearest.distance
-      nearest = tree.nearest_after_jump(point, nearest)
-      expect_found(walls, tree, point, nearest)
-      if nearest.clearance != tree.nearest(point).clearance { searches_saved += 1 }
+    var point = at(0.0, 0.0), survey = tree.survey(point)
+    while survey.nearest.distance > 1e-9 {
+      point += direction_at(7.0 * rng.float()) * survey.nearest.distance
+      survey = tree.survey_after_jump(point, survey)
+      expect_found(walls, tree, point, survey)
+      if survey.clearance != tree.survey(point).clearance { searches_saved += 1 }
     }
   }
 
