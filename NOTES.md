@@ -19,9 +19,6 @@
 ## Other rules
 Here "the slack" is the rounding, or the stated precision if that's greater.
 
-- A boundary has one value, which is the same on both sides. A value that varies is given as many short boundaries.
-- Where outlines nest or cross, a point is inside if an odd number of them surround it.
-- Abandoned walks are left out of the mean.
 - Things that are exactly the precision apart count as within it. To make sure of that, it's widened by the rounding, or by a thousandth of itself if that's less.
 - An outline's loose ends each take the first mate that they find within the slack. Ends that are left over may be joined across up to three slacks, depending on where they lie. So where ends are crowded, an outline may be refused as open, depending on the boundaries' order, though another pairing would have closed it. With insulation, crowded ends that miss only by rounding are paired first.
 - Where ends are joined, both ends and the gap belong to the later boundary.
@@ -30,7 +27,6 @@ Here "the slack" is the rounding, or the stated precision if that's greater.
 - If A lies along B, and B along C, but A and C are further apart than the slack, each pair follows rule 8. Listed in that order, C gets all the hits. Listed as B, A, C, both A and C keep theirs. If some of the three are fixed and some insulated, A may keep its side of the stretch in any order.
 - With a stated precision, a hit stops being passed to later boundaries once it has moved one precision along them. So on a jagged edge of boundaries that are shorter than the precision, it stays within a few precisions of where the walk stopped.
 - A point that's within the precision of both a fixed stretch and insulation gets the fixed value. But if the fixed stretch ends on the insulation's other side, that only holds within the precision of its end.
-- A fixed boundary that's wholly covered by insulation still counts toward the range of values, and so toward the margin.
 - A boundary that's smaller than the tolerance isn't refused.
 - A repeated corner, or any other segment with no length, is ignored wherever it is.
 - If only one walk finished, the standard error is infinite.
