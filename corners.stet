@@ -1,11 +1,10 @@
 // Finds the nearest corner that insulation turns away behind, as it's seen from a point. Short of
 // that corner, no insulation hides a part of the plate that a walk could get round to.
 
-import arrays
 import math { pi, tau }
 import vectors { vec2 }
 import ./boundaries { Point, Segment, key_of }
-import ./boxes { Rectangle, direction_at, lanes }
+import ./boxes { Rectangle, direction_at }
 import ./slack { Slack }
 import ./tree { Located, Tree }
 import ./walls { Walls }
@@ -13,7 +12,7 @@ import ./walls { Walls }
 internal type Corners {
   tree: Tree<Corner>,
   // For each node, the lines that the corners under each child may be seen along.
-  sights: List<[Sights; lanes]>,
+  sights: List<List<Sights>>,
 }
 
 data Corner { point: Point, fan: Fan }
@@ -54,7 +53,7 @@ internal fn Corners.of(walls: Walls, slack: Slack) -> Corners? {
   tree = Tree(corners)
   unused = Fan { middle: 0.0, half: 0.0, miss: 0.0 }
   fans = tree.summaries(unused, corner => corner.fan, (a, b) => a.joined(b))
-  Corners { tree, sights: fans.map(node => arrays.map(node, fan => fan.sights())) }
+  Corners { tree, sights: fans.map(node => node.map(fan => fan.sights())) }
 }
 
 // Returns the distance to the nearest such corner, or `limit` if that's less.
