@@ -1,5 +1,5 @@
 // Boundaries that meet at an angle share only a point, but those that part slowly enough lie along
-// each other. Every limit that tells the two apart is worked out here, from one angle.
+// each other. The limits that follow from that angle are worked out here, so they change together.
 
 // README.md and tests/wires.tests give this angle too.
 const min_meeting_degrees = 4.0
